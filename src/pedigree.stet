@@ -1,0 +1,109 @@
+// Who descends from whom. An animal is known by its position in the pedigree's list.
+import graph { Graph }
+
+// A parent that's none is unknown.
+pub data Animal { id: Text, name: Text = "", sire: Size? = none, dam: Size? = none }
+
+// What people call the animal.
+pub fn Animal.label(self) -> Str {
+  if @name.is_empty() { @id } else { @name }
+}
+
+pub fn Animal.parents(self) -> List<Size> { [@sire, @dam].filter_map(parent => parent) }
+
+// Each animal in `line` is a child of the next, and the last is a child of the first.
+pub data OwnAncestor { line: List<Size> }
+
+pub type Pedigree { pub readonly animals: List<Animal>, oldest_first: List<u32>, to_parents: Graph }
+  // The animals can be put in an order in which each comes after its parents.
+  claim every child in 0..@animals.size {
+    every parent in 0..@animals.size {
+      if is_parent(@animals, parent, child) {
+        rank(@oldest_first, parent) < rank(@oldest_first, child)
+      }
+    }
+  }
+
+spec fn rank(order: [u32], animal: Int) -> Int {
+  order.find_where(node => node == animal) else order.size
+}
+
+spec fn is_parent(animals: [Animal], parent: Int, child: Int) -> Bool {
+  0 <= child < animals.size
+    and 0 <= parent < animals.size
+    and (animals[child].sire is some(sire) and sire == parent
+      or animals[child].dam is some(dam) and dam == parent)
+}
+
+pub fn Pedigree.new(take animals: List<Animal>) -> Pedigree {
+  claim if succeeds { result.animals == old animals }
+
+  to_parents =
+    Graph.from_edges(animals.size, parent_edges(animals)) else panic("every parent is in the list")
+  oldest_first = to_parents.reverse_toposort() catch cycle {
+    fail OwnAncestor { line: cycle.nodes.map(node => Size(node)) }
+  }
+
+  Pedigree { animals, oldest_first, to_parents }
+}
+
+fn parent_edges(animals: [Animal]) -> List<(Int, Int)> {
+  claim every child in 0..animals.size { has_edges_of(result, animals[child], child) }
+
+  var edges = List<(Int, Int)>()
+  for child, animal in animals {
+    invariant every done in 0..child { has_edges_of(edges, animals[done], done) }
+
+    if animal.sire is some(sire) { edges.push((child, sire)) }
+    if animal.dam is some(dam) { edges.push((child, dam)) }
+  }
+
+  edges
+}
+
+spec fn has_edges_of(edges: [(Int, Int)], animal: Animal, child: Int) -> Bool {
+  (if animal.sire is some(sire) {
+    any edge in edges { edge.0 == child and edge.1 == sire }
+  })
+    and (if animal.dam is some(dam) {
+      any edge in edges { edge.0 == child and edge.1 == dam }
+    })
+}
+
+// Whoever follows parents back from an animal, however far, never comes to that animal again.
+pub proof fn nobody_is_their_own_ancestor(pedigree: Pedigree, line: [Size]) {
+  require line.size >= 2
+  require every step in 1..line.size { is_parent(pedigree.animals, line[step], line[step - 1]) }
+  claim line[line.size - 1] != line[0]
+
+  rank_falls(pedigree, line, line.size - 1)
+}
+
+proof fn rank_falls(pedigree: Pedigree, line: [Size], end: Int) {
+  require 1 <= end < line.size
+  require every step in 1..line.size { is_parent(pedigree.animals, line[step], line[step - 1]) }
+  claim rank(pedigree.oldest_first, line[end]) < rank(pedigree.oldest_first, line[0])
+
+  if end > 1 { rank_falls(pedigree, line, end - 1) }
+}
+
+// Returns these animals and all of their ancestors, once each, with parents before their children.
+pub fn Pedigree.lineage(self, animals: [Size]) -> List<Size> {
+  // allow(slow-guard): the check is one pass over `animals`, as the search itself is.
+  @to_parents.postorder(animals.map(animal => Int(animal))).map(node => Size(node))
+}
+
+// Returns how many generations back each ancestor is by the shortest line. The animal itself is 0.
+pub fn Pedigree.generations_back(self, animal: Size) -> Map<Size, Size> {
+  var generations = Map<Size, Size>()
+  generations[animal] = 0
+  for child in @lineage([animal]).reversed() {
+    further = (generations.get(child) else panic("a child comes before its parents")) + 1
+    for parent in @animals[child].parents() {
+      edit nearest = generations.get_or_insert(parent, further)
+      nearest = min(nearest, further)
+    }
+  }
+
+  generations
+}
