@@ -1,0 +1,97 @@
+// How closely animals are related. The kinship of two animals is the chance that a gene copy drawn
+// from each comes from the same ancestral copy, so it's also the inbreeding of their calf.
+//
+// The number of lines of descent can double with each generation, so they're never listed. This
+// follows Colleau's method (2002): the kinship of a and b is the sum, over each animal j, of
+// (j's share of a's genes) × (j's share of b's genes) × (j's sampling variance).
+import ./fraction { Fraction }
+import ./pedigree { Animal, Pedigree }
+
+pub type Kinship {
+  pub readonly pedigree: Pedigree,
+  // Each animal's own inbreeding.
+  inbreeding: Map<Size, Fraction>,
+  // The part of each animal's kinship with itself that its known parents don't account for.
+  sampling_variance: Map<Size, Fraction>,
+}
+
+// The result can only be asked about `breeding` and their ancestors. Leaving out the others keeps
+// a whole breed's register quick to load.
+pub fn Kinship.new(take pedigree: Pedigree, breeding: [Size]) -> Kinship {
+  lineage = pedigree.lineage(breeding)
+  var calves_by_sire = Map<Size, List<(Size, Size)>>(), inbreeding = Map<Size, Fraction>()
+  for calf in lineage {
+    inbreeding[calf] = Fraction.zero()
+    if pedigree.animals[calf] is Animal { sire: some(sire), dam: some(dam), .. } {
+      calves_by_sire.get_or_insert(sire, []).push((calf, dam))
+    }
+  }
+
+  // Parents come first, so an animal's inbreeding is settled, at its sire's turn, before its own.
+  var kinship = Kinship { pedigree, inbreeding, sampling_variance: Map() }
+  for animal in lineage {
+    variance = kinship.variance_of_calf(kinship.pedigree.animals[animal].parents())
+    kinship.sampling_variance[animal] = variance
+    calves = calves_by_sire.get(animal) else continue
+    for at, value in kinship.with_each(animal, calves.map(((_, dam)) => dam)) {
+      kinship.inbreeding[calves[at].0] = value
+    }
+  }
+
+  kinship
+}
+
+// Returns the kinship of `animal` with each of `mates`.
+pub fn Kinship.with_each(self, animal: Size, mates: [Size]) -> List<Fraction> {
+  shares = @gene_shares([animal])
+  var kinships = Map<Size, Fraction>()
+  for other in @pedigree.lineage(mates) {
+    var inherited = Fraction.zero()
+    for parent in @pedigree.animals[other].parents() {
+      if kinships.get(parent) is some(value) { inherited = inherited.plus(value) }
+    }
+
+    var total = inherited.half()
+    if shares.get(other) is some(share) { total = total.plus(share.times(@variance_of(other))) }
+    if not total.is_zero() { kinships[other] = total }
+  }
+
+  mates.map(mate => kinships.get(mate) else Fraction.zero())
+}
+
+// Returns how many animals' worth of the genes in `group` come from each member or ancestor, by all
+// lines of descent. An animal that's listed twice counts twice.
+fn Kinship.gene_shares(self, group: [Size]) -> Map<Size, Fraction> {
+  var shares = Map<Size, Fraction>()
+  for member in group { add_share(edit shares, member, Fraction.whole(1)) }
+  for animal in @pedigree.lineage(group).reversed() {
+    half = (shares.get(animal) else panic("a child comes before its parents")).half()
+    for parent in @pedigree.animals[animal].parents() { add_share(edit shares, parent, half) }
+  }
+
+  shares
+}
+
+fn add_share(edit shares: Map<Size, Fraction>, animal: Size, more: Fraction) {
+  edit share = shares.get_or_insert(animal, Fraction.zero())
+  share = share.plus(more)
+}
+
+// An animal's kinship with itself is a half, plus half of its inbreeding.
+fn Kinship.with_itself(self, animal: Size) -> Fraction {
+  inbreeding = @inbreeding.get(animal) else panic("it's a breeding animal or an ancestor of one")
+  inbreeding.plus(Fraction.whole(1)).half()
+}
+
+fn Kinship.variance_of(self, animal: Size) -> read Fraction {
+  @sampling_variance.get(animal) else panic("it's a breeding animal or an ancestor of one")
+}
+
+fn Kinship.variance_of_calf(self, known_parents: [Size]) -> Fraction {
+  var variance = Fraction.whole(1).half()
+  for parent in known_parents {
+    variance = variance.minus(@with_itself(parent).half().half())
+  }
+
+  variance
+}
