@@ -59,6 +59,32 @@ pub fn Kinship.with_each(self, animal: Size, mates: [Size]) -> List<Fraction> {
   mates.map(mate => kinships.get(mate) else Fraction.zero())
 }
 
+// `adds` is the part of a calf's inbreeding that's due to this ancestor.
+pub data SharedAncestor { animal: Size, adds: Fraction }
+
+// Splits a calf's inbreeding among the ancestors where a line back from the sire first meets one
+// from the dam, as Wright's path method does. The one that adds most comes first. The sire or the
+// dam may be one of them, but an ancestor that both only reach through a nearer one isn't.
+pub fn Kinship.shared_ancestors(self, sire: Size, dam: Size) -> List<SharedAncestor> {
+  (of_sire, of_dam) = (@gene_shares([sire]), @gene_shares([dam]))
+
+  // For each animal, the chance that both lines reach it, having met before.
+  var met_before = Map<Size, Fraction>(), found = List<SharedAncestor>()
+  for animal in @pedigree.lineage([sire]).reversed() {
+    (some(from_sire), some(from_dam)) = (of_sire.get(animal), of_dam.get(animal)) else continue
+    meet_first = from_sire.times(from_dam).minus(met_before.get(animal) else Fraction.zero())
+    if meet_first.is_zero() { continue }
+
+    found.push(SharedAncestor { animal, adds: meet_first.times(@with_itself(animal)) })
+    for older, share in @gene_shares([animal]) {
+      add_share(edit met_before, older, meet_first.times(share).times(share))
+    }
+  }
+
+  found.sort_with((a, b) => a.adds.is_more_than(b.adds))
+  found
+}
+
 // Returns how many animals' worth of the genes in `group` come from each member or ancestor, by all
 // lines of descent. An animal that's listed twice counts twice.
 fn Kinship.gene_shares(self, group: [Size]) -> Map<Size, Fraction> {

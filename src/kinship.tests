@@ -63,3 +63,70 @@ test "the order of the animals in the list makes no difference" (parents: [(u8, 
 
   expect calf_of(backwards, 0, 1) == calf_of(animals, 10, 11)
 }
+
+fn shares_for(animals: [Animal], sire: Size, dam: Size) -> List<(Size, Text)> {
+  Kinship.new(Pedigree.new(copy animals), [sire, dam])
+    .shared_ancestors(sire, dam)
+    .map(shared => (shared.animal, chance.exact_percent(shared.adds.to_chance())))
+}
+
+test "half siblings share their sire, and his own parents aren't blamed as well" {
+  expect shares_for(family([(0, 0), (0, 0), (1, 2), (3, 0), (3, 0)]), 3, 4) == [(2, "12.5")]
+}
+
+test "a sire is the shared ancestor when he's put to his daughter" {
+  expect shares_for(family([(0, 0), (1, 0)]), 0, 1) == [(0, "25")]
+}
+
+test "animals whose parents are unknown share nobody" {
+  expect shares_for(family([(0, 0), (0, 0)]), 0, 1).is_empty()
+}
+
+// Lists every line of descent back from the animal, of every length.
+fn lines_from(animals: [Animal], animal: Size) -> List<List<Size>> {
+  var lines: List<List<Size>> = [[animal]]
+  for parent in animals[animal].parents() {
+    for line in lines_from(animals, parent) { lines.push([animal] + line) }
+  }
+
+  lines
+}
+
+// Wright's path method, as it's done by hand. A pair of lines that have only their last animal A
+// in common adds (1/2)^n × (1 + A's inbreeding), where n counts the animals on them.
+fn by_paths(animals: [Animal], sire: Size, dam: Size) -> Map<Size, F64> {
+  var adds = Map<Size, F64>()
+  for up in lines_from(animals, sire) {
+    for down in lines_from(animals, dam) {
+      top = up[up.size - 1]
+      if down.last() != top or up.count(animal => down.has(animal)) > 1 { continue }
+      own = match (animals[top].sire, animals[top].dam) {
+        (some(father), some(mother)) => by_paths(animals, father, mother).values().sum()
+        else => 0.0
+      }
+
+      adds.get_or_insert(top, 0.0) += (1.0 + own) / F64(Int(2).pow(up.size + down.size - 1))
+    }
+  }
+
+  adds
+}
+
+test "the shared ancestors are those of the path method, and account for all of the inbreeding" (
+  parents: [(u8, u8); 10],
+) {
+  animals = family(parents)
+  found = Kinship.new(Pedigree.new(animals), [8, 9]).shared_ancestors(8, 9)
+  expected = by_paths(animals, 8, 9)
+  expect found.size == expected.size
+
+  var total = Fraction.zero()
+  for at, shared in found {
+    expect expected.get(shared.animal) is some(adds)
+      and F64(shared.adds.to_chance()) == (adds * 1e9).ceil()
+    expect at == 0 or not shared.adds.is_more_than(found[at - 1].adds)
+    total = total.plus(shared.adds)
+  }
+
+  expect total == calf_of(animals, 8, 9)
+}
