@@ -4,6 +4,7 @@
 // The number of lines of descent can double with each generation, so they're never listed. This
 // follows Colleau's method (2002): the kinship of a and b is the sum, over each animal j, of
 // (j's share of a's genes) × (j's share of b's genes) × (j's sampling variance).
+import ./chance { Chance }
 import ./fraction { Fraction }
 import ./pedigree { Animal, Pedigree }
 
@@ -83,6 +84,36 @@ pub fn Kinship.shared_ancestors(self, sire: Size, dam: Size) -> List<SharedAnces
 
   found.sort_with((a, b) => a.adds.is_more_than(b.adds))
   found
+}
+
+// The variety (gene diversity) of a group is the chance that two gene copies, each drawn from the
+// whole group, come from different ancestral copies. An empty group has none to measure.
+pub fn Kinship.variety(self, group: [Size]) -> Chance? {
+  variety_from(@total_kinship(group), group.size)
+}
+
+// Returns the variety of next season's calves, if each (sire, dam) has one.
+pub fn Kinship.variety_of_calves(self, matings: [(Size, Size)]) -> Chance? {
+  parents = matings.map(((sire, _)) => sire) + matings.map(((_, dam)) => dam)
+  var total = @total_kinship(parents).half().half()
+  for (sire, dam) in matings { total = total.plus(@variance_of_calf([sire, dam])) }
+  variety_from(total, matings.size)
+}
+
+fn variety_from(total_kinship: Fraction, group_size: Size) -> Chance? {
+  if group_size == 0 { return none }
+  pairs = group_size * group_size
+  Fraction.whole(pairs).minus(total_kinship).to_chance(pairs)
+}
+
+// Adds up the kinship of each member with each member, itself included.
+fn Kinship.total_kinship(self, group: [Size]) -> Fraction {
+  var total = Fraction.zero()
+  for animal, share in @gene_shares(group) {
+    total = total.plus(share.times(share).times(@variance_of(animal)))
+  }
+
+  total
 }
 
 // Returns how many animals' worth of the genes in `group` come from each member or ancestor, by all

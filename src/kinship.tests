@@ -1,4 +1,3 @@
-import ./chance { Chance }
 import ./families { drop_genes, family, sibling_line }
 
 fn calf_of(animals: [Animal], sire: Size, dam: Size) -> Fraction {
@@ -129,4 +128,29 @@ test "the shared ancestors are those of the path method, and account for all of 
   }
 
   expect total == calf_of(animals, 8, 9)
+}
+
+test "using one bull keeps less variety than using two" {
+  kinship = Kinship.new(Pedigree.new(family([(0, 0); 4])), [0, 1, 2, 3])
+  expect kinship.variety_of_calves([(0, 2), (1, 3)]) == 750_000_000
+  expect kinship.variety_of_calves([(0, 2), (0, 3)]) == 687_500_000
+  expect kinship.variety_of_calves([]) is none and kinship.variety([]) is none
+}
+
+type OneOfFive = Size where it < 5
+
+test "variety is the chance that two gene copies from the calves differ" (
+  parents: [(u8, u8); 5],
+  choices: [(OneOfFive, OneOfFive); 2],
+) {
+  matings = choices.map(((sire, dam)) => (Size(sire), Size(dam)))
+  with_calves = family(parents) + matings.map(((sire, dam)) => Animal { id: "calf", sire, dam })
+  expected = drop_genes(with_calves, 16, copies => {
+    pool = [copies[5][0], copies[5][1], copies[6][0], copies[6][1]]
+    pool.sum(first => pool.count(second => second != first))
+  })
+
+  before = Kinship.new(Pedigree.new(family(parents)), [0, 1, 2, 3, 4])
+  expect before.variety_of_calves(matings) == expected
+  expect Kinship.new(Pedigree.new(with_calves), [5, 6]).variety([5, 6]) == expected
 }
