@@ -1,0 +1,76 @@
+const heading = "id,sire,dam,role,capacity\n"
+const a_pair = "{heading}B,,,bull,2\nC,,,cow,\n"
+
+fn problem_with(text: [u8]) -> Text {
+  _ = Herd.read(text) catch e { return e.message }
+  "accepted"
+}
+
+test "a herd is read with its parents, roles and capacities" {
+  herd = Herd.read("id,name,sire,dam,role,capacity\nC,Clover,B,D,cow,\nB,,,,bull,12\nD,Dot,,,,\n")
+  expect herd.pedigree.animals == [
+    Animal { id: "C", name: "Clover", sire: 1, dam: 2 },
+    Animal { id: "B" },
+    Animal { id: "D", name: "Dot" },
+  ]
+  expect herd.cows == [0] and herd.bulls == [1] and herd.capacities == [12]
+  expect herd.unlisted.is_empty()
+}
+
+test "a spreadsheet's marks, spaces, capitals and extra columns make no difference" {
+  herd = Herd.read(
+    "\u{feff}Born;Role; ID ;Dam;Sire;Capacity\r\n2021;Bull;b1;;; 3\r\n;;;;;\r\n2023;COW;C;; B1 ;\r\n"
+  )
+  expect herd.pedigree.animals == [Animal { id: "b1" }, Animal { id: "C", sire: 0 }]
+  expect herd.cows == [1] and herd.capacities == [3]
+}
+
+test "a mark for a missing parent isn't taken for an animal" {
+  mark = each("", "0", "?", "-", ".", "NA", "n/a", "None", "UNK", "Unknown")
+  herd = Herd.read("{heading}B,{mark},{mark},bull,2\nC,{mark},{mark},cow,\n")
+  expect herd.pedigree.animals == [Animal { id: "B" }, Animal { id: "C" }]
+}
+
+test "a parent with no row still links its calves" {
+  herd = Herd.read("{heading}B,X,,bull,2\nC,x,,cow,\n")
+  expect herd.pedigree.animals.map(animal => animal.sire) == [2, 2, none] and herd.unlisted == [2]
+}
+
+test "an animal that's its own ancestor is rejected, even if it isn't breeding" {
+  expect problem_with("{a_pair}X,x,,,\n")
+    == "line 4: X is recorded as its own ancestor: X, a calf of X"
+  expect problem_with("{a_pair}X,,Y,,\nY,Z,,,\nZ,X,,,\n")
+    == "line 4: X is recorded as its own ancestor: X, a calf of Y, a calf of Z, a calf of X"
+}
+
+test "a slip in a row is reported with its line" {
+  (row, expected) = each(
+    ("c,,,,", "c is already on line 3"),
+    (",B,,,", "the id is missing"),
+    ("0,,,,", "0 means unknown, so it can't be an id"),
+    ("X,,,steer,", "the role has to be cow, bull or blank"),
+    ("X,,,bull,", "a bull's capacity has to be a whole number of cows"),
+    ("X,,,bull,-1", "a bull's capacity has to be a whole number of cows"),
+    ("X,,,bull,2.5", "a bull's capacity has to be a whole number of cows"),
+    ("X,,B,,", "the dam, B, is also recorded as a bull or a sire"),
+    ("X,Y,Y,,", "the dam, Y, is also recorded as a bull or a sire"),
+    ("X,\"B,,,", "a quote isn't closed"),
+  )
+  expect problem_with("{a_pair}{row}\n") == "line 4: {expected}"
+}
+
+test "a file that can't make a board is refused" {
+  expect problem_with("") == "the first row has no column called id"
+  expect problem_with("id,sire,role,capacity\n") == "the first row has no column called dam"
+  expect problem_with("{heading}B,,,bull,2\n") == "no animal has the role cow"
+  expect problem_with("{heading}C,,,cow,\n") == "no animal has the role bull"
+  expect problem_with("{a_pair}X,C,,,\n") == "line 3: C is both a cow and a sire"
+  expect problem_with([0xff]) == "it isn't UTF-8 text. Save it as CSV UTF-8"
+}
+
+type Cell = blank | a | b | c | cow | bull
+
+test "any rows are read or refused, with no panic" (rows: List<[Cell; 4]>, tail: Text) {
+  lines = rows.map(row => row.map(cell => if cell is :blank { "" } else { cell.name }).join(","))
+  _ = problem_with(a_pair + lines.map(line => "{line},1\n").join("") + tail)
+}
