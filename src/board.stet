@@ -1,0 +1,137 @@
+// Which cow is with which bull. Cows and bulls are each numbered from 0.
+import ./chance { Chance }
+
+// A bull's lane, or none for the lane where cows wait.
+pub type Lane = Size?
+
+pub type Board {
+  // The inbreeding of each possible calf, by cow and then by bull.
+  pub readonly calves: Frozen<List<List<Chance>>>,
+  pub readonly capacities: List<Size>,
+  // Each cow's lane.
+  pub readonly places: List<Lane>,
+  pub limit: Chance,
+}
+  claim @places.size == @calves.size
+  claim every row in @calves.value { row.size == @capacities.size }
+  // Every cow is waiting or with a bull that exists, and no bull has more than he can take.
+  claim fits(@places, @capacities)
+
+pub spec fn fits(places: [Lane], capacities: [Size]) -> Bool {
+  (every place in places {
+    if place is some(bull) { bull < capacities.size }
+  })
+    and every bull in 0..capacities.size {
+      places.count(place => place is some(with_bull) and with_bull == bull) <= capacities[bull]
+    }
+}
+
+// Every cow starts out waiting.
+pub fn Board.new(
+  take calves: List<List<Chance>>,
+  take capacities: List<Size>,
+  limit: Chance,
+) -> Board {
+  require calves.all(row => row.size == capacities.size)
+
+  places = List<Lane>.filled(calves.size, none)
+  Board { calves: Frozen.of(calves), capacities, places, limit }
+}
+
+// This is the only way to change where cows are. It returns none if they don't fit.
+pub fn Board.arranged(self, take places: List<Lane>) -> Board? {
+  claim (result is not none)
+    == ((old places).size == @places.size and fits(old places, @capacities))
+  claim if result is some(board) { board.places == old places and same_season(self, board) }
+
+  if places.size != @places.size { return none }
+  if places.any(place => place is some(bull) and bull >= @capacities.size) { return none }
+  for bull, capacity in @capacities {
+    if head_count(places, bull) > capacity { return none }
+  }
+
+  Board { ..self, places }
+}
+
+pub spec fn same_season(a: Board, b: Board) -> Bool {
+  a.calves.value == b.calves.value and a.capacities == b.capacities and a.limit == b.limit
+}
+
+fn head_count(places: [Lane], bull: Size) -> Size {
+  places.count(place => place is some(with_bull) and with_bull == bull)
+}
+
+pub fn Board.free_places(self, bull: Size) -> Size { @capacities[bull] - head_count(@places, bull) }
+
+// Returns none if the lane is full. The limit doesn't apply, since it only binds suggestions.
+pub fn Board.with_move(self, cow: Size, to: Lane) -> Board? {
+  require cow < @places.size
+  claim if result is some(board) {
+    every other in 0..@places.size {
+      board.places[other] == if other == cow { to } else { @places[other] }
+    }
+  }
+
+  var places = @places
+  places[cow] = to
+  @arranged(places)
+}
+
+// Puts each of the two cows in the other's lane, which works even if both lanes are full.
+pub fn Board.with_swap(self, first: Size, second: Size) -> Board {
+  require first < @places.size, second < @places.size
+
+  var places = @places
+  places.swap(first, second)
+  @arranged(places) else panic("a swap leaves each lane with as many cows")
+}
+
+pub fn Board.cows_in(self, lane: Lane) -> List<Size> {
+  var cows = List<Size>()
+  for cow, place in @places {
+    if place == lane { cows.push(cow) }
+  }
+
+  cows
+}
+
+// Returns the inbreeding of the cow's calf, or none if she's waiting.
+pub fn Board.calf_of(self, cow: Size) -> Chance? { @calves[cow][try @places[cow]] }
+
+pub fn Board.is_over_limit(self, cow: Size) -> Bool {
+  @calf_of(cow) is some(calf) and calf > @limit
+}
+
+pub fn Board.over_limit_count(self) -> Size {
+  var count = 0
+  for cow in 0..@places.size {
+    if @is_over_limit(cow) { count += 1 }
+  }
+
+  count
+}
+
+pub fn Board.placed_count(self) -> Size { @places.count(place => place is not none) }
+
+pub spec fn total_of(board: Board) -> Int {
+  range_list(0, board.places.size).sum(cow => {
+    if board.places[cow] is some(bull) { board.calves[cow][bull] } else { 0 }
+  })
+}
+
+// Adds up the inbreeding of the calves of all the cows that are placed.
+pub fn Board.total(self) -> Int {
+  claim result == total_of(self)
+
+  var total = 0
+  for cow in 0..@places.size {
+    if @calf_of(cow) is some(calf) { total += calf }
+  }
+
+  total
+}
+
+// Returns the average inbreeding of next season's calves, or none if no cow is placed.
+pub fn Board.average(self) -> Chance? {
+  if @placed_count() == 0 { none } else { @total().ceil_div(@placed_count()) }
+}

@@ -1,0 +1,31 @@
+// Three cows, and two bulls who take one cow each. The limit is 50.
+fn small_board(places: List<Lane>) -> Board {
+  Board.new([[0, 10], [50, 51], [90, 0]], [1, 1], 50).arranged(places) else panic("they fit")
+}
+
+test "a cow moves to a lane with room, and can always go back to wait" {
+  board = small_board([0, none, none])
+  expect board.with_move(1, 1)?.places == [0, 1, none]
+  expect board.with_move(0, none)?.places == [none, none, none]
+  expect board.with_move(0, 0)?.places == board.places
+}
+
+test "a full lane, or one that doesn't exist, takes no cow" {
+  expect small_board([0, none, none]).with_move(1, each(0, 2)) is none
+  expect Board.new([[0]], [0], 50).with_move(0, 0) is none
+}
+
+test "cows can swap between full lanes, or with one that's waiting" {
+  expect small_board([0, 1, none]).with_swap(0, 1).places == [1, 0, none]
+  expect small_board([0, 1, none]).with_swap(2, 1).places == [0, none, 1]
+}
+
+test "the average leaves out the cows that are waiting" {
+  expect small_board([none, none, none]).average() is none
+  expect small_board([1, 0, none]).average() == 30
+}
+
+test "a calf that's exactly at the limit isn't over it" {
+  expect small_board([none, 0, none]).over_limit_count() == 0
+  expect small_board([none, 1, 0]).over_limit_count() == 2
+}
