@@ -72,7 +72,8 @@ pub fn Kinship.shared_ancestors(self, sire: Size, dam: Size) -> List<SharedAnces
   // For each animal, the chance that both lines reach it, having met before.
   var met_before = Map<Size, Fraction>(), found = List<SharedAncestor>()
   for animal in @pedigree.lineage([sire]).reversed() {
-    (some(from_sire), some(from_dam)) = (of_sire.get(animal), of_dam.get(animal)) else continue
+    from_dam = of_dam.get(animal) else continue
+    from_sire = of_sire.get(animal) else panic("it's in the sire's lineage")
     meet_first = from_sire.times(from_dam).minus(met_before.get(animal) else Fraction.zero())
     if meet_first.is_zero() { continue }
 

@@ -1,0 +1,84 @@
+// Draws the lanes, side by side.
+import extra/term_ui as ui
+import extra/tui { Style }
+import ./app { App, lane_at }
+import ./board { Lane }
+import ./look
+
+const narrowest_lane = 20
+
+pub fn show(app: App) {
+  ui.with_size((columns, _) => {
+    (first, end) = page(app.column, app.column_count(), max(columns / narrowest_lane, 1))
+    ui.row(height: :fill, () => {
+      for column in first..end { show_lane(app, column) }
+    })
+
+    if end - first < app.column_count() {
+      ui.row(() => {
+        ui.label(if first > 0 { " ← {first} more" } else { "" }, style: look.muted, width: :fill)
+        if end < app.column_count() {
+          ui.label("{app.column_count() - end} more → ", style: look.muted)
+        }
+      })
+    }
+  })
+}
+
+// Returns the range of items to draw, in which the selected one is as near the middle as it can be.
+fn page(selected: Size, count: Size, room: Size) -> (Size, Size) {
+  first = (selected - room / 2).clamp(0, max(count - room, 0))
+  (first, min(first + room, count))
+}
+
+fn show_lane(app: App, column: Size) {
+  lane = lane_at(column)
+  cows = app.plan.board.cows_in(lane)
+  has_cursor = column == app.column
+  border = if has_cursor { look.accent } else { look.muted }
+  ui.panel(title(app, lane), width: :fill, height: :fill, border_style: border, () => {
+    ui.row(() => {
+      ui.label(head_count(app, lane, cows.size), style: look.muted, width: :fill)
+      if lane is some(bull) { show_preview(app, bull) }
+    })
+
+    ui.with_size((_, rows) => {
+      room = if cows.size > rows { max(rows - 1, 1) } else { rows }
+      (first, end) = page(if has_cursor { app.row } else { 0 }, cows.size, room)
+      for row in first..end { show_cow(app, cows[row], has_cursor and row == app.row) }
+      if end - first < cows.size {
+        ui.label("↑ {first}  ↓ {cows.size - end}", style: look.muted, align: :center)
+      }
+    })
+  })
+}
+
+fn title(app: App, lane: Lane) -> Text {
+  bull = lane else return "0 Waiting"
+  "{bull + 1} {app.plan.season.bull(bull).label()}"
+}
+
+fn head_count(app: App, lane: Lane, cows: Size) -> Text {
+  bull = lane else return cows.with_noun("cow", "cows")
+  capacity = app.plan.board.capacities[bull]
+  "{cows}/{capacity}" + if cows == capacity { " full" } else { "" }
+}
+
+// Shows what the selected cow's calf would be in this lane.
+fn show_preview(app: App, bull: Size) {
+  cow = app.cow_at_cursor() else return
+  (calf, limit) = (app.plan.board.calves[cow][bull], app.plan.board.limit)
+  ui.label("▸ {look.marked_percent(calf, limit)}", style: look.calf_style(calf, limit))
+}
+
+fn show_cow(app: App, cow: Size, has_cursor: Bool) {
+  (animal, board) = (app.plan.season.cow(cow), app.plan.board)
+  ui.row(style: Style { reverse: has_cursor }, () => {
+    ui.label(animal.label(), width: :fill)
+    ui.label(if animal.parents().size < 2 { "?" } else { " " }, style: look.muted)
+    if board.calf_of(cow) is some(calf) {
+      style = look.calf_style(calf, board.limit)
+      ui.label(look.marked_percent(calf, board.limit).pad_start(8), style: style)
+    }
+  })
+}
