@@ -1,12 +1,19 @@
 // The state of the interface, and what the keys do to it.
-import ./board { Lane }
+import ./board { Board, Lane }
+import ./chance
 import ./plan { Plan }
+
+// What the last key did, or why it did nothing.
+pub type Message = note(Text) | warning(Text)
 
 pub data App {
   plan: Plan,
   // The cursor. Column 0 is the waiting lane, and the bulls' lanes follow it.
   column: Size = 0,
   row: Size = 0,
+  // A cow that has been picked up stays in her lane until she's put down.
+  carried: Size? = none,
+  message: Message? = none,
 }
 
 pub fn lane_at(column: Size) -> Lane { Size.of(column - 1) }
@@ -17,8 +24,72 @@ pub fn App.lane(self) -> Lane { lane_at(@column) }
 
 pub fn App.cow_at_cursor(self) -> Size? { @plan.board.cows_in(@lane()).get(@row) }
 
+pub fn App.selected_cow(self) -> Size? { @carried else @cow_at_cursor() }
+
 // The cursor stops at the edges of the board, and at the last cow in a lane.
 pub fn App.move_cursor(edit self, columns: Int, rows: Int) {
   @column = (@column + columns).clamp(0, @column_count() - 1)
   @row = (@row + rows).clamp(0, max(@plan.board.cows_in(@lane()).size - 1, 0))
 }
+
+fn App.point_at(edit self, cow: Size) {
+  @column = if @plan.board.places[cow] is some(bull) { bull + 1 } else { 0 }
+  @row = @plan.board.cows_in(@lane()).find(cow) else panic("a cow is in her own lane")
+}
+
+pub fn App.pick_up_or_put_down(edit self) {
+  if @carried is none { @carried = @cow_at_cursor() } else { @send_to(@column) }
+}
+
+pub fn App.put_back(edit self) {
+  if @carried.take() is some(cow) { @point_at(cow) }
+}
+
+// The cursor follows a cow that's carried. Otherwise it stays, ready for the next cow.
+pub fn App.send_to(edit self, column: Size) {
+  cow = @selected_cow() else return
+  if column >= @column_count() { return @warn("There's no lane {column}.") }
+  board = @plan.board.with_move(cow, lane_at(column)) else {
+    bull = @plan.season.bull(column - 1).label()
+    return @warn("{bull} has no room. To swap, carry her to a cow of his and press x.")
+  }
+
+  @change_to(board)
+  @report_place_of(cow)
+  @put_back()
+}
+
+pub fn App.swap_with_cursor(edit self) {
+  (some(cow), some(other)) = (@carried, @cow_at_cursor())
+    else return @warn("To swap, pick up a cow with Space, select another and press x.")
+
+  @change_to(@plan.board.with_swap(cow, other))
+  @report_place_of(if @plan.board.is_over_limit(other) { other } else { cow })
+  @put_back()
+}
+
+pub fn App.undo(edit self) {
+  @put_back()
+  @message = :note(if @plan.undo() { "Undone." } else { "There's nothing to undo." })
+  @move_cursor(0, 0)
+}
+
+fn App.change_to(edit self, take board: Board) {
+  @plan.change_to(board)
+  @move_cursor(0, 0)
+}
+
+fn App.report_place_of(edit self, cow: Size) {
+  (season, board) = (@plan.season, @plan.board)
+  name = season.cow(cow).label()
+  bull = board.places[cow] else return @note("{name} is waiting.")
+  text = "{name} is with {season.bull(bull).label()}: {chance.percent(board.calves[cow][bull])}"
+  if board.is_over_limit(cow) {
+    @warn("{text}, which is over the limit.")
+  } else {
+    @note("{text}.")
+  }
+}
+
+fn App.note(edit self, text: Str) { @message = :note(text) }
+fn App.warn(edit self, text: Str) { @message = :warning(text) }

@@ -66,7 +66,7 @@ fn head_count(app: App, lane: Lane, cows: Size) -> Text {
 
 // Shows what the selected cow's calf would be in this lane.
 fn show_preview(app: App, bull: Size) {
-  cow = app.cow_at_cursor() else return
+  cow = app.selected_cow() else return
   (calf, limit) = (app.plan.board.calves[cow][bull], app.plan.board.limit)
   ui.label("▸ {look.marked_percent(calf, limit)}", style: look.calf_style(calf, limit))
 }
@@ -74,6 +74,7 @@ fn show_preview(app: App, bull: Size) {
 fn show_cow(app: App, cow: Size, has_cursor: Bool) {
   (animal, board) = (app.plan.season.cow(cow), app.plan.board)
   ui.row(style: Style { reverse: has_cursor }, () => {
+    if app.carried == cow { ui.label("» ", style: look.accent) }
     ui.label(animal.label(), width: :fill)
     ui.label(if animal.parents().size < 2 { "?" } else { " " }, style: look.muted)
     if board.calf_of(cow) is some(calf) {

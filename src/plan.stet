@@ -7,8 +7,26 @@ pub type Plan {
   pub readonly season: Frozen<Season>,
   pub readonly board: Board,
   pub readonly variety: Chance?,
+  earlier: List<Frozen<Board>> = [],
 }
 
 pub fn Plan.new(take season: Frozen<Season>, take board: Board) -> Plan {
   Plan { variety: season.variety(board), season, board }
+}
+
+pub fn Plan.change_to(edit self, take board: Board) {
+  if board.places == @board.places and board.limit == @board.limit { return }
+  @earlier.push(Frozen.of(@board))
+  @show(board)
+}
+
+// Returns false if there's nothing to undo.
+pub fn Plan.undo(edit self) -> Bool {
+  board = @earlier.pop() else return false
+  @show(board.value)
+  true
+}
+
+fn Plan.show(edit self, take board: Board) {
+  self = Plan { ..Plan.new(@season, board), earlier: replace(edit @earlier, []) }
 }

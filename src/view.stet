@@ -13,7 +13,7 @@ const page_rows = 10
 pub fn show(edit app: App) {
   show_summary(app.plan)
   lanes.show(app)
-  ui.label(" Arrows select  q quit", style: look.muted)
+  ui.column(padding: (1, 0), () => show_footer(app))
   handle_keys(edit app)
 }
 
@@ -37,7 +37,32 @@ fn show_summary(plan: Plan) {
   })
 }
 
+fn show_footer(app: App) {
+  match app.message {
+    some(:note(text)) => ui.text(text)
+    some(:warning(text)) => ui.text(text, style: look.alarm)
+    none if app.carried is some(cow) => {
+      ui.label("Carrying {app.plan.season.cow(cow).label()}.", style: look.accent)
+    }
+    none => ui.label("")
+  }
+
+  keys = if app.carried is none {
+    "Space pick up  0-9 send  u undo  q quit"
+  } else {
+    "←→ choose a lane  Space put down  x swap with the selected cow  Esc put back"
+  }
+
+  ui.label(keys, style: look.muted)
+}
+
 fn handle_keys(edit app: App) {
+  // A message lasts until the next key.
+  ui.intercept_keys(_ => {
+    app.message = none
+    false
+  })
+
   if ui.is_pressed(:left) { app.move_cursor(-1, 0) }
   if ui.is_pressed(:right) { app.move_cursor(1, 0) }
   if ui.is_pressed(:up) { app.move_cursor(0, -1) }
@@ -46,5 +71,14 @@ fn handle_keys(edit app: App) {
   if ui.is_pressed(:page_down) { app.move_cursor(0, page_rows) }
   if ui.is_pressed(:home) { app.move_cursor(0, -app.row) }
   if ui.is_pressed(:end) { app.move_cursor(0, app.plan.board.places.size) }
+
+  if ui.is_pressed(:char(' ')) { app.pick_up_or_put_down() }
+  if ui.is_pressed(:escape) { app.put_back() }
+  if ui.is_pressed(:char('x')) { app.swap_with_cursor() }
+  for column, digit in "0123456789".bytes {
+    if ui.is_pressed(:char(Char(digit))) { app.send_to(column) }
+  }
+
+  if ui.is_pressed(:char('u')) { app.undo() }
   if ui.is_pressed(:char('q')) { ui.quit() }
 }

@@ -6,6 +6,7 @@ const up = "\x1b[A"
 const down = "\x1b[B"
 const right = "\x1b[C"
 const left = "\x1b[D"
+const escape = "\x1b"
 const end = "\x1b[F"
 
 type Screen { app: App, session: ui.Session }
@@ -50,4 +51,49 @@ test "a board that's larger than the screen scrolls both ways" {
   expect screen.press(end).contains("↓ 0") and screen.selected() == "Cow50 ?"
   last_lanes = screen.press(right.repeat(20))
   expect last_lanes.contains("12 Bull12") and last_lanes.contains("← 9 more")
+}
+
+test "a digit sends the selected cow to that lane, and the figures follow" {
+  var screen = Screen()
+  text = screen.press("21")
+  expect screen.app.plan.board.places == [1, 0, none] and screen.selected() == "Cat ?"
+  expect text.contains("Placed 2 of 3") and text.contains("Bea is with Abe: 0.00%.")
+
+  // Each calf's kinship is 1/2 with itself and 1/8 with the other, so the mean is 5/16.
+  expect text.contains("average inbreeding 0.00% variety 68.75%")
+}
+
+test "a cow is carried to a lane, and Esc puts her back" {
+  var screen = Screen()
+  expect screen.press(" " + right + right).contains("Carrying Ann.")
+  _ = screen.press(escape)
+  expect screen.app.plan.board.placed_count() == 0 and screen.selected() == "Ann"
+  _ = screen.press(" " + right + right + " ")
+  expect screen.app.plan.board.places == [1, none, none] and screen.selected() == "Ann 0.00%"
+}
+
+test "a pair that's over the limit is allowed by hand, with a warning" {
+  var screen = Screen()
+  text = screen.press("1")
+  expect text.contains("Ann is with Abe: 25.00%, which is over the limit.")
+  expect text.contains("1 over!") and text.contains("│Ann 25.00%!│")
+  expect not screen.press(down).contains("which is over")
+}
+
+test "a full lane refuses a cow, but she can swap with one that's there" {
+  var screen = Screen()
+  expect screen.press("22").contains("Ben has no room.")
+  expect screen.press("7").contains("There's no lane 7.")
+  expect screen.press("x").contains("To swap, pick up a cow")
+  expect screen.app.plan.board.places == [1, none, none]
+  _ = screen.press(" " + right + right + "x")
+  expect screen.app.plan.board.places == [none, 1, none]
+}
+
+test "u undoes one change at a time" {
+  var screen = Screen()
+  _ = screen.press("210u")
+  expect screen.app.plan.board.places == [1, none, none]
+  expect screen.press("u").contains("variety –")
+  expect screen.press("u").contains("There's nothing to undo.")
 }
