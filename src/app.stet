@@ -2,9 +2,12 @@
 import ./board { Board, Lane }
 import ./chance
 import ./plan { Plan }
+import ./season { Pair }
 
 // What the last key did, or why it did nothing.
 pub type Message = note(Text) | warning(Text)
+
+pub type Dialog = pedigree
 
 pub data App {
   plan: Plan,
@@ -14,6 +17,9 @@ pub data App {
   // A cow that has been picked up stays in her lane until she's put down.
   carried: Size? = none,
   message: Message? = none,
+  dialog: Dialog? = none,
+  // The selected cow with the bull of the cursor's lane. It's kept because it's slow to trace.
+  pair: Frozen<Pair>? = none,
 }
 
 pub fn lane_at(column: Size) -> Lane { Size.of(column - 1) }
@@ -25,6 +31,17 @@ pub fn App.lane(self) -> Lane { lane_at(@column) }
 pub fn App.cow_at_cursor(self) -> Size? { @plan.board.cows_in(@lane()).get(@row) }
 
 pub fn App.selected_cow(self) -> Size? { @carried else @cow_at_cursor() }
+
+// Call this after anything that may have changed the selection.
+pub fn App.trace_pair(edit self) {
+  (some(cow), some(bull)) = (@selected_cow(), @lane()) else {
+    @pair = none
+    return
+  }
+
+  if @pair is some(pair) and pair.cow == cow and pair.bull == bull { return }
+  @pair = Frozen.of(@plan.season.pair(cow, bull))
+}
 
 // The cursor stops at the edges of the board, and at the last cow in a lane.
 pub fn App.move_cursor(edit self, columns: Int, rows: Int) {

@@ -43,3 +43,24 @@ pub fn Season.variety(self, board: Board) -> Chance? {
 
   @kinship.variety_of_calves(matings)
 }
+
+// A shared ancestor, with what it adds to the calf's inbreeding, and how many generations back it
+// is from each parent by the shortest line.
+pub data Link { ancestor: Size, adds: Chance, back_from_cow: Size, back_from_bull: Size }
+
+// The link that adds most comes first.
+pub data Pair { cow: Size, bull: Size, links: List<Link> }
+
+pub fn Season.pair(self, cow: Size, bull: Size) -> Pair {
+  (dam, sire) = (@herd.cows[cow], @herd.bulls[bull])
+  (from_cow, from_bull) =
+    (@herd.pedigree.generations_back(dam), @herd.pedigree.generations_back(sire))
+  links = @kinship.shared_ancestors(sire, dam).map(shared => Link {
+    ancestor: shared.animal,
+    adds: shared.adds.to_chance(),
+    back_from_cow: from_cow.get(shared.animal) else panic("it's her ancestor"),
+    back_from_bull: from_bull.get(shared.animal) else panic("it's his ancestor"),
+  })
+
+  Pair { cow, bull, links }
+}

@@ -4,6 +4,7 @@ import ./app { App }
 import ./chance
 import ./lanes
 import ./look
+import ./pairing
 import ./plan { Plan }
 
 // How many cows Page Up and Page Down pass.
@@ -13,8 +14,15 @@ const page_rows = 10
 pub fn show(edit app: App) {
   show_summary(app.plan)
   lanes.show(app)
+  pairing.show_panel(app)
   ui.column(padding: (1, 0), () => show_footer(app))
   handle_keys(edit app)
+  match app.dialog {
+    some(:pedigree) => pairing.show_dialog(edit app)
+    none => {}
+  }
+
+  app.trace_pair()
 }
 
 fn show_summary(plan: Plan) {
@@ -48,7 +56,7 @@ fn show_footer(app: App) {
   }
 
   keys = if app.carried is none {
-    "Space pick up  0-9 send  u undo  q quit"
+    "Space pick up  0-9 send  Enter pedigree  u undo  q quit"
   } else {
     "←→ choose a lane  Space put down  x swap with the selected cow  Esc put back"
   }
@@ -79,6 +87,7 @@ fn handle_keys(edit app: App) {
     if ui.is_pressed(:char(Char(digit))) { app.send_to(column) }
   }
 
+  if ui.is_pressed(:enter) and app.selected_cow() is not none { app.dialog = :pedigree }
   if ui.is_pressed(:char('u')) { app.undo() }
   if ui.is_pressed(:char('q')) { ui.quit() }
 }

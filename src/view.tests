@@ -97,3 +97,30 @@ test "u undoes one change at a time" {
   expect screen.press("u").contains("variety –")
   expect screen.press("u").contains("There's nothing to undo.")
 }
+
+test "the panel shows the parents, and the ancestors that the pair shares" {
+  var screen = Screen()
+  expect screen.press("").contains("Ann sire Abe")
+  with_her_sire = screen.press(" " + right)
+  expect with_her_sire.contains("Ann × Abe: calf inbreeding 25.00%, over the limit")
+  expect with_her_sire.contains("Abe 25.00% parent himself")
+  expect with_her_sire.contains("Abe sire unknown") and with_her_sire.contains("dam unknown")
+  expect screen.press(right).contains("They share no recorded ancestor.")
+}
+
+test "Enter charts both pedigrees, with the missing parents as unknown" {
+  var screen = Screen(size: (80, 40))
+  text = screen.press(down + " " + right + right + "\r")
+  expect text.contains("Max 12.50% parent parent") and text.contains("├ sire Max (9) ◆ shared")
+  expect text.contains("└ dam Dot (8)") and text.contains("└ dam unknown")
+  expect not screen.press(escape).contains("◆") and screen.app.carried == 1
+}
+
+test "ancestors that don't fit in the panel are listed by Enter" {
+  // The cow and the bull have the same four grandparents, and two of those are half siblings.
+  var file = "id,sire,dam,role,capacity\nB,P,Q,bull,1\nC,R,S,cow,\n"
+  file.add("P,G1,G2,,\nQ,G3,G4,,\nR,G1,G4,,\nS,G3,G2,,\nG1,Old,,,\nG3,Old,,,\n")
+  var screen = Screen(file)
+  expect screen.press(" " + right).contains("and 2 more")
+  expect screen.press("\r").contains("Old 1.56% 3 gens back 3 gens back")
+}
