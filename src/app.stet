@@ -1,13 +1,14 @@
 // The state of the interface, and what the keys do to it.
 import ./board { Board, Lane }
-import ./chance
+import ./chance { Chance }
+import ./look
 import ./plan { Plan }
 import ./season { Pair }
 
 // What the last key did, or why it did nothing.
 pub type Message = note(Text) | warning(Text)
 
-pub type Dialog = pedigree
+pub type Dialog = pedigree | exchanges | limit
 
 pub data App {
   plan: Plan,
@@ -18,6 +19,10 @@ pub data App {
   carried: Size? = none,
   message: Message? = none,
   dialog: Dialog? = none,
+  // These belong to the dialogs, and are set when each is opened.
+  chosen_exchange: Size = 0,
+  exchange_varieties: List<Chance?> = [],
+  typed_limit: Text = "",
   // The selected cow with the bull of the cursor's lane. It's kept because it's slow to trace.
   pair: Frozen<Pair>? = none,
 }
@@ -83,6 +88,32 @@ pub fn App.swap_with_cursor(edit self) {
   @change_to(@plan.board.with_swap(cow, other))
   @report_place_of(if @plan.board.is_over_limit(other) { other } else { cow })
   @put_back()
+}
+
+pub fn App.list_exchanges(edit self) {
+  if @plan.exchanges.is_empty() { return @note("There's no exchange to suggest.") }
+  @put_back()
+  @exchange_varieties = @plan.exchanges.map(after => @plan.season.variety(after))
+  (@dialog, @chosen_exchange) = (:exchanges, 0)
+}
+
+pub fn App.make_exchange(edit self) {
+  before = look.percent_or_dash(@plan.board.average())
+  @change_to(@plan.exchanges[@chosen_exchange])
+  @note("The average went from {before} to {look.percent_or_dash(@plan.board.average())}.")
+  @dialog = none
+}
+
+pub fn App.ask_for_limit(edit self) { (@dialog, @typed_limit) = (:limit, "") }
+
+// The dialog stays open if what was typed isn't a limit.
+pub fn App.set_typed_limit(edit self) {
+  var board = @plan.board
+  board.limit = chance.read_percent(@typed_limit)
+    else return @warn("The limit has to be a percentage from 0 to 100.")
+
+  @change_to(board)
+  @dialog = none
 }
 
 pub fn App.undo(edit self) {

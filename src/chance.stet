@@ -4,17 +4,19 @@ pub const certain = 1_000_000_000
 
 pub type Chance = Int where 0 <= it <= certain
 
-// One unit of this is a billionth.
-type Percent = Decimal(7)
+// As a percentage, one unit of this is a billionth.
+pub type SevenPlaces = Decimal(7)
+pub type Percent = SevenPlaces where 0 <= it <= 100
 
 // Reads a percentage such as "6.25" or "6.25%".
 pub fn read_percent(text: Str) -> Chance? {
-  Chance.of((try Percent.read(text.trim().trim_suffix("%").trim())).units)
+  number = try SevenPlaces.read(text.trim().trim_suffix("%").trim())
+  (try Percent.of(number)).units
 }
 
 // Returns the number that `read_percent` reads as this chance, with no % sign.
 pub fn exact_percent(chance: Chance) -> Text {
-  Percent.units(chance).text().without_trailing_zeros()
+  SevenPlaces.units(chance).text().without_trailing_zeros()
 }
 
 // Rounds to two decimal places, but never shows a real chance as 0.00%.

@@ -2,10 +2,11 @@
 import extra/tui { Style }
 import ./chance { Chance }
 
-pub const plain = Style {}
 pub const muted = Style { dim: true }
 pub const strong = Style { bold: true }
 pub const accent = Style { color: :cyan, bold: true }
+pub const caution = Style { color: :yellow }
+pub const good = Style { color: :green }
 pub const alarm = Style { color: :red, bold: true }
 
 // The last character is ! if the calf is over the limit, and a space if it isn't.
@@ -14,11 +15,7 @@ pub fn marked_percent(calf: Chance, limit: Chance) -> Text {
 }
 
 pub fn calf_style(calf: Chance, limit: Chance) -> Style {
-  if calf > limit {
-    alarm
-  } else {
-    Style { color: if calf == 0 { :green } else { :yellow } }
-  }
+  if calf > limit { alarm } else if calf == 0 { good } else { caution }
 }
 
 pub fn percent_or_dash(value: Chance?) -> Text { chance.percent(value else return "–") }

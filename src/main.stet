@@ -1,4 +1,4 @@
-// lanes HERD
+// lanes HERD [--limit PERCENT]
 //
 // A board for placing cows with bulls.
 import cli
@@ -8,6 +8,7 @@ import system
 import terminal
 import extra/term_ui as ui
 import ./app { App }
+import ./chance
 import ./herd { Herd }
 import ./plan { Plan }
 import ./season { Season }
@@ -15,9 +16,12 @@ import ./view
 
 // Places a herd's cows with its bulls. HERD is a CSV file with the columns id, name, sire, dam,
 // role (cow, bull or blank) and capacity.
-data Options { herd: cli.File }
+data Options {
+  herd: cli.File,
+  limit: chance.Percent?,  // the most inbreeding that a suggestion may give a calf (default 6.25)
+}
 
-Options is cli.Cli { herd as "HERD" }
+Options is cli.Cli { herd as "HERD", limit as "--limit PERCENT" }
 
 // 6.25% is the calf of first cousins.
 const usual_limit = 62_500_000
@@ -52,7 +56,7 @@ fn run_on_screen(edit app: App) -> ui.Ending {
 
 fn run(options: Options) -> ui.Ending {
   season = load_season(options.herd.path())
-  board = season.empty_board(usual_limit)
+  board = season.empty_board(options.limit?.units else usual_limit)
   var app = App { plan: Plan.new(Frozen.of(season), board) }
   run_on_screen(edit app)
 }

@@ -54,3 +54,15 @@ test "it says so if the herd file is missing" {
   _ = Fs.files.swap_remove("herd.csv")
   expect main() == 1 and Log.lines.any(line => line.contains("can't read the herd"))
 }
+
+test "--limit chooses the limit" {
+  run_as_written()
+  Env.arguments = ["herd.csv", "--limit", "3.125"]
+  Stdin.after(1s, "q")
+  expect main() == 0 and Stdout.out.contains("3.125%")
+}
+
+test "--limit has to be from 0 to 100" {
+  Env.arguments = ["herd.csv", "--limit", each("101", "-1", "low")]
+  expect main() == 2
+}

@@ -6,6 +6,7 @@ import ./lanes
 import ./look
 import ./pairing
 import ./plan { Plan }
+import ./suggestions
 
 // How many cows Page Up and Page Down pass.
 const page_rows = 10
@@ -19,6 +20,8 @@ pub fn show(edit app: App) {
   handle_keys(edit app)
   match app.dialog {
     some(:pedigree) => pairing.show_dialog(edit app)
+    some(:exchanges) => suggestions.show_dialog(edit app)
+    some(:limit) => show_limit_dialog(edit app)
     none => {}
   }
 
@@ -46,6 +49,7 @@ fn show_summary(plan: Plan) {
 }
 
 fn show_footer(app: App) {
+  suggestions.show_best(app.plan)
   match app.message {
     some(:note(text)) => ui.text(text)
     some(:warning(text)) => ui.text(text, style: look.alarm)
@@ -56,12 +60,24 @@ fn show_footer(app: App) {
   }
 
   keys = if app.carried is none {
-    "Space pick up  0-9 send  Enter pedigree  u undo  q quit"
+    "Space pick up  0-9 send  Enter pedigree  l limit  u undo  q quit"
   } else {
     "←→ choose a lane  Space put down  x swap with the selected cow  Esc put back"
   }
 
   ui.label(keys, style: look.muted)
+}
+
+fn show_limit_dialog(edit app: App) {
+  ui.dialog("limit", "Inbreeding limit, in percent", width: :fixed(56), () => {
+    ui.text(
+      "No suggestion will make a calf more inbred than this. First cousins give 6.25, and half siblings 12.5."
+    )
+    now = chance.exact_percent(app.plan.board.limit)
+    if ui.text_input("limit", edit app.typed_limit, placeholder: now) { app.set_typed_limit() }
+    ui.label("Enter set  Esc keep {now}%", style: look.muted)
+    if ui.is_pressed(:escape) { app.dialog = none }
+  })
 }
 
 fn handle_keys(edit app: App) {
@@ -88,6 +104,8 @@ fn handle_keys(edit app: App) {
   }
 
   if ui.is_pressed(:enter) and app.selected_cow() is not none { app.dialog = :pedigree }
+  if ui.is_pressed(:char('e')) { app.list_exchanges() }
+  if ui.is_pressed(:char('l')) { app.ask_for_limit() }
   if ui.is_pressed(:char('u')) { app.undo() }
   if ui.is_pressed(:char('q')) { ui.quit() }
 }

@@ -124,3 +124,35 @@ test "ancestors that don't fit in the panel are listed by Enter" {
   expect screen.press(" " + right).contains("and 2 more")
   expect screen.press("\r").contains("Old 1.56% 3 gens back 3 gens back")
 }
+
+test "e lists the exchanges with their effects, and Enter makes the chosen one" {
+  var screen = Screen()
+  expect screen.press("e").contains("There's no exchange to suggest.")
+  expect screen.press("12").contains("Suggested (e), for an average of 0.00%: Ann → Ben, Bea → Abe")
+  listed = screen.press("e")
+  expect listed.contains("Now: average 18.75%") and listed.contains("average 0.00%, variety 68.75%")
+  expect listed.contains("Ann: from Abe (25.00%) to Ben (0.00%)")
+  expect listed.contains("average 12.50%")
+
+  // The second on the list only moves Bea, to Abe's free place.
+  expect screen.press(down + "\r").contains("The average went from 18.75% to 12.50%.")
+  expect screen.app.plan.board.places == [0, 0, none]
+  expect screen.press("e\r").contains("No exchange within the limit lowers the average.")
+  expect screen.app.plan.board.places == [1, 0, none]
+}
+
+test "a new limit changes what's suggested, and can be undone" {
+  // C is the daughter of A, and the half sister of B.
+  var screen = Screen("id,sire,dam,role,capacity\nA,,,bull,1\nB,,D,bull,1\nC,A,D,cow,\n")
+  expect screen.press("1").contains("No exchange")
+  raised = screen.press("l12.5\r")
+  expect raised.contains("Limit 12.5%") and raised.contains("C → B")
+  expect screen.press("l12.4999\r").contains("No exchange")
+  expect screen.press("u").contains("Limit 12.5%")
+}
+
+test "a limit that isn't a percentage is refused" {
+  var screen = Screen()
+  expect screen.press("l{each("", "101", "-1", "q")}\r").contains("from 0 to 100")
+  expect screen.press(escape).contains("Limit 6.25%") and screen.app.dialog is none
+}
