@@ -1,6 +1,7 @@
 // The state of the interface, and what the keys do to it.
 import ./board { Board, Lane }
 import ./chance { Chance }
+import ./filling
 import ./look
 import ./plan { Plan }
 import ./season { Pair }
@@ -88,6 +89,22 @@ pub fn App.swap_with_cursor(edit self) {
   @change_to(@plan.board.with_swap(cow, other))
   @report_place_of(if @plan.board.is_over_limit(other) { other } else { cow })
   @put_back()
+}
+
+pub fn App.place_waiting_cows(edit self) {
+  @put_back()
+  before = @plan.board.placed_count()
+  @change_to(filling.fill(@plan.board))
+  placed = (@plan.board.placed_count() - before).with_noun("cow", "cows")
+  left = @plan.board.cows_in(none).size
+  if left == 0 { return @note("Placed {placed}, and none is waiting.") }
+  @warn("Placed {placed}. For the other {left}, no bull within the limit has room.")
+}
+
+pub fn App.clear_lanes(edit self) {
+  @put_back()
+  @change_to(@plan.board.cleared())
+  @note("Every cow is waiting.")
 }
 
 pub fn App.list_exchanges(edit self) {

@@ -86,6 +86,10 @@ pub fn Board.with_swap(self, first: Size, second: Size) -> Board {
   @arranged(places) else panic("a swap leaves each lane with as many cows")
 }
 
+pub fn Board.cleared(self) -> Board {
+  @arranged(List<Lane>.filled(@places.size, none)) else panic("there's always room to wait")
+}
+
 pub fn Board.cows_in(self, lane: Lane) -> List<Size> {
   var cows = List<Size>()
   for cow, place in @places {
@@ -134,4 +138,14 @@ pub fn Board.total(self) -> Int {
 // Returns the average inbreeding of next season's calves, or none if no cow is placed.
 pub fn Board.average(self) -> Chance? {
   if @placed_count() == 0 { none } else { @total().ceil_div(@placed_count()) }
+}
+
+// Every cow that has moved is now with a bull, and their calf is within the limit.
+pub spec fn keeps_limit(before: Board, after: Board) -> Bool {
+  same_season(before, after)
+    and after.places.size == before.places.size
+    and every cow in 0..before.places.size {
+      after.places[cow] == before.places[cow]
+        or after.places[cow] is some(bull) and before.calves[cow][bull] <= before.limit
+    }
 }

@@ -1,23 +1,13 @@
 // Finds ways to move cows among the bulls that lower the herd's average inbreeding. The search only
 // proposes moves, and `checked` decides whether they're fit to suggest.
 import graph { Network }
-import ./board { Board, same_season, total_of }
+import ./board { Board, keeps_limit, total_of }
 
 const most_listed = 9
 
 // An exchange has to save more than this much inbreeding (0.001%) for each cow that it moves. That
 // is far more than the board's rounding, so a saving is never an artifact of it.
 const worth_a_move = 10_000
-
-// Every cow that has moved is now with a bull, and their calf is within the limit.
-pub spec fn keeps_limit(before: Board, after: Board) -> Bool {
-  same_season(before, after)
-    and after.places.size == before.places.size
-    and every cow in 0..before.places.size {
-      after.places[cow] == before.places[cow]
-        or after.places[cow] is some(bull) and before.calves[cow][bull] <= before.limit
-    }
-}
 
 // The same cows are placed, so a lower total is a lower average.
 pub spec fn is_improvement(before: Board, after: Board) -> Bool {

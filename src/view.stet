@@ -60,7 +60,7 @@ fn show_footer(app: App) {
   }
 
   keys = if app.carried is none {
-    "Space pick up  0-9 send  Enter pedigree  l limit  u undo  q quit"
+    "Space pick up  0-9 send  Enter pedigree  f fill  l limit  u undo  q quit"
   } else {
     "←→ choose a lane  Space put down  x swap with the selected cow  Esc put back"
   }
@@ -104,6 +104,8 @@ fn handle_keys(edit app: App) {
   }
 
   if ui.is_pressed(:enter) and app.selected_cow() is not none { app.dialog = :pedigree }
+  if ui.is_pressed(:char('f')) { app.place_waiting_cows() }
+  if ui.is_pressed(:char('c')) { app.clear_lanes() }
   if ui.is_pressed(:char('e')) { app.list_exchanges() }
   if ui.is_pressed(:char('l')) { app.ask_for_limit() }
   if ui.is_pressed(:char('u')) { app.undo() }

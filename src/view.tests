@@ -156,3 +156,17 @@ test "a limit that isn't a percentage is refused" {
   expect screen.press("l{each("", "101", "-1", "q")}\r").contains("from 0 to 100")
   expect screen.press(escape).contains("Limit 6.25%") and screen.app.dialog is none
 }
+
+test "f places the waiting cows, and c sends them all back" {
+  var screen = Screen()
+  expect screen.press("f").contains("Placed 3 cows, and none is waiting.")
+  expect screen.app.plan.board.places == [1, 0, 0]
+  expect screen.press("c").contains("Placed 0 of 3")
+}
+
+test "f leaves a cow waiting sooner than take her calf over the limit" {
+  var screen = Screen()
+  expect screen.press(end + "2f")
+    .contains("Placed 1 cow. For the other 1, no bull within the limit")
+  expect screen.app.plan.board.places == [none, 0, 1]
+}

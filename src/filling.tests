@@ -1,0 +1,34 @@
+import ./boards { Sketch, allowed_placements, board_of, total_for }
+import ./exchanges
+
+test "a cow takes her second-best bull, if another cow can only go to her best" {
+  expect fill(board_of([[0, 6], [5, 7]], [1, 1], [none, none], 6)).places == [1, 0]
+}
+
+test "a cow with no bull within the limit is left waiting" {
+  expect fill(board_of([[7, 25], [0, 1]], [2, 2], [none, none], 6)).places == [none, 0]
+}
+
+test "cows that would do as well with any bull are spread among them" {
+  board = board_of(List<List<Int>>.filled(6, [0, 0, 0]), [1 << 50, 6, 6], [none; 6], 0)
+  expect [0, 1, 2].all(bull => fill(board).cows_in(bull).size == 2)
+}
+
+test "no allowed placement has more cows, or as many with less inbreeding" (sketch: Sketch) {
+  board = sketch.board()
+  filled = fill(board)
+  options = allowed_placements(board).filter(places => {
+    every cow, place in board.places { place is none or places[cow] == place }
+  })
+
+  expect options.has(filled.places)
+  for places in options {
+    placed = places.count(place => place is not none)
+    expect placed <= filled.placed_count()
+    if placed == filled.placed_count() { expect total_for(board, places) >= filled.total() }
+  }
+}
+
+test "filling a cleared board leaves no exchange to suggest" (sketch: Sketch) {
+  expect exchanges.suggest(fill(sketch.board().cleared())).is_empty()
+}
