@@ -22,7 +22,9 @@ pub fn rows(bytes: [u8], required: [Str]) -> List<Row> {
 }
 
 fn parse(text: Str, required: [Str]) -> List<Row> {
-  var reader = csv.named_reader(text, csv.guess_separator(text)), found = List<Row>()
+  // Only the headings decide the separator, since the cells may be full of other punctuation.
+  separator = csv.guess_separator(text.split('\n').first_where(line => not line.is_blank()) else "")
+  var reader = csv.named_reader(text, separator), found = List<Row>()
   reader.rename_columns(name => unicode.name_key(name))
   for column in required {
     if not reader.names.any(name => name == column) {

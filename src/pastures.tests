@@ -1,0 +1,92 @@
+import ./board { Lane }
+import ./boards { LaneNumber }
+import ./herd { Herd }
+import ./sample
+import ./sheet { BadFile }
+
+fn restored(rows: Str) -> Restored {
+  plan = sample.empty_plan()
+  restore("bull,cow,limit %\n{rows}", plan.season, plan.board)
+}
+
+test "the lists are grouped by bull, and mark a calf that's over the limit" {
+  plan = sample.empty_plan()
+  board = plan.board.arranged([1, none, 0]) else panic("they fit")
+  expect write(plan.season, board) == """
+    \u{feff}bull,bull name,cow,cow name,calf inbreeding %,over limit,limit %
+    1,Abe,5,Cat,0,,6.25
+    2,Ben,3,Ann,0,,6.25
+    ,,4,Bea,,,6.25
+
+    """
+  close = plan.board.arranged([none, 1, none]) else panic("she fits")
+  expect write(plan.season, close).contains("\n2,Ben,4,Bea,12.5,yes,6.25\n")
+}
+
+test "rows that no longer fit the herd are reported" {
+  found = restored("2,3,12.5\n2,4,\n7,5,12.5\n1,8,12.5\n")
+  expect found.board.places == [1, none, none] and found.board.limit == 125_000_000
+  expect found.notices == [
+    "4 is waiting, since 2 has no room for her.",
+    "5 is waiting, since 7 isn't one of this season's bulls.",
+    "8 is in the pasture lists, but isn't one of this season's cows.",
+  ]
+}
+
+test "lists that contradict themselves are refused" {
+  (rows, expected) = each(
+    ("1,3,5\n2,3,5\n", "line 3: 3 is listed twice"),
+    ("1,3,5\n2,4,6\n", "line 3: the limit isn't the same as on the rows above"),
+    ("1,3,500\n", "line 2: the limit has to be a percentage from 0 to 100"),
+    ("1,,5\n", "line 2: the cow is missing"),
+  )
+  expect restored(rows) fails BadFile { message: expected }
+}
+
+// Returns none if the herd file refuses these ids.
+fn season_with(ids: [Text; 6], name: Str) -> Season? {
+  var file = csv.Writer.for_programs(',')
+  file.write_row(["id", "name", "sire", "dam", "role", "capacity"])
+  for at, id in ids {
+    file.write_row([id, name, "", "", if at < 3 { "bull" } else { "cow" }, "3"])
+  }
+
+  Season.new(Herd.read(file.take_text())) catch _ { return none }
+}
+
+fn expect_round_trip(season: Season, places: List<Lane>, limit: Chance) {
+  board = season.empty_board(limit).arranged(places) else panic("each bull takes all three")
+  found = restore(write(season, board), season, season.empty_board(0))
+  expect found.board.places == places and found.board.limit == limit and found.notices.is_empty()
+}
+
+test "ids that a spreadsheet would change or run are read back" {
+  season =
+    season_with(["007", "=1+1", "'x", "3-4", "a;b,\"c\"", "'007"], "@Zoë") else panic("they differ")
+  expect_round_trip(season, [0, 1, 2], 0)
+}
+
+test "semicolons in the names aren't taken for the separator" {
+  season = season_with(["1", "2", "3", "4", "5", "6"], ";\n;a") else panic("the herd is valid")
+  expect_round_trip(season, [0, 1, none], 0)
+}
+
+test "any board is read back as it was saved" (
+  starts: [Text; 6],
+  name: Text,
+  lanes: [LaneNumber; 3],
+  limit: Chance,
+) {
+  season = season_with(
+    [
+      "{starts[0]}1",
+      "{starts[1]}2",
+      "{starts[2]}3",
+      "{starts[3]}4",
+      "{starts[4]}5",
+      "{starts[5]}6",
+    ],
+    name,
+  ) else panic("the ids differ")
+  expect_round_trip(season, lanes.map(lane => Size.of(lane - 1)), limit)
+}
