@@ -1,18 +1,24 @@
 // The state of the interface, and what the keys do to it.
+import io
 import ./board { Board, Lane }
 import ./chance { Chance }
 import ./filling
+import ./kept_file { ChangedElsewhere, KeptFile }
 import ./look
+import ./pastures
 import ./plan { Plan }
 import ./season { Pair }
 
 // What the last key did, or why it did nothing.
 pub type Message = note(Text) | warning(Text)
 
-pub type Dialog = pedigree | exchanges | limit
+pub type Dialog = pedigree | exchanges | limit | notices(List<Text>) | quit
 
 pub data App {
   plan: Plan,
+  file: KeptFile,
+  // The board as it was when it was opened or last saved.
+  saved: Board,
   // The cursor. Column 0 is the waiting lane, and the bulls' lanes follow it.
   column: Size = 0,
   row: Size = 0,
@@ -26,6 +32,11 @@ pub data App {
   typed_limit: Text = "",
   // The selected cow with the bull of the cursor's lane. It's kept because it's slow to trace.
   pair: Frozen<Pair>? = none,
+}
+
+pub fn App.new(take plan: Plan, take file: KeptFile, take notices: List<Text> = []) -> App {
+  dialog: Dialog? = if notices.is_empty() { none } else { :notices(notices) }
+  App { saved: plan.board, plan, file, dialog }
 }
 
 pub fn lane_at(column: Size) -> Lane { Size.of(column - 1) }
@@ -137,6 +148,27 @@ pub fn App.undo(edit self) {
   @put_back()
   @message = :note(if @plan.undo() { "Undone." } else { "There's nothing to undo." })
   @move_cursor(0, 0)
+}
+
+pub fn App.has_unsaved_changes(self) -> Bool { @plan.board.differs_from(@saved) }
+
+pub fn App.pasture_lists(self) -> Text { pastures.write(@plan.season, @plan.board) }
+
+// Returns whether the lists were saved.
+pub fn App.save(edit self, overrides: Bool = false) -> Bool {
+  @file.save(@pasture_lists(), overrides) catch e {
+    match e {
+      ChangedElsewhere(_) =>
+        @warn("Not saved: someone else has changed the file. Press S to replace their lists.")
+      io.Error(problem) => @warn("Not saved: {problem}")
+    }
+
+    return false
+  }
+
+  @saved = @plan.board
+  @note("Saved the pasture lists in {@file.name()}.")
+  true
 }
 
 fn App.change_to(edit self, take board: Board) {

@@ -90,6 +90,10 @@ pub fn Board.cleared(self) -> Board {
   @arranged(List<Lane>.filled(@places.size, none)) else panic("there's always room to wait")
 }
 
+pub fn Board.differs_from(self, other: Board) -> Bool {
+  @places != other.places or @limit != other.limit
+}
+
 pub fn Board.cows_in(self, lane: Lane) -> List<Size> {
   var cows = List<Size>()
   for cow, place in @places {

@@ -1,8 +1,9 @@
-// lanes HERD [--limit PERCENT]
+// lanes HERD [PASTURES] [--limit PERCENT]
 //
 // A board for placing cows with bulls.
 import cli
 import io
+import printf
 import screen_io { ScreenIo }
 import system
 import terminal
@@ -10,18 +11,24 @@ import extra/term_ui as ui
 import ./app { App }
 import ./chance
 import ./herd { Herd }
+import ./kept_file { KeptFile }
+import ./pastures
 import ./plan { Plan }
 import ./season { Season }
 import ./view
 
 // Places a herd's cows with its bulls. HERD is a CSV file with the columns id, name, sire, dam,
-// role (cow, bull or blank) and capacity.
+// role (cow, bull or blank) and capacity. The pasture lists are saved in PASTURES (default
+// pastures.csv), and the board starts from them if they're there.
 data Options {
   herd: cli.File,
-  limit: chance.Percent?,  // the most inbreeding that a suggestion may give a calf (default 6.25)
+  pastures: cli.File?,
+  limit: chance.Percent?,  // the most inbreeding that a suggestion may give a calf
 }
 
-Options is cli.Cli { herd as "HERD", limit as "--limit PERCENT" }
+Options is cli.Cli {
+  herd as "HERD", pastures as "PASTURES", limit as "--limit PERCENT"
+}
 
 // 6.25% is the calf of first cousins.
 const usual_limit = 62_500_000
@@ -54,11 +61,44 @@ fn run_on_screen(edit app: App) -> ui.Ending {
   ending
 }
 
-fn run(options: Options) -> ui.Ending {
+fn open_app(options: Options) -> App {
   season = load_season(options.herd.path())
-  board = season.empty_board(options.limit?.units else usual_limit)
-  var app = App { plan: Plan.new(Frozen.of(season), board) }
-  run_on_screen(edit app)
+  path: Path = if options.pastures is some(chosen) { chosen.path() } else { "pastures.csv" }
+  file = KeptFile.open(path) catch e {
+    fail Failure { message: "can't read the pasture lists: {e}" }
+  }
+
+  var board = season.empty_board(usual_limit), notices = List<Text>()
+  if file.contents is some(bytes) and not bytes.is_empty() {
+    // Stopping here keeps a later save from replacing a file that was named by mistake.
+    restored = pastures.restore(bytes.value, season, board) catch e {
+      fail Failure {
+        message: "{path} doesn't hold pasture lists: {system.unquoted_line(e.message)}",
+      }
+    }
+
+    (board, notices) = (restored.board, restored.notices)
+  }
+
+  if options.limit is some(limit) { board.limit = limit.units }
+  notices += season.notices()
+  App.new(Plan.new(Frozen.of(season), board), file, notices)
+}
+
+fn run(options: Options) -> ui.Ending {
+  var app = open_app(options)
+  ending = run_on_screen(edit app)
+
+  // The student hasn't said whether to keep these, so they're neither saved nor thrown away.
+  if ending is :interrupted and app.has_unsaved_changes() {
+    for line in app.pasture_lists().trim_prefix("\u{feff}").lines() {
+      Console.print(printf.replace_control_chars(line))
+    }
+
+    Log.line("lanes: the pasture lists weren't saved, so they're printed above")
+  }
+
+  ending
 }
 
 fn main() -> u8 {

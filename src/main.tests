@@ -66,3 +66,38 @@ test "--limit has to be from 0 to 100" {
   Env.arguments = ["herd.csv", "--limit", each("101", "-1", "low")]
   expect main() == 2
 }
+
+test "the board carries on from the saved lists, with their limit" {
+  run_as_written()
+  Stdin.after(1s, "2l10\rsq")
+  expect main() == 0
+  Stdin.after(1s, "1qy")
+  expect main() == 0
+  expect Fs.files["pastures.csv"].ends_with("1,Abe,4,Bea,0,,10\n2,Ben,3,Ann,0,,10\n,,5,Cat,,,10\n")
+}
+
+test "a file that doesn't hold pasture lists is left alone, even the herd's own" {
+  run_as_written()
+  Fs.files["notes.txt"] = copy "buy hay".bytes
+  Env.arguments = ["herd.csv", each("herd.csv", "notes.txt")]
+  Stdin.after(1s, "Sq")
+  expect main() == 1 and Log.lines.any(line => line.contains("doesn't hold pasture lists"))
+  expect Fs.files["herd.csv"] == sample.herd_file and Fs.files["notes.txt"] == "buy hay"
+}
+
+test "a parent with no row, and a saved row that no longer fits, are pointed out at the start" {
+  run_as_written()
+  Fs.files["herd.csv"] = copy sample.herd_file.replace("2,Ben,9", "2,Ben,99").bytes
+  Fs.files["pastures.csv"] = copy "bull,cow,limit %\n7,3,5\n".bytes
+  Stdin.after(1s, "\rq")
+  expect main() == 0
+  expect Stdout.out.contains("99 is named as a parent")
+    and Stdout.out.contains("3 is waiting, since")
+}
+
+test "lists that weren't saved are printed after Ctrl-C" {
+  run_as_written()
+  Stdin.after(1s, "2\x03")
+  expect main() == 130 and Stdout.out.contains("2,Ben,3,Ann,0,,6.25\n")
+  expect not Fs.files.has("pastures.csv")
+}

@@ -37,12 +37,12 @@ pub data Restored { board: Board, notices: List<Text> }
 
 // Puts the cows of an empty board where the file has them, and takes the limit from it. The herd
 // may have changed since it was saved, so a row that no longer fits is reported and passed over.
-pub fn restore(bytes: [u8], season: Season, take empty: Board) -> Restored {
+pub fn restore(bytes: [u8], season: Season, empty: Board) -> Restored {
   cows = numbers_by_id(season, season.herd.cows)
   bulls = numbers_by_id(season, season.herd.bulls)
-  var board = empty, notices = List<Text>(), listed = Set<Text>()
+  var places = empty.places, room = empty.capacities
+  var notices = List<Text>(), listed = Set<Text>()
   rows = sheet.rows(bytes, ["bull", "cow", "limit %"])
-  if limit_in(rows) is some(limit) { board.limit = limit }
   for row in rows {
     (cow_id, bull_id) = (id_in(row, "cow"), id_in(row, "bull"))
     if cow_id.is_empty() { fail row.problem("the cow is missing") }
@@ -58,12 +58,17 @@ pub fn restore(bytes: [u8], season: Season, take empty: Board) -> Restored {
       continue
     }
 
-    board = board.with_move(cow, bull) else {
+    if room[bull] == 0 {
       notices.push("{cow_id} is waiting, since {bull_id} has no room for her.")
       continue
     }
+
+    room[bull] -= 1
+    places[cow] = bull
   }
 
+  var board = empty.arranged(places) else panic("each cow was given a free place")
+  if limit_in(rows) is some(limit) { board.limit = limit }
   Restored { board, notices }
 }
 

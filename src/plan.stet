@@ -20,7 +20,7 @@ pub fn Plan.new(take season: Frozen<Season>, take board: Board) -> Plan {
 }
 
 pub fn Plan.change_to(edit self, take board: Board) {
-  if board.places == @board.places and board.limit == @board.limit { return }
+  if not board.differs_from(@board) { return }
   @earlier.push(Frozen.of(@board))
   @show(board)
 }

@@ -23,6 +23,13 @@ pub fn Season.animal(self, position: Size) -> read Animal { @herd.pedigree.anima
 pub fn Season.cow(self, cow: Size) -> read Animal { @animal(@herd.cows[cow]) }
 pub fn Season.bull(self, bull: Size) -> read Animal { @animal(@herd.bulls[bull]) }
 
+// A parent with no row may be a slip of the keyboard, which would hide a relationship.
+pub fn Season.notices(self) -> List<Text> {
+  @herd.unlisted.map(parent => {
+    "{@animal(parent).id} is named as a parent but has no row, so its own parents are unknown."
+  })
+}
+
 pub fn Season.empty_board(self, limit: Chance) -> Board {
   var calves = List.filled(@herd.cows.size, List<Chance>())
   for bull in @herd.bulls {

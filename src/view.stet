@@ -5,7 +5,6 @@ import ./chance
 import ./lanes
 import ./look
 import ./pairing
-import ./plan { Plan }
 import ./suggestions
 
 // How many cows Page Up and Page Down pass.
@@ -13,7 +12,7 @@ const page_rows = 10
 
 // This runs again after every key, so it only changes the state inside a handler.
 pub fn show(edit app: App) {
-  show_summary(app.plan)
+  show_summary(app)
   lanes.show(app)
   pairing.show_panel(app)
   ui.column(padding: (1, 0), () => show_footer(app))
@@ -22,14 +21,16 @@ pub fn show(edit app: App) {
     some(:pedigree) => pairing.show_dialog(edit app)
     some(:exchanges) => suggestions.show_dialog(edit app)
     some(:limit) => show_limit_dialog(edit app)
+    some(:notices(notices)) => if show_notices(notices) { app.dialog = none }
+    some(:quit) => show_quit_dialog(edit app)
     none => {}
   }
 
   app.trace_pair()
 }
 
-fn show_summary(plan: Plan) {
-  board = plan.board
+fn show_summary(app: App) {
+  (plan, board) = (app.plan, app.plan.board)
   ui.row(gap: 3, padding: (1, 0), () => {
     ui.label("Breeding Group Lanes", style: look.accent)
     ui.label("Placed {board.placed_count()} of {board.places.size}")
@@ -37,6 +38,9 @@ fn show_summary(plan: Plan) {
     if board.over_limit_count() > 0 {
       ui.label("{board.over_limit_count()} over!", style: look.alarm)
     }
+
+    ui.spacer()
+    if app.has_unsaved_changes() { ui.label("unsaved", style: look.caution) }
   })
 
   ui.row(gap: 1, padding: (1, 0), () => {
@@ -60,7 +64,7 @@ fn show_footer(app: App) {
   }
 
   keys = if app.carried is none {
-    "Space pick up  0-9 send  Enter pedigree  f fill  l limit  u undo  q quit"
+    "Space pick up  0-9 send  Enter pedigree  f fill  u undo  s save  q quit"
   } else {
     "←→ choose a lane  Space put down  x swap with the selected cow  Esc put back"
   }
@@ -76,6 +80,30 @@ fn show_limit_dialog(edit app: App) {
     now = chance.exact_percent(app.plan.board.limit)
     if ui.text_input("limit", edit app.typed_limit, placeholder: now) { app.set_typed_limit() }
     ui.label("Enter set  Esc keep {now}%", style: look.muted)
+    if ui.is_pressed(:escape) { app.dialog = none }
+  })
+}
+
+// Returns true when they're dismissed.
+fn show_notices(notices: [Text]) -> Bool {
+  var is_dismissed = false
+  ui.dialog("notices", "Please check", width: :percent(90), height: :percent(60), () => {
+    ui.scroll_list("notices", notices.size, at => ui.text(notices[at]))
+    ui.label("↑↓ scroll  Enter go on", style: look.muted)
+    if ui.is_pressed(:enter) or ui.is_pressed(:escape) { is_dismissed = true }
+  })
+
+  is_dismissed
+}
+
+fn show_quit_dialog(edit app: App) {
+  ui.dialog("quit", "Save the pasture lists first?", () => {
+    ui.label("y save and quit  n quit without saving  Esc stay")
+    if ui.is_pressed(:char('y')) {
+      if app.save() { ui.quit() } else { app.dialog = none }
+    }
+
+    if ui.is_pressed(:char('n')) { ui.quit() }
     if ui.is_pressed(:escape) { app.dialog = none }
   })
 }
@@ -109,5 +137,9 @@ fn handle_keys(edit app: App) {
   if ui.is_pressed(:char('e')) { app.list_exchanges() }
   if ui.is_pressed(:char('l')) { app.ask_for_limit() }
   if ui.is_pressed(:char('u')) { app.undo() }
-  if ui.is_pressed(:char('q')) { ui.quit() }
+  if ui.is_pressed(:char('s')) { _ = app.save() }
+  if ui.is_pressed(:char('S')) { _ = app.save(overrides: true) }
+  if ui.is_pressed(:char('q')) {
+    if app.has_unsaved_changes() { app.dialog = :quit } else { ui.quit() }
+  }
 }

@@ -1,6 +1,10 @@
 // A Session runs the view with no terminal.
+import system { FakeDisk }
 import extra/tui { Frame }
+import ./kept_file { KeptFile }
 import ./sample
+
+with Fs, Disk, FileInfo, FileControl = FakeDisk.new()
 
 const up = "\x1b[A"
 const down = "\x1b[B"
@@ -12,7 +16,8 @@ const end = "\x1b[F"
 type Screen { app: App, session: ui.Session }
 
 fn Screen.new(herd_file: Str = sample.herd_file, size: (Int, Int) = (80, 24)) -> Screen {
-  Screen { app: App { plan: sample.empty_plan(herd_file) }, session: ui.Session.new(size) }
+  app = App.new(sample.empty_plan(herd_file), KeptFile.open("lists.csv"))
+  Screen { app, session: ui.Session.new(size) }
 }
 
 fn Screen.frame(edit self) -> Frame {
@@ -169,4 +174,38 @@ test "f leaves a cow waiting sooner than take her calf over the limit" {
   expect screen.press(end + "2f")
     .contains("Placed 1 cow. For the other 1, no bull within the limit")
   expect screen.app.plan.board.places == [none, 0, 1]
+}
+
+test "s saves the lists, and then q needn't ask" {
+  var screen = Screen()
+  expect screen.press("2").contains("unsaved")
+  text = screen.press("s")
+  expect text.contains("Saved the pasture lists in lists.csv.") and not text.contains("unsaved")
+  expect Fs.files["lists.csv"].contains("2,Ben,3,Ann,0,,6.25")
+  _ = screen.press("q")
+  expect screen.session.has_quit()
+}
+
+test "q asks about unsaved changes" {
+  (answer, quits, saves) = each(("y", true, true), ("n", true, false), (escape, false, false))
+  var screen = Screen()
+  expect screen.press("2q").contains("Save the pasture lists first?")
+  _ = screen.press(answer)
+  expect screen.session.has_quit() == quits and Fs.files.has("lists.csv") == saves
+}
+
+test "a save that fails says why, and doesn't quit" {
+  var screen = Screen()
+  Fs.free_bytes = 0
+  text = screen.press("2qy")
+  expect text.contains("Not saved:") and text.contains("unsaved") and not screen.session.has_quit()
+}
+
+test "lists that someone else has saved are only replaced by S" {
+  var mine = Screen(), theirs = Screen()
+  _ = theirs.press("1s")
+  expect mine.press("2s").contains("someone else has changed the file")
+  expect Fs.files["lists.csv"].contains("1,Abe,3,Ann")
+  _ = mine.press("S")
+  expect Fs.files["lists.csv"].contains("2,Ben,3,Ann")
 }
