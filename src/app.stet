@@ -12,7 +12,7 @@ import ./season { Pair }
 // What the last key did, or why it did nothing.
 pub type Message = note(Text) | warning(Text)
 
-pub type Dialog = pedigree | exchanges | limit | notices(List<Text>) | quit
+pub type Dialog = pedigree | exchanges | limit | help | notices(List<Text>) | quit
 
 pub data App {
   plan: Plan,

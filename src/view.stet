@@ -2,6 +2,7 @@
 import extra/term_ui as ui
 import ./app { App }
 import ./chance
+import ./help
 import ./lanes
 import ./look
 import ./pairing
@@ -22,6 +23,7 @@ pub fn show(edit app: App) {
     some(:exchanges) => suggestions.show_dialog(edit app)
     some(:limit) => show_limit_dialog(edit app)
     some(:notices(notices)) => if show_notices(notices) { app.dialog = none }
+    some(:help) => if help.show() { app.dialog = none }
     some(:quit) => show_quit_dialog(edit app)
     none => {}
   }
@@ -64,7 +66,7 @@ fn show_footer(app: App) {
   }
 
   keys = if app.carried is none {
-    "Space pick up  0-9 send  Enter pedigree  f fill  u undo  s save  q quit"
+    "Space pick up  0-9 send  Enter pedigree  f fill  s save  ? help  q quit"
   } else {
     "←→ choose a lane  Space put down  x swap with the selected cow  Esc put back"
   }
@@ -137,6 +139,7 @@ fn handle_keys(edit app: App) {
   if ui.is_pressed(:char('e')) { app.list_exchanges() }
   if ui.is_pressed(:char('l')) { app.ask_for_limit() }
   if ui.is_pressed(:char('u')) { app.undo() }
+  if ui.is_pressed(:char('?')) { app.dialog = :help }
   if ui.is_pressed(:char('s')) { _ = app.save() }
   if ui.is_pressed(:char('S')) { _ = app.save(overrides: true) }
   if ui.is_pressed(:char('q')) {

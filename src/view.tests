@@ -209,3 +209,32 @@ test "lists that someone else has saved are only replaced by S" {
   _ = mine.press("S")
   expect Fs.files["lists.csv"].contains("2,Ben,3,Ann")
 }
+
+test "? shows the whole help on a small screen, and keys don't reach the board through it" {
+  var screen = Screen()
+  text = screen.press("?1f")
+  expect text.contains("Select a cow.") and text.contains("most of them.")
+  expect screen.press(escape).contains("Placed 0 of 3")
+}
+
+type Columns = Int where 0 <= it <= 100
+type Rows = Int where 0 <= it <= 30
+
+test "whatever keys are pressed, on a screen of any size, no cow is lost and no lane overfilled" (
+  choices: [u8; 25],
+  columns: Columns,
+  rows: Rows,
+) {
+  var screen = Screen(size: (columns, rows))
+  _ = screen.frame()
+  for choice in choices {
+    events = screen.session.active_events()
+    screen.session.send_event(events[choice % events.size])
+    _ = screen.frame()
+    board = screen.app.plan.board
+    (waiting, with_abe, with_ben) = (board.cows_in(none), board.cows_in(0), board.cows_in(1))
+    expect (waiting + with_abe + with_ben).sorted() == [0, 1, 2]
+    expect with_abe.size <= 2 and with_ben.size <= 1
+    expect screen.app.cow_at_cursor() is not none or board.cows_in(screen.app.lane()).is_empty()
+  }
+}
