@@ -11,11 +11,17 @@ import ./suggestions
 // How many cows Page Up and Page Down pass.
 const page_rows = 10
 
+// With fewer rows than this, the lanes need them all. Enter still shows the pair.
+const rows_for_pair_panel = 15
+
 // This runs again after every key, so it only changes the state inside a handler.
 pub fn show(edit app: App) {
   show_summary(app)
-  lanes.show(app)
-  pairing.show_panel(app)
+  ui.with_size((_, rows) => {
+    lanes.show(app)
+    if rows >= rows_for_pair_panel { pairing.show_panel(app) }
+  })
+
   ui.column(padding: (1, 0), () => show_footer(app))
   handle_keys(edit app)
   match app.dialog {
@@ -99,7 +105,7 @@ fn show_notices(notices: [Text]) -> Bool {
 }
 
 fn show_quit_dialog(edit app: App) {
-  ui.dialog("quit", "Save the pasture lists first?", () => {
+  ui.dialog("quit", "Save the pasture lists first?", width: :fixed(54), () => {
     ui.label("y save and quit  n quit without saving  Esc stay")
     if ui.is_pressed(:char('y')) {
       if app.save() { ui.quit() } else { app.dialog = none }

@@ -58,6 +58,12 @@ test "a board that's larger than the screen scrolls both ways" {
   expect last_lanes.contains("12 Bull12") and last_lanes.contains("← 9 more")
 }
 
+test "a short screen leaves out the pair's panel, to keep the cows in view" {
+  var screen = Screen(size: (50, 14))
+  text = screen.press("")
+  expect text.contains("│Cat ?│") and not text.contains("sire")
+}
+
 test "a digit sends the selected cow to that lane, and the figures follow" {
   var screen = Screen()
   text = screen.press("21")
@@ -189,7 +195,8 @@ test "s saves the lists, and then q needn't ask" {
 test "q asks about unsaved changes" {
   (answer, quits, saves) = each(("y", true, true), ("n", true, false), (escape, false, false))
   var screen = Screen()
-  expect screen.press("2q").contains("Save the pasture lists first?")
+  text = screen.press("2q")
+  expect text.contains("Save the pasture lists first?") and text.contains("Esc stay")
   _ = screen.press(answer)
   expect screen.session.has_quit() == quits and Fs.files.has("lists.csv") == saves
 }
