@@ -1,9 +1,9 @@
-// Types into the built program, PROGRAM, on a terminal of its own, and checks what it draws.
-//
-// Keep this to starting, a key or two and quitting. Test whole screens with a ui.Session.
+// Types into the built program, PROGRAM, on a terminal of its own, and checks what it draws and
+// saves. Whole screens are tested in src/view.tests.
 import exec
 import io
 import net
+import random
 import settings
 import tasks
 import extra/tui
@@ -13,12 +13,13 @@ const example_herd: [u8] = embed "../examples/herd.csv"
 // Plays the program's output on `screen`, which is a terminal emulator, until that shows `text`.
 fn wait_for(terminal: net.Conn, edit screen: tui.Pane, text: Str) {
   while not screen.frame(0).text().contains(text) {
-    output = tasks.limit_waits(10s, () => terminal.next()) catch _ { none }
+    output = tasks.limit_waits(60s, () => terminal.next()) catch _ { none }
     _ = screen.push(output else panic("it didn't show {text}, but {screen.frame(0).text()}"))
   }
 }
 
-fn main() {
+// Opens herd.csv. For each step, it types the keys and waits for the text. Then it quits.
+fn play(steps: [(Str, Str)]) {
   program = settings.program("PROGRAM") else panic("PROGRAM isn't set")
   options = exec.Start {
     input: :terminal,
@@ -28,14 +29,72 @@ fn main() {
     input_permit: exec.any_input(),
   }
 
-  io.save("herd.csv", example_herd)
   :started(child) = exec.start("{program} herd.csv", options) else panic("it didn't start")
   terminal = Exec.stream(child, :input) else panic("it has no terminal")
   var screen = tui.Pane.new(80, 24, 0)
-  wait_for(terminal, edit screen, "Placed 0 of 18")
+  for (keys, text) in steps {
+    terminal.add(keys.bytes)
+    wait_for(terminal, edit screen, text)
+  }
+
   terminal.add("q".bytes)
 
   // Read to the end, since it can't end while the terminal's buffer is full.
   while tasks.limit_waits(10s, () => terminal.next()) is not none {}
   if not exec.wait_for_end(child) is :exited(0) { panic("it didn't end cleanly") }
+}
+
+fn plan_the_example() {
+  io.save("herd.csv", example_herd)
+  play([
+    ("", "Placed 0 of 18"),
+    ("1", "Amber is with Atlas: 15.63%, which is over the limit."),
+    ("e", "Amber: from Atlas (15.63%) to Comet (0.00%)"),
+    ("\r", "The average went from 15.63% to 0.00%."),
+    ("f", "Placed 16 of 18"),
+    ("s", "Saved"),
+  ])
+  if not io.read_text("pastures.csv").contains("B23,Comet,C201,Amber,0,,6.25\n") {
+    panic("Amber isn't in Comet's list")
+  }
+
+  play([("", "Placed 16 of 18")])
+}
+
+// A closed herd of 15,750 animals in 30 generations, of which the last is breeding.
+fn large_herd() -> Text {
+  var file = "id,sire,dam,role,capacity\n", rng = random.new(1)
+  for generation in 1..=30 {
+    for number in 0..525 {
+      parents: Text = if generation == 1 {
+        ","
+      } else {
+        "{generation - 1}-{rng.below(25)},{generation - 1}-{25 + rng.below(500)}"
+      }
+
+      role = if generation < 30 { "," } else if number < 25 { "bull,20" } else { "cow," }
+      file.add("{generation}-{number},{parents},{role}\n")
+    }
+  }
+
+  file
+}
+
+fn plan_a_large_herd() {
+  io.save("herd.csv", large_herd())
+  io.remove("pastures.csv")
+  play([
+    ("", "Placed 0 of 500"),
+    ("l20\r", "Limit 20%"),
+    ("f", "Placed 500 of 500"),
+    ("\x1b[C", "Shared ancestor"),
+    ("", "No exchange"),
+    ("s", "Saved"),
+  ])
+  play([("", "Placed 500 of 500")])
+}
+
+fn main() {
+  plan_the_example()
+  plan_a_large_herd()
 }
