@@ -12,7 +12,7 @@ import ./season { Pair }
 // What the last key did, or why it did nothing.
 pub type Message = note(Text) | warning(Text)
 
-pub type Dialog = pedigree | exchanges | limit | help | notices(List<Text>) | quit
+pub type Dialog = pedigree | exchanges | limit | help | notices(List<Text>) | quit | conflict
 
 pub data App {
   plan: Plan,
@@ -154,12 +154,12 @@ pub fn App.has_unsaved_changes(self) -> Bool { @plan.board.differs_from(@saved) 
 
 pub fn App.pasture_lists(self) -> Text { pastures.write(@plan.season, @plan.board) }
 
-// Returns whether the lists were saved.
+// Closes any dialog, and returns whether the lists were saved.
 pub fn App.save(edit self, overrides: Bool = false) -> Bool {
+  @dialog = none
   @file.save(@pasture_lists(), overrides) catch e {
     match e {
-      ChangedElsewhere(_) =>
-        @warn("Not saved: someone else has changed the file. Press S to replace their lists.")
+      ChangedElsewhere(_) => @dialog = :conflict
       io.Error(problem) => @warn("Not saved: {problem}")
     }
 

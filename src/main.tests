@@ -80,7 +80,7 @@ test "a file that doesn't hold pasture lists is left alone, even the herd's own"
   run_as_written()
   Fs.files["notes.txt"] = copy "buy hay".bytes
   Env.arguments = ["herd.csv", each("herd.csv", "notes.txt")]
-  Stdin.after(1s, "Sq")
+  Stdin.after(1s, "srq")
   expect main() == 1 and Log.lines.any(line => line.contains("doesn't hold pasture lists"))
   expect Fs.files["herd.csv"] == sample.herd_file and Fs.files["notes.txt"] == "buy hay"
 }

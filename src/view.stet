@@ -31,6 +31,7 @@ pub fn show(edit app: App) {
     some(:notices(notices)) => if show_notices(notices) { app.dialog = none }
     some(:help) => if help.show() { app.dialog = none }
     some(:quit) => show_quit_dialog(edit app)
+    some(:conflict) => show_conflict_dialog(edit app)
     none => {}
   }
 
@@ -107,11 +108,17 @@ fn show_notices(notices: [Text]) -> Bool {
 fn show_quit_dialog(edit app: App) {
   ui.dialog("quit", "Save the pasture lists first?", width: :fixed(54), () => {
     ui.label("y save and quit  n quit without saving  Esc stay")
-    if ui.is_pressed(:char('y')) {
-      if app.save() { ui.quit() } else { app.dialog = none }
-    }
-
+    if ui.is_pressed(:char('y')) and app.save() { ui.quit() }
     if ui.is_pressed(:char('n')) { ui.quit() }
+    if ui.is_pressed(:escape) { app.dialog = none }
+  })
+}
+
+fn show_conflict_dialog(edit app: App) {
+  ui.dialog("conflict", "Not saved", width: :fixed(54), () => {
+    ui.text("Someone else has changed {app.file.name()} since you opened or saved it.")
+    ui.label("r replace their lists with yours  Esc keep theirs", style: look.muted)
+    if ui.is_pressed(:char('r')) { _ = app.save(overrides: true) }
     if ui.is_pressed(:escape) { app.dialog = none }
   })
 }
@@ -147,7 +154,6 @@ fn handle_keys(edit app: App) {
   if ui.is_pressed(:char('u')) { app.undo() }
   if ui.is_pressed(:char('?')) { app.dialog = :help }
   if ui.is_pressed(:char('s')) { _ = app.save() }
-  if ui.is_pressed(:char('S')) { _ = app.save(overrides: true) }
   if ui.is_pressed(:char('q')) {
     if app.has_unsaved_changes() { app.dialog = :quit } else { ui.quit() }
   }

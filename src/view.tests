@@ -208,12 +208,13 @@ test "a save that fails says why, and doesn't quit" {
   expect text.contains("Not saved:") and text.contains("unsaved") and not screen.session.has_quit()
 }
 
-test "lists that someone else has saved are only replaced by S" {
+test "lists that someone else has saved are only replaced after asking" {
   var mine = Screen(), theirs = Screen()
   _ = theirs.press("1s")
-  expect mine.press("2s").contains("someone else has changed the file")
+  expect mine.press(each("2s", "2qy")).contains("Someone else has changed lists.csv")
+  expect not mine.session.has_quit()
   expect Fs.files["lists.csv"].contains("1,Abe,3,Ann")
-  _ = mine.press("S")
+  _ = mine.press("r")
   expect Fs.files["lists.csv"].contains("2,Ben,3,Ann")
 }
 
