@@ -17,3 +17,33 @@
 5. No suggestion puts a cow with a bull over the chosen inbreeding limit.
 6. A suggested exchange lowers the herd's average, and never by leaving a cow without a bull.
 7. The saved pasture lists are what the board showed, and saving never destroys another file.
+
+## Other rules
+- Variety is measured against the pedigree's founders, and counts one calf for each placed cow. So
+  it's low while few cows are placed, and a swap never changes it. The figure beside it is the same
+  measure for all of this season's cows.
+- A calf that's exactly at the limit is within it. Figures are rounded up to a billionth before
+  they're compared, and to the nearest 0.01% on the screen, where only a true zero shows as 0.00%.
+- Shared ancestors are those of Wright's path method. One that the cow and the bull only share
+  through a nearer shared ancestor isn't listed.
+- An exchange has to save more than 0.001% of one calf's inbreeding for each cow that it moves.
+- The list has up to nine exchanges, from the best move and the best swap for each pair of lanes. A
+  longer chain is offered only when none of those helps.
+- A suggestion may leave alone a pair that's already over the limit. It stays marked, on the screen
+  and in the saved lists.
+- `f` breaks ties by spreading the cows among the bulls, but otherwise doesn't aim for variety.
+- Ids and headings ignore case and the spaces around them. Semicolons, tabs or bars may separate
+  the cells in place of commas.
+- A parent that's `0`, `?`, `-`, `.`, `NA`, `n/a`, `none`, `unk` or `unknown` is unknown, and none
+  of those can be an id.
+- A parent with no row of its own still links its calves. It's pointed out at the start, since it
+  may be a typing slip.
+- A herd file is refused if an id has two rows, if an animal is male in one place and female in
+  another, or if it has no cow or no bull.
+- The saved lists include the waiting cows and the limit. `--limit` overrides the saved one.
+- If the herd has changed since the lists were saved, a row that no longer fits is pointed out at
+  the start, and its cow waits if she's still breeding. The file only changes at the next save.
+- The program won't start if the pasture file holds anything but pasture lists. An empty one is fine.
+- Quitting asks about unsaved changes. After Ctrl-C or a signal, they're printed and not saved.
+- The exit code is 0 after a quit, 1 for a file or a terminal that can't be used, 2 for a wrong
+  command line and 130 after Ctrl-C.
