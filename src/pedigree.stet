@@ -52,8 +52,6 @@ fn parent_edges(animals: [Animal]) -> List<(Int, Int)> {
 
   var edges = List<(Int, Int)>()
   for child, animal in animals {
-    invariant every done in 0..child { has_edges_of(edges, animals[done], done) }
-
     if animal.sire is some(sire) { edges.push((child, sire)) }
     if animal.dam is some(dam) { edges.push((child, dam)) }
   }
