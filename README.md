@@ -48,8 +48,8 @@ It's a CSV file in UTF-8, with a row for each animal, in any order.
 - No animal is its own ancestor in a pedigree that's accepted. Turning the file's rows into that
   pedigree, and accepting every pedigree that has no loop, are only tested.
 - On every board, including the suggested ones, each cow is waiting or with one bull, and no bull
-  has more cows than his capacity. A placement that fits is never refused, and moving one cow moves
-  no other.
+  has more cows than his capacity. The board never refuses a move to a lane with room, and moving
+  one cow moves no other.
 - The exchanges on offer always belong to the present board and limit.
 
 **Checked on every suggestion,** by checks that are proved to be enough:

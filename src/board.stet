@@ -66,6 +66,12 @@ pub fn Board.free_places(self, bull: Size) -> Size { @capacities[bull] - head_co
 // Returns none if the lane is full. The limit doesn't apply, since it only binds suggestions.
 pub fn Board.with_move(self, cow: Size, to: Lane) -> Board? {
   require cow < @places.size
+  claim (result is not none) == match to {
+    none => true
+    some(bull) => bull < @capacities.size
+      and (@places[cow] == to or head_count(@places, bull) < @capacities[bull])
+  }
+
   claim if result is some(board) {
     every other in 0..@places.size {
       board.places[other] == if other == cow { to } else { @places[other] }

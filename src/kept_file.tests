@@ -36,6 +36,13 @@ test "of several students who save at once, at most one is told that it worked" 
   if saved.find(true) is some(winner) { expect io.read_text("lists") == names[winner] }
 }
 
+test "when nothing goes wrong, exactly one of those saves works" {
+  run_as_written()
+  opened = KeptFile.open("lists")
+  names: List<Text> = ["ann", "bo", "cy"]
+  expect tasks.map(names, name => saves(opened, name)).count(is_saved => is_saved) == 1
+}
+
 test "a power cut leaves the old lists or the new ones" {
   io.save("lists", "old")
   opened = KeptFile.open("lists")
