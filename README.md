@@ -13,7 +13,7 @@ they're there. The inbreeding limit is 6.25% until you choose another. The board
 terminal of 80 by 24 or more.
 
 To try it, press `1` a few times to send cows to Atlas, `e` to see what could be better, and `f` to
-place the rest. Maple and Rosie are too closely related to every bull for a limit of 6.25%.
+place the rest. At a limit of 6.25% there's no place for some of the cows, and at 12.5% they all fit.
 
 | Key | What it does |
 |-|-|
