@@ -51,6 +51,12 @@ pub fn App.selected_cow(self) -> Size? { @carried else @cow_at_cursor() }
 
 // Call this after anything that may have changed the selection.
 pub fn App.trace_pair(edit self) {
+  // The pair is never left over from another cow or another lane.
+  claim match (@selected_cow(), @lane()) {
+    (some(cow), some(bull)) => @pair is some(pair) and pair.cow == cow and pair.bull == bull
+    else => @pair is none
+  }
+
   (some(cow), some(bull)) = (@selected_cow(), @lane()) else {
     @pair = none
     return

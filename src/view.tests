@@ -119,6 +119,15 @@ test "the panel shows the parents, and the ancestors that the pair shares" {
   expect screen.press(right).contains("They share no recorded ancestor.")
 }
 
+test "the shared ancestors follow the cursor from cow to cow within a lane" {
+  var screen = Screen()
+  expect screen.press("11" + right).contains("to Ann to Abe")
+  with_bea = screen.press(down)
+  expect with_bea.contains("Bea × Abe") and with_bea.contains("They share no recorded ancestor.")
+  expect screen.press(up).contains("Abe 25.00% parent himself")
+  expect not screen.press(left).contains("Shared ancestor")
+}
+
 test "Enter charts both pedigrees, with the missing parents as unknown" {
   var screen = Screen(size: (80, 40))
   text = screen.press(down + " " + right + right + "\r")
@@ -150,6 +159,21 @@ test "e lists the exchanges with their effects, and Enter makes the chosen one" 
   expect screen.app.plan.board.places == [0, 0, none]
   expect screen.press("e\r").contains("No exchange within the limit lowers the average.")
   expect screen.app.plan.board.places == [1, 0, none]
+}
+
+test "each listed exchange shows the variety that the board has once it's made" {
+  // The second exchange leaves both cows with Abe. The kinship is then 5/8 for Ann's calf with
+  // itself, 1/2 for Bea's and 7/32 between them, so the mean is 25/64.
+  (keys, average, variety) = each(("", "0.00%", "68.75%"), (down, "12.50%", "60.94%"))
+  var screen = Screen()
+  expect screen.press("12e" + keys).contains("average {average}, variety {variety}")
+  expect screen.press("\r").contains("average inbreeding {average} variety {variety}")
+}
+
+test "the variety of the cows leaves out the bulls, and doesn't follow the board" {
+  // Each cow's kinship is 1/2 with herself and 1/8 with each half sister, so the mean is 1/4.
+  var screen = Screen()
+  expect screen.press(each("", "1", "f")).contains("(the cows have 75.00%)")
 }
 
 test "a new limit changes what's suggested, and can be undone" {
@@ -228,7 +252,7 @@ test "? shows the whole help on a small screen, and keys don't reach the board t
 type Columns = Int where 0 <= it <= 100
 type Rows = Int where 0 <= it <= 30
 
-test "whatever keys are pressed, on a screen of any size, no cow is lost and no lane overfilled" (
+test "whatever keys are pressed, on a screen of any size, no cow is lost and nothing is stale" (
   choices: [u8; 25],
   columns: Columns,
   rows: Rows,
@@ -244,5 +268,20 @@ test "whatever keys are pressed, on a screen of any size, no cow is lost and no 
     expect (waiting + with_abe + with_ben).sorted() == [0, 1, 2]
     expect with_abe.size <= 2 and with_ben.size <= 1
     expect screen.app.cow_at_cursor() is not none or board.cows_in(screen.app.lane()).is_empty()
+    expect_nothing_stale(screen.app)
+  }
+}
+
+// What the app keeps between keys has to be what it would work out now.
+fn expect_nothing_stale(app: App) {
+  (plan, season) = (app.plan, app.plan.season)
+  if (app.selected_cow(), app.lane()) is (some(cow), some(bull)) {
+    expect app.pair is some(pair) and pair.value == season.pair(cow, bull)
+  } else {
+    expect app.pair is none
+  }
+
+  if app.dialog is some(:exchanges) {
+    expect app.exchange_varieties == plan.exchanges.map(after => season.variety(after))
   }
 }
