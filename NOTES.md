@@ -31,7 +31,8 @@
   longer chain is offered only when none of those helps.
 - A suggestion may leave alone a pair that's already over the limit. It stays marked, on the screen
   and in the saved lists.
-- `f` breaks ties by spreading the cows among the bulls, but otherwise doesn't aim for variety.
+- `f` breaks ties by spreading the cows among the bulls, but otherwise doesn't aim for variety. For
+  that it gives up at most a billionth of inbreeding for each two cows that it keeps apart.
 - Ids and headings ignore case and the spaces around them. Semicolons, tabs or bars may separate
   the cells in place of commas.
 - A parent that's `0`, `?`, `-`, `.`, `NA`, `n/a`, `none`, `unk` or `unknown` is unknown, and none

@@ -1,4 +1,5 @@
 // Small boards for the tests, and a way to try every placement on them.
+import random
 import ./board { Board, Lane }
 import ./chance { Chance }
 
@@ -36,6 +37,37 @@ pub fn board_of(calves: [List<Int>], capacities: [Size], places: [Lane], limit: 
   Board.new(calves.map(row => row.map(n => Chance(n * percent))), copy capacities, limit * percent)
       .arranged(copy places)
     else panic("the cows fit")
+}
+
+// Five cows and five bulls, most of whom take one cow. The calves differ by steps of 0.0005%, or by
+// just a billionth, and some are over the limit. Long chains seldom come by chance, so on most
+// boards each of the first few cows does best with the next of the first few bulls.
+pub fn fine_board(seed: u64) -> Board {
+  var rng = random.new(seed)
+  ring = rng.below(6)
+  calves = List.filled_by(5, cow => List.filled_by(5, bull => {
+    steps = if ring < 2 {
+      rng.below(24)
+    } else if cow < ring and bull == (cow + 1) % ring {
+      rng.below(8)
+    } else if bull == cow {
+      8
+    } else {
+      8 + rng.below(16)
+    }
+
+    Chance(steps * 5_000 + rng.below(2))
+  }))
+
+  capacities = List.filled_by(5, _ => Size(if rng.below(8) == 0 { 2 } else { 1 }))
+  var board = Board.new(calves, capacities, 100_000)
+  for cow in 0..5 {
+    if rng.below(8) > 0 {
+      board = board.with_move(cow, cow) else panic("each bull takes a cow")
+    }
+  }
+
+  board
 }
 
 // Lists every placement that overfills no lane, and in which each cow that has moved is with a bull

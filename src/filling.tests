@@ -1,4 +1,6 @@
-import ./boards { Sketch, allowed_placements, board_of, total_for }
+import ./board { Lane }
+import ./boards { Sketch, allowed_placements, board_of, fine_board, total_for }
+import ./chance
 import ./exchanges
 
 test "a cow takes her second-best bull, if another cow can only go to her best" {
@@ -27,6 +29,32 @@ test "no allowed placement has more cows, or as many with less inbreeding" (sket
     expect placed <= filled.placed_count()
     if placed == filled.placed_count() { expect total_for(board, places) >= filled.total() }
   }
+}
+
+// Spreading the cows is worth a billionth for each two that share a bull.
+fn cost_with_crowding(board: Board, places: [Lane]) -> Int {
+  var cost = total_for(board, places)
+  for cow, place in places {
+    if place is not none { cost += places[..cow].count(earlier => earlier == place) }
+  }
+
+  cost
+}
+
+test "with fine differences, no placement has more cows, or as many at less cost" (seed: u64) {
+  board = fine_board(seed).cleared()
+  filled = fill(board)
+  least = cost_with_crowding(board, filled.places)
+  for places in allowed_placements(board) {
+    placed = places.count(place => place is not none)
+    expect placed <= filled.placed_count()
+    if placed == filled.placed_count() { expect cost_with_crowding(board, places) >= least }
+  }
+}
+
+test "calves that are only billionths apart count as tied" {
+  board = Board.new(List<List<chance.Chance>>.filled(4, [0, 2]), [4, 4], 2)
+  expect fill(board).cows_in(1).size == 1
 }
 
 test "filling a cleared board leaves no exchange to suggest" (sketch: Sketch) {
