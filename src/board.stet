@@ -33,6 +33,8 @@ pub fn Board.new(
   limit: Chance,
 ) -> Board {
   require calves.all(row => row.size == capacities.size)
+  claim result.calves.value == old calves and result.capacities == old capacities
+  claim result.limit == limit and every place in result.places { place is none }
 
   places = List<Lane>.filled(calves.size, none)
   Board { calves: Frozen.of(calves), capacities, places, limit }
@@ -78,6 +80,8 @@ pub fn Board.with_move(self, cow: Size, to: Lane) -> Board? {
     }
   }
 
+  claim if result is some(board) { same_season(self, board) }
+
   var places = @places
   places[cow] = to
   @arranged(places)
@@ -86,6 +90,12 @@ pub fn Board.with_move(self, cow: Size, to: Lane) -> Board? {
 // Puts each of the two cows in the other's lane, which works even if both lanes are full.
 pub fn Board.with_swap(self, first: Size, second: Size) -> Board {
   require first < @places.size, second < @places.size
+  claim never panics
+  claim same_season(self, result)
+  claim result.places[first] == @places[second] and result.places[second] == @places[first]
+  claim every other in 0..@places.size {
+    other == first or other == second or result.places[other] == @places[other]
+  }
 
   var places = @places
   places.swap(first, second)
@@ -93,6 +103,9 @@ pub fn Board.with_swap(self, first: Size, second: Size) -> Board {
 }
 
 pub fn Board.cleared(self) -> Board {
+  claim never panics
+  claim same_season(self, result) and every place in result.places { place is none }
+
   @arranged(List<Lane>.filled(@places.size, none)) else panic("there's always room to wait")
 }
 
@@ -101,6 +114,13 @@ pub fn Board.differs_from(self, other: Board) -> Bool {
 }
 
 pub fn Board.cows_in(self, lane: Lane) -> List<Size> {
+  claim every cow in result { cow < @places.size }
+
+  // A cow is listed once in her own lane, and in no other.
+  claim every cow in 0..@places.size {
+    result.count(listed => listed == cow) == if @places[cow] == lane { 1 } else { 0 }
+  }
+
   var cows = List<Size>()
   for cow, place in @places {
     if place == lane { cows.push(cow) }
@@ -112,11 +132,22 @@ pub fn Board.cows_in(self, lane: Lane) -> List<Size> {
 // Returns the inbreeding of the cow's calf, or none if she's waiting.
 pub fn Board.calf_of(self, cow: Size) -> Chance? { @calves[cow][try @places[cow]] }
 
+// A calf that's exactly at the limit is within it, and a waiting cow has no calf.
+pub spec fn is_over(board: Board, cow: Int) -> Bool {
+  0 <= cow < board.places.size
+    and board.places[cow] is some(bull)
+    and board.calves[cow][bull] > board.limit
+}
+
 pub fn Board.is_over_limit(self, cow: Size) -> Bool {
+  claim result == is_over(self, cow)
+
   @calf_of(cow) is some(calf) and calf > @limit
 }
 
 pub fn Board.over_limit_count(self) -> Size {
+  claim result == range_list(0, @places.size).count(cow => is_over(self, cow))
+
   var count = 0
   for cow in 0..@places.size {
     if @is_over_limit(cow) { count += 1 }
@@ -125,7 +156,13 @@ pub fn Board.over_limit_count(self) -> Size {
   count
 }
 
-pub fn Board.placed_count(self) -> Size { @places.count(place => place is not none) }
+pub spec fn placed_on(board: Board) -> Int { board.places.count(place => place is not none) }
+
+pub fn Board.placed_count(self) -> Size {
+  claim result == placed_on(self)
+
+  @places.count(place => place is not none)
+}
 
 pub spec fn total_of(board: Board) -> Int {
   range_list(0, board.places.size).sum(cow => {
@@ -147,6 +184,13 @@ pub fn Board.total(self) -> Int {
 
 // Returns the average inbreeding of next season's calves, or none if no cow is placed.
 pub fn Board.average(self) -> Chance? {
+  claim (result is none) == (placed_on(self) == 0)
+
+  // It's rounded up, by less than a billionth.
+  claim if result is some(average) {
+    (average - 1) * placed_on(self) < total_of(self) <= average * placed_on(self)
+  }
+
   if @placed_count() == 0 { none } else { @total().ceil_div(@placed_count()) }
 }
 

@@ -1,7 +1,7 @@
 // Finds ways to move cows among the bulls that lower the herd's average inbreeding. The search only
 // proposes moves, and `checked` decides whether they're fit to suggest.
 import graph { Network }
-import ./board { Board, keeps_limit, total_of }
+import ./board { Board, is_over, keeps_limit, placed_on, total_of }
 
 const most_listed = 9
 
@@ -16,6 +16,19 @@ pub spec fn is_improvement(before: Board, after: Board) -> Bool {
       (after.places[cow] is none) == (before.places[cow] is none)
     })
     and total_of(after) < total_of(before)
+}
+
+// What the students see of an exchange: as many calves, an average that's no higher, and no pair
+// that has gone over the limit.
+pub proof fn an_exchange_does_no_harm(before: Board, after: Board) {
+  require is_improvement(before, after)
+  claim placed_on(after) == placed_on(before)
+  claim if (before.average(), after.average()) is (some(was), some(now)) { now <= was }
+  claim every cow in 0..after.places.size {
+    if is_over(after, cow) {
+      is_over(before, cow) and after.places[cow] == before.places[cow]
+    }
+  }
 }
 
 // `cost` is what the move adds to the herd's total inbreeding, plus `worth_a_move`.

@@ -11,6 +11,8 @@ pub const alarm = Style { color: :red, bold: true }
 
 // The last character is ! if the calf is over the limit, and a space if it isn't.
 pub fn marked_percent(calf: Chance, limit: Chance) -> Text {
+  claim result.ends_with("!") == (calf > limit)
+
   chance.percent(calf) + if calf > limit { "!" } else { " " }
 }
 
