@@ -125,6 +125,10 @@ pub fn App.clear_lanes(edit self) {
 }
 
 pub fn App.list_exchanges(edit self) {
+  claim every at, after in @plan.exchanges {
+    at < @exchange_varieties.size and @exchange_varieties[at] == @plan.season.variety(after)
+  }
+
   if @plan.exchanges.is_empty() { return @note("There's no exchange to suggest.") }
   @put_back()
   @exchange_varieties = @plan.exchanges.map(after => @plan.season.variety(after))
