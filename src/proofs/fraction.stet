@@ -1,0 +1,117 @@
+// Lemmas about fractions.
+part of fraction
+
+proof fn powers_multiply(m: Int, n: Int) {
+  require m >= 0, n >= 0
+  claim power(2, m + n) == power(2, m) * power(2, n)
+
+  if n > 0 { powers_multiply(m, n - 1) }
+}
+
+proof fn one_more_two(number: Int, twos: Int) {
+  require number >= 0, twos >= 0
+  require number % power(2, twos) == 0, number / power(2, twos) % 2 == 0
+  claim number % power(2, twos + 1) == 0
+
+  prove number == number / power(2, twos) / 2 * power(2, twos + 1)
+}
+
+proof fn cancel_twos(number: Int, halvings: Int, twos: Int) {
+  require number >= 0, 0 <= twos <= halvings, number % power(2, twos) == 0
+  claim number / power(2, twos) * power(2, halvings) == number * power(2, halvings - twos)
+
+  powers_multiply(twos, halvings - twos)
+}
+
+// The numerator that the fraction has over 2^halvings.
+spec fn top_over(fraction: Fraction, halvings: Int) -> Int {
+  opaque
+  fraction.top() * power(2, halvings - fraction.halvings)
+}
+
+proof fn over_a_larger_bottom(fraction: Fraction, halvings: Int) {
+  require halvings >= fraction.halvings
+  claim fraction.equals(top_over(fraction, halvings), power(2, halvings))
+
+  powers_multiply(fraction.halvings, halvings - fraction.halvings)
+}
+
+proof fn adds_over(sum: Fraction, a: Fraction, b: Fraction, halvings: Int) {
+  require halvings >= a.halvings, halvings >= b.halvings
+  require sum.equals(top_over(a, halvings) + top_over(b, halvings), power(2, halvings))
+  claim sum.is_sum(a, b)
+
+  over_a_larger_bottom(a, halvings)
+  over_a_larger_bottom(b, halvings)
+  sum_in_parts(sum, a, b, top_over(a, halvings), top_over(b, halvings), power(2, halvings))
+}
+
+proof fn subtracts_over(left: Fraction, a: Fraction, b: Fraction, halvings: Int) {
+  require halvings >= a.halvings, halvings >= b.halvings
+  require left.equals(top_over(a, halvings) - top_over(b, halvings), power(2, halvings))
+  claim a.is_sum(left, b)
+
+  over_a_larger_bottom(a, halvings)
+  over_a_larger_bottom(b, halvings)
+  (x, y) = (top_over(a, halvings), top_over(b, halvings))
+  sum_in_parts(a, left, b, x - y, y, power(2, halvings))
+}
+
+proof fn quotient_rounds_up(top: Int, bottom: Int, quotient: Int, remainder: Int) {
+  require top >= 0, bottom > 0
+  require quotient == top * chance.certain / bottom, remainder == top * chance.certain % bottom
+  claim rounds_up_to(top, bottom, quotient + if remainder == 0 { 0 } else { 1 })
+
+  prove top * chance.certain == quotient * bottom + remainder
+}
+
+proof fn cancel(a: Int, b: Int, factor: Int) {
+  require factor > 0
+  claim (a * factor == b * factor) == (a == b) and (a * factor < b * factor) == (a < b)
+}
+
+proof fn equal_ratios(top: Int, bottom: Int, t1: Int, b1: Int, t2: Int, b2: Int) {
+  require b1 > 0, top * b1 == t1 * bottom, t1 * b2 == t2 * b1
+  claim top * b2 == t2 * bottom
+
+  prove top * b1 * b2 == t1 * bottom * b2
+  prove t1 * b2 * bottom == t2 * b1 * bottom
+
+  cancel(top * b2, t2 * bottom, b1)
+}
+
+proof fn either_ratio(fraction: Fraction, t1: Int, b1: Int, t2: Int, b2: Int) {
+  require b1 > 0, b2 > 0, t1 * b2 == t2 * b1
+  claim fraction.equals(t1, b1) == fraction.equals(t2, b2)
+
+  if fraction.equals(t1, b1) {
+    equal_ratios(fraction.top(), fraction.bottom(), t1, b1, t2, b2)
+  }
+
+  if fraction.equals(t2, b2) {
+    equal_ratios(fraction.top(), fraction.bottom(), t2, b2, t1, b1)
+  }
+}
+
+proof fn ratios_add(t1: Int, b1: Int, t2: Int, b2: Int, x: Int, y: Int, whole: Int) {
+  require t1 * whole == x * b1, t2 * whole == y * b2
+  claim (t1 * b2 + t2 * b1) * whole == (x + y) * (b1 * b2)
+
+  prove t1 * whole * b2 == x * b1 * b2
+  prove t2 * whole * b1 == y * b2 * b1
+}
+
+// This counts fractions in parts of one `whole`, so that a proof only has to add whole numbers.
+pub proof fn sum_in_parts(sum: Fraction, a: Fraction, b: Fraction, x: Int, y: Int, whole: Int) {
+  require whole > 0, a.equals(x, whole), b.equals(y, whole)
+  claim sum.is_sum(a, b) == sum.equals(x + y, whole)
+
+  ratios_add(a.top(), a.bottom(), b.top(), b.bottom(), x, y, whole)
+  either_ratio(
+    sum,
+    a.top() * b.bottom() + b.top() * a.bottom(),
+    a.bottom() * b.bottom(),
+    x + y,
+    whole,
+  )
+}
