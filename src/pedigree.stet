@@ -14,7 +14,8 @@ pub fn Animal.parents(self) -> List<Size> { [@sire, @dam].filter_map(parent => p
 // Each animal in `line` is a child of the next, and the last is a child of the first.
 pub data OwnAncestor { line: List<Size> }
 
-pub type Pedigree { pub readonly animals: List<Animal>, oldest_first: List<u32>, to_parents: Graph }
+pub type Pedigree { pub readonly animals: List<Animal>, oldest_first: List<u32> }
+  claim every animal in @animals { parents_are_below(animal, @animals.size) }
   // The animals can be put in an order in which each comes after its parents.
   claim every child in 0..@animals.size {
     every parent in 0..@animals.size {
@@ -23,6 +24,10 @@ pub type Pedigree { pub readonly animals: List<Animal>, oldest_first: List<u32>,
       }
     }
   }
+
+spec fn parents_are_below(animal: Animal, end: Int) -> Bool {
+  (if animal.sire is some(sire) { sire < end }) and (if animal.dam is some(dam) { dam < end })
+}
 
 spec fn rank(order: [u32], animal: Int) -> Int {
   order.find_where(node => node == animal) else order.size
@@ -44,7 +49,7 @@ pub fn Pedigree.new(take animals: List<Animal>) -> Pedigree {
     fail OwnAncestor { line: cycle.nodes.map(node => Size(node)) }
   }
 
-  Pedigree { animals, oldest_first, to_parents }
+  Pedigree { animals, oldest_first }
 }
 
 fn parent_edges(animals: [Animal]) -> List<(Int, Int)> {
@@ -85,10 +90,50 @@ proof fn rank_falls(pedigree: Pedigree, line: [Size], end: Int) {
   if end > 1 { rank_falls(pedigree, line, end - 1) }
 }
 
+// Each animal is listed once, and after its known parents.
+pub spec fn Pedigree.is_lineage(self, listed: [Size]) -> Bool {
+  every at, animal in listed {
+    animal < @animals.size
+      and not listed[..at].has(animal)
+      and (if @animals[animal].sire is some(sire) { listed[..at].has(sire) })
+      and (if @animals[animal].dam is some(dam) { listed[..at].has(dam) })
+  }
+}
+
 // Returns these animals and all of their ancestors, once each, with parents before their children.
+// The search is written out, since the claims of `Graph.postorder` don't give that order.
 pub fn Pedigree.lineage(self, animals: [Size]) -> List<Size> {
-  // allow(slow-guard): the check is one pass over `animals`, as the search itself is.
-  @to_parents.postorder(animals.map(animal => Int(animal))).map(node => Size(node))
+  claim @is_lineage(result)
+  claim every animal in animals { result.has(animal) }
+
+  var listed = List<Size>(), is_listed = List.filled(@animals.size, false), line = List<Size>()
+  for at, start in animals {
+    invariant @is_lineage(listed) and marks(is_listed, listed, @animals.size)
+    invariant every earlier in animals[..at] { listed.has(earlier) }
+
+    while not is_listed[start] {
+      invariant @is_lineage(listed) and marks(is_listed, listed, @animals.size)
+      invariant every earlier in animals[..at] { listed.has(earlier) }
+
+      // `line` leads back from `start`, and ends since nobody is their own ancestor.
+      animal = line.last() else start
+      if @animals[animal].sire is some(sire) and not is_listed[sire] {
+        line.push(sire)
+      } else if @animals[animal].dam is some(dam) and not is_listed[dam] {
+        line.push(dam)
+      } else {
+        if not is_listed[animal] { listed.push(animal) }
+        is_listed[animal] = true
+        _ = line.pop()
+      }
+    }
+  }
+
+  listed
+}
+
+spec fn marks(is_listed: [Bool], listed: [Size], size: Int) -> Bool {
+  is_listed.size == size and every animal in 0..size { is_listed[animal] == listed.has(animal) }
 }
 
 // Returns how many generations back each ancestor is by the shortest line. The animal itself is 0.

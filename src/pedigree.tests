@@ -1,3 +1,5 @@
+import ./families
+
 fn animal(sire: Size? = none, dam: Size? = none) -> Animal { Animal { id: "x", sire, dam } }
 
 test "an animal that's its own parent is rejected" {
@@ -35,4 +37,17 @@ test "a pedigree is rejected only if it has a loop" (parents: [(OneOfSix?, OneOf
   } else {
     expect Pedigree.new(animals).animals == animals
   }
+}
+
+test "a lineage has just these animals and their ancestors" (
+  parents: [(u8, u8); 6],
+  starts: List<OneOfSix>,
+) {
+  animals = families.family(parents)
+  expected: List<Size> = [0, 1, 2, 3, 4, 5]
+    .filter(n => {
+      starts.any(start => start == n or descends_from(animals, start, n, 6))
+    })
+    .map(n => Size(n))
+  expect Pedigree.new(animals).lineage(starts.map(n => Size(n))).sorted() == expected
 }
