@@ -16,6 +16,8 @@ pub data OwnAncestor { line: List<Size> }
 
 pub type Pedigree { pub readonly animals: List<Animal>, oldest_first: List<u32> }
   claim every animal in @animals { parents_are_below(animal, @animals.size) }
+  claim @oldest_first.size == @animals.size
+  claim every animal in 0..@animals.size { rank(@oldest_first, animal) < @animals.size }
   // The animals can be put in an order in which each comes after its parents.
   claim every child in 0..@animals.size {
     every parent in 0..@animals.size {
@@ -38,6 +40,43 @@ spec fn is_parent(animals: [Animal], parent: Int, child: Int) -> Bool {
     and 0 <= parent < animals.size
     and (animals[child].sire is some(sire) and sire == parent
       or animals[child].dam is some(dam) and dam == parent)
+}
+
+// In claims, this stands for a missing parent. It isn't an animal.
+pub const unknown = -1
+
+pub spec fn Pedigree.has(self, animal: Int) -> Bool { 0 <= animal < @animals.size }
+
+pub spec fn Pedigree.sire(self, animal: Int) -> Int {
+  if @has(animal) and @animals[animal].sire is some(sire) { sire } else { unknown }
+}
+
+pub spec fn Pedigree.dam(self, animal: Int) -> Int {
+  if @has(animal) and @animals[animal].dam is some(dam) { dam } else { unknown }
+}
+
+// Numbers the animals from 1, in an order in which they could have been born.
+pub spec fn Pedigree.birth(self, animal: Int) -> Int {
+  opaque
+
+  claim 0 <= result <= @animals.size and (result > 0) == @has(animal)
+
+  if @has(animal) { rank(@oldest_first, animal) + 1 } else { 0 }
+}
+
+pub proof fn parents_are_born_first(pedigree: Pedigree, animal: Int) {
+  require pedigree.has(animal)
+  claim pedigree.birth(pedigree.sire(animal)) < pedigree.birth(animal)
+  claim pedigree.birth(pedigree.dam(animal)) < pedigree.birth(animal)
+
+  prove is_parent(pedigree.animals, pedigree.sire(animal), animal)
+    or pedigree.sire(animal) == unknown
+  prove is_parent(pedigree.animals, pedigree.dam(animal), animal) or pedigree.dam(animal) == unknown
+}
+
+pub proof fn births_differ(pedigree: Pedigree, a: Int, b: Int) {
+  require pedigree.has(a), a != b
+  claim pedigree.birth(a) != pedigree.birth(b)
 }
 
 pub fn Pedigree.new(take animals: List<Animal>) -> Pedigree {
