@@ -4,9 +4,16 @@
 // The number of lines of descent can double with each generation, so they're never listed. This
 // follows Colleau's method (2002): the kinship of a and b is the sum, over each animal j, of
 // (j's share of a's genes) × (j's share of b's genes) × (j's sampling variance).
+part proofs/kinship
+
+import big { power }
 import ./chance { Chance }
-import ./fraction { Fraction }
-import ./pedigree { Animal, Pedigree }
+import ./fraction {
+  Fraction, adding_to_zero, either_ratio, half_in_parts, sum_in_parts, whole_in_parts,
+  zero_in_parts,
+}
+import ./heredity { all_ways, enough_tosses }
+import ./pedigree { Animal, Pedigree, parents_are_born_first }
 
 pub type Kinship {
   pub readonly pedigree: Pedigree,
@@ -120,19 +127,50 @@ fn Kinship.total_kinship(self, group: [Size]) -> Fraction {
 // Returns how many animals' worth of the genes in `group` come from each member or ancestor, by all
 // lines of descent. An animal that's listed twice counts twice.
 fn Kinship.gene_shares(self, group: [Size]) -> Map<Size, Fraction> {
-  var shares = Map<Size, Fraction>()
-  for member in group { add_share(edit shares, member, Fraction.whole(1)) }
-  for animal in @pedigree.lineage(group).reversed() {
+  claim are_gene_shares(@pedigree, group, result)
+
+  lineage = @pedigree.lineage(group)
+  var shares = members_of(group)
+  proof shares_at_the_start(@pedigree, group, shares)
+  for at, animal in reverse lineage {
+    invariant are_shares_through(@pedigree, lineage[at..], group, shares)
+
+    spec before = shares
     half = (shares.get(animal) else panic("a child comes before its parents")).half()
-    for parent in @pedigree.animals[animal].parents() { add_share(edit shares, parent, half) }
+    if @pedigree.animals[animal].sire is some(sire) { add_share(edit shares, sire, half) }
+    spec between = shares
+    if @pedigree.animals[animal].dam is some(dam) { add_share(edit shares, dam, half) }
+    proof shares_step(@pedigree, lineage, at, group, half, before, between, shares)
   }
 
+  proof shares_at_the_end(@pedigree, lineage, group, shares)
   shares
 }
 
+// Returns how many times each animal is in the group.
+fn members_of(group: [Size]) -> Map<Size, Fraction> {
+  claim are_counts(group, result)
+
+  var counts = Map<Size, Fraction>()
+  one = Fraction.whole(1)
+  for at, member in group {
+    invariant are_counts(group[..at], counts)
+
+    spec before = counts
+    add_share(edit counts, member, one)
+    proof counts_step(group, at, one, before, counts)
+  }
+
+  counts
+}
+
 fn add_share(edit shares: Map<Size, Fraction>, animal: Size, more: Fraction) {
+  claim is_added(old shares, shares, animal, more)
+
   edit share = shares.get_or_insert(animal, Fraction.zero())
+  spec before = share
   share = share.plus(more)
+  proof adding_to_zero(share, before, more)
 }
 
 // An animal's kinship with itself is a half, plus half of its inbreeding.

@@ -80,7 +80,7 @@ proof fn equal_ratios(top: Int, bottom: Int, t1: Int, b1: Int, t2: Int, b2: Int)
   cancel(top * b2, t2 * bottom, b1)
 }
 
-proof fn either_ratio(fraction: Fraction, t1: Int, b1: Int, t2: Int, b2: Int) {
+pub proof fn either_ratio(fraction: Fraction, t1: Int, b1: Int, t2: Int, b2: Int) {
   require b1 > 0, b2 > 0, t1 * b2 == t2 * b1
   claim fraction.equals(t1, b1) == fraction.equals(t2, b2)
 
@@ -114,4 +114,31 @@ pub proof fn sum_in_parts(sum: Fraction, a: Fraction, b: Fraction, x: Int, y: In
     x + y,
     whole,
   )
+}
+
+pub proof fn half_in_parts(half: Fraction, a: Fraction, x: Int, whole: Int) {
+  require whole > 0, a.equals(x, whole), half.is_half(a)
+  claim half.equals(x, 2 * whole)
+
+  either_ratio(half, a.top(), 2 * a.bottom(), x, 2 * whole)
+}
+
+pub proof fn zero_in_parts(fraction: Fraction, x: Int, whole: Int) {
+  require whole > 0
+  claim if fraction.top() == 0 { fraction.equals(x, whole) == (x == 0) }
+}
+
+pub proof fn whole_in_parts(fraction: Fraction, whole: Int) {
+  require fraction.top() == 1, fraction.bottom() == 1
+  claim fraction.equals(whole, whole)
+}
+
+pub proof fn adding_to_zero(sum: Fraction, a: Fraction, b: Fraction) {
+  require sum.is_sum(a, b)
+  claim if a.top() == 0 { sum.equals(b.top(), b.bottom()) }
+
+  if a.top() == 0 {
+    prove a.equals(0, b.bottom()) and b.equals(b.top(), b.bottom())
+    sum_in_parts(sum, a, b, 0, b.top(), b.bottom())
+  }
 }
