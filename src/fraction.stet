@@ -25,6 +25,12 @@ pub spec fn Fraction.is_sum(self, a: Fraction, b: Fraction) -> Bool {
   @equals(a.top() * b.bottom() + b.top() * a.bottom(), a.bottom() * b.bottom())
 }
 
+pub spec fn Fraction.is_difference(self, a: Fraction, b: Fraction) -> Bool {
+  opaque
+
+  @equals(a.top() * b.bottom() - b.top() * a.bottom(), a.bottom() * b.bottom())
+}
+
 pub spec fn Fraction.is_product(self, a: Fraction, b: Fraction) -> Bool {
   opaque
   @equals(a.top() * b.top(), a.bottom() * b.bottom())
@@ -89,7 +95,7 @@ pub fn Fraction.plus(self, other: Fraction) -> Fraction {
 
 // `other` must not be the larger.
 pub fn Fraction.minus(self, other: Fraction) -> Fraction {
-  claim @is_sum(result, other)
+  claim result.is_difference(self, other)
 
   halvings = max(@halvings, other.halvings)
   difference = @numerator_over(halvings).checked_sub(other.numerator_over(halvings))

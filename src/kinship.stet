@@ -4,16 +4,16 @@
 // The number of lines of descent can double with each generation, so they're never listed. This
 // follows Colleau's method (2002): the kinship of a and b is the sum, over each animal j, of
 // (j's share of a's genes) × (j's share of b's genes) × (j's sampling variance).
-part proofs/kinship
+part proofs/gene_shares, proofs/kinship
 
 import big { power }
 import ./chance { Chance }
 import ./fraction {
-  Fraction, adding_to_zero, either_ratio, half_in_parts, sum_in_parts, whole_in_parts,
-  zero_in_parts,
+  Fraction, adding_to_zero, difference_in_parts, product_in_parts, either_ratio, half_in_parts,
+  sum_in_parts, whole_in_parts, zero_in_parts,
 }
-import ./heredity { all_ways, enough_tosses }
-import ./pedigree { Animal, Pedigree, parents_are_born_first }
+import ./heredity { all_ways, enough_tosses, matching_ways, rules_of_kinship }
+import ./pedigree { Animal, Pedigree, births_differ, parents_are_born_first, unknown }
 
 pub type Kinship {
   pub readonly pedigree: Pedigree,
@@ -22,26 +22,47 @@ pub type Kinship {
   // The part of each animal's kinship with itself that its known parents don't account for.
   sampling_variance: Map<Size, Fraction>,
 }
+  claim every animal, figure in @inbreeding { is_inbreeding(figure, @pedigree, animal) }
+  claim every animal, figure in @sampling_variance {
+    is_variance(figure, @pedigree, @pedigree.sire(animal), @pedigree.dam(animal))
+  }
+
+// Whether the figure is exactly the kinship of a and b, by every line of descent.
+pub spec fn is_kinship(figure: Fraction, pedigree: Pedigree, a: Int, b: Int) -> Bool {
+  figure.equals(matching_ways(pedigree, a, b), all_ways(pedigree))
+}
 
 // The result can only be asked about `breeding` and their ancestors. Leaving out the others keeps
 // a whole breed's register quick to load.
 pub fn Kinship.new(take pedigree: Pedigree, breeding: [Size]) -> Kinship {
+  claim result.pedigree == old pedigree
+
   lineage = pedigree.lineage(breeding)
   var calves_by_sire = Map<Size, List<(Size, Size)>>(), inbreeding = Map<Size, Fraction>()
   for calf in lineage {
-    inbreeding[calf] = Fraction.zero()
+    invariant every sire, calves in calves_by_sire { are_calves_of(pedigree, sire, calves) }
+    invariant every animal, figure in inbreeding { is_inbreeding(figure, pedigree, animal) }
+
     if pedigree.animals[calf] is Animal { sire: some(sire), dam: some(dam), .. } {
       calves_by_sire.get_or_insert(sire, []).push((calf, dam))
+    } else {
+      inbreeding[calf] = Fraction.zero()
+      proof unknown_is_unrelated(
+        inbreeding[calf],
+        pedigree,
+        pedigree.sire(calf),
+        pedigree.dam(calf),
+      )
     }
   }
 
   // Parents come first, so an animal's inbreeding is settled, at its sire's turn, before its own.
   var kinship = Kinship { pedigree, inbreeding, sampling_variance: Map() }
   for animal in lineage {
-    variance = kinship.variance_of_calf(kinship.pedigree.animals[animal].parents())
-    kinship.sampling_variance[animal] = variance
+    Animal { sire, dam, .. } = kinship.pedigree.animals[animal]
+    kinship.sampling_variance[animal] = kinship.variance_of_calf(sire, dam)
     calves = calves_by_sire.get(animal) else continue
-    for at, value in kinship.with_each(animal, calves.map(((_, dam)) => dam)) {
+    for at, value in kinship.with_each(animal, calves.map(((_, mate)) => mate)) {
       kinship.inbreeding[calves[at].0] = value
     }
   }
@@ -51,20 +72,44 @@ pub fn Kinship.new(take pedigree: Pedigree, breeding: [Size]) -> Kinship {
 
 // Returns the kinship of `animal` with each of `mates`.
 pub fn Kinship.with_each(self, animal: Size, mates: [Size]) -> List<Fraction> {
+  claim result.size == mates.size
+  claim every at, mate in mates { is_kinship(result[at], @pedigree, animal, mate) }
+
   shares = @gene_shares([animal])
+  lineage = @pedigree.lineage(mates)
   var kinships = Map<Size, Fraction>()
-  for other in @pedigree.lineage(mates) {
-    var inherited = Fraction.zero()
-    for parent in @pedigree.animals[other].parents() {
-      if kinships.get(parent) is some(value) { inherited = inherited.plus(value) }
+  for at, other in lineage {
+    invariant are_kinships(@pedigree, animal, lineage[..at], kinships)
+
+    Animal { sire, dam, .. } = @pedigree.animals[other]
+    (with_sire, with_dam) = (figure_of(kinships, sire), figure_of(kinships, dam))
+    proof inherited_part(@pedigree, animal, lineage, at, kinships, with_sire, with_dam)
+    var total = with_sire.plus(with_dam).half()
+    if shares.get(other) is some(share) {
+      proof with_own_part(@pedigree, animal, other, shares, total, @variance_of(other))
+      total = total.plus(share.times(@variance_of(other)))
+    } else {
+      proof with_no_own_part(@pedigree, animal, other, shares, total)
     }
 
-    var total = inherited.half()
-    if shares.get(other) is some(share) { total = total.plus(share.times(@variance_of(other))) }
+    spec (before, settled) = (kinships, total)
     if not total.is_zero() { kinships[other] = total }
+    proof kinships_step(@pedigree, animal, lineage, at, settled, before, kinships)
   }
 
-  mates.map(mate => kinships.get(mate) else Fraction.zero())
+  found = mates.map(mate => figure_of(kinships, mate))
+  prove every at, mate in mates { is_kinship(found[at], @pedigree, animal, mate) } by {
+    entry_is_kinship(@pedigree, animal, lineage, kinships, mate, found[at])
+  }
+
+  found
+}
+
+// An animal that's unknown or has no entry has 0.
+fn figure_of(figures: Map<Size, Fraction>, animal: Size?) -> Fraction {
+  claim is_entry(result, figures, animal else unknown)
+
+  figures.get(animal else return Fraction.zero()) else Fraction.zero()
 }
 
 // `adds` is the part of a calf's inbreeding that's due to this ancestor.
@@ -104,7 +149,7 @@ pub fn Kinship.variety(self, group: [Size]) -> Chance? {
 pub fn Kinship.variety_of_calves(self, matings: [(Size, Size)]) -> Chance? {
   parents = matings.map(((sire, _)) => sire) + matings.map(((_, dam)) => dam)
   var total = @total_kinship(parents).half().half()
-  for (sire, dam) in matings { total = total.plus(@variance_of_calf([sire, dam])) }
+  for (sire, dam) in matings { total = total.plus(@variance_of_calf(sire, dam)) }
   variety_from(total, matings.size)
 }
 
@@ -175,7 +220,10 @@ fn add_share(edit shares: Map<Size, Fraction>, animal: Size, more: Fraction) {
 
 // An animal's kinship with itself is a half, plus half of its inbreeding.
 fn Kinship.with_itself(self, animal: Size) -> Fraction {
+  claim is_kinship(result, @pedigree, animal, animal)
+
   inbreeding = @inbreeding.get(animal) else panic("it's a breeding animal or an ancestor of one")
+  proof kinship_with_itself(@pedigree, animal, inbreeding)
   inbreeding.plus(Fraction.whole(1)).half()
 }
 
@@ -183,11 +231,20 @@ fn Kinship.variance_of(self, animal: Size) -> read Fraction {
   @sampling_variance.get(animal) else panic("it's a breeding animal or an ancestor of one")
 }
 
-fn Kinship.variance_of_calf(self, known_parents: [Size]) -> Fraction {
-  var variance = Fraction.whole(1).half()
-  for parent in known_parents {
-    variance = variance.minus(@with_itself(parent).half().half())
-  }
+fn Kinship.variance_of_calf(self, sire: Size?, dam: Size?) -> Fraction {
+  claim is_variance(result, @pedigree, sire else unknown, dam else unknown)
 
-  variance
+  (by_sire, by_dam) = (@accounted_for(sire), @accounted_for(dam))
+  proof variance_in_parts(@pedigree, sire else unknown, dam else unknown, by_sire, by_dam)
+  Fraction.whole(1).half().minus(by_sire).minus(by_dam)
+}
+
+// A known parent accounts for a quarter of its own kinship with itself.
+fn Kinship.accounted_for(self, parent: Size?) -> Fraction {
+  claim is_quarter(result, @pedigree, parent else unknown)
+
+  known = parent else return Fraction.zero()
+  itself = @with_itself(known)
+  proof quarter_in_parts(@pedigree, known, itself)
+  itself.half().half()
 }

@@ -49,12 +49,12 @@ proof fn adds_over(sum: Fraction, a: Fraction, b: Fraction, halvings: Int) {
 proof fn subtracts_over(left: Fraction, a: Fraction, b: Fraction, halvings: Int) {
   require halvings >= a.halvings, halvings >= b.halvings
   require left.equals(top_over(a, halvings) - top_over(b, halvings), power(2, halvings))
-  claim a.is_sum(left, b)
+  claim left.is_difference(a, b)
 
   over_a_larger_bottom(a, halvings)
   over_a_larger_bottom(b, halvings)
   (x, y) = (top_over(a, halvings), top_over(b, halvings))
-  sum_in_parts(a, left, b, x - y, y, power(2, halvings))
+  difference_in_parts(left, a, b, x, y, power(2, halvings))
 }
 
 proof fn quotient_rounds_up(top: Int, bottom: Int, quotient: Int, remainder: Int) {
@@ -141,4 +141,43 @@ pub proof fn adding_to_zero(sum: Fraction, a: Fraction, b: Fraction) {
     prove a.equals(0, b.bottom()) and b.equals(b.top(), b.bottom())
     sum_in_parts(sum, a, b, 0, b.top(), b.bottom())
   }
+}
+
+pub proof fn product_in_parts(
+  product: Fraction,
+  a: Fraction,
+  b: Fraction,
+  x: Int,
+  x_whole: Int,
+  y: Int,
+  y_whole: Int,
+) {
+  require x_whole > 0, y_whole > 0, a.equals(x, x_whole), b.equals(y, y_whole)
+  require product.is_product(a, b)
+  claim product.equals(x * y, x_whole * y_whole)
+
+  prove (a.top() * x_whole) * (b.top() * y_whole) == (x * a.bottom()) * (y * b.bottom())
+
+  either_ratio(product, a.top() * b.top(), a.bottom() * b.bottom(), x * y, x_whole * y_whole)
+}
+
+pub proof fn difference_in_parts(
+  left: Fraction,
+  a: Fraction,
+  b: Fraction,
+  x: Int,
+  y: Int,
+  whole: Int,
+) {
+  require whole > 0, a.equals(x, whole), b.equals(y, whole)
+  claim left.is_difference(a, b) == left.equals(x - y, whole)
+
+  ratios_add(a.top(), a.bottom(), -b.top(), b.bottom(), x, -y, whole)
+  either_ratio(
+    left,
+    a.top() * b.bottom() - b.top() * a.bottom(),
+    a.bottom() * b.bottom(),
+    x - y,
+    whole,
+  )
 }

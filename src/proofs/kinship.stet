@@ -1,343 +1,320 @@
 // Why Colleau's method gives the kinship that heredity.stet defines.
 part of kinship
 
-// Whether the animal's entry is top / bottom. An animal with no entry has 0.
-spec fn has_figure(figures: Map<Size, Fraction>, animal: Int, top: Int, bottom: Int) -> Bool {
-  if Size.of(animal) is some(key) and figures.get(key) is some(figure) {
-    figure.equals(top, bottom)
-  } else {
-    top == 0
+spec fn is_inbreeding(figure: Fraction, pedigree: Pedigree, animal: Int) -> Bool {
+  pedigree.has(animal) and is_kinship(figure, pedigree, pedigree.sire(animal), pedigree.dam(animal))
+}
+
+spec fn are_calves_of(pedigree: Pedigree, sire: Size, calves: [(Size, Size)]) -> Bool {
+  every (calf, dam) in calves { pedigree.sire(calf) == sire and pedigree.dam(calf) == dam }
+}
+
+proof fn unknown_is_unrelated(zero: Fraction, pedigree: Pedigree, sire: Int, dam: Int) {
+  require zero.top() == 0, sire == unknown or dam == unknown
+  claim is_kinship(zero, pedigree, sire, dam)
+
+  rules_of_kinship(pedigree, sire, dam)
+  rules_of_kinship(pedigree, dam, sire)
+}
+
+proof fn kinship_with_itself(pedigree: Pedigree, animal: Size, inbreeding: Fraction) {
+  require is_inbreeding(inbreeding, pedigree, animal)
+  claim if inbreeding.plus(Fraction.whole(1)).half() returns half {
+    is_kinship(half, pedigree, animal, animal)
+  }
+
+  if Fraction.whole(1) returns one
+      and inbreeding.plus(one) returns sum
+      and sum.half() returns half {
+    (whole, own) = (all_ways(pedigree), matching_ways(pedigree, animal, animal))
+    of_parents = matching_ways(pedigree, pedigree.sire(animal), pedigree.dam(animal))
+    rules_of_kinship(pedigree, animal, animal)
+    whole_in_parts(one, whole)
+    sum_in_parts(sum, inbreeding, one, of_parents, whole, whole)
+    half_in_parts(half, sum, 2 * own, whole)
+    either_ratio(half, 2 * own, 2 * whole, own, whole)
   }
 }
 
-spec fn is_added(
-  before: Map<Size, Fraction>,
-  after: Map<Size, Fraction>,
-  animal: Size,
-  more: Fraction,
-) -> Bool {
-  opaque
-  (every other: Size { other == animal or after.get(other) == before.get(other) })
-    and after.get(animal) is some(sum)
-    and match before.get(animal) {
-      some(share) => sum.is_sum(share, more)
-      none => sum.equals(more.top(), more.bottom())
-    }
+spec fn is_quarter(figure: Fraction, pedigree: Pedigree, parent: Int) -> Bool {
+  figure.equals(matching_ways(pedigree, parent, parent), 4 * all_ways(pedigree))
 }
 
-proof fn added_in_parts(
-  before: Map<Size, Fraction>,
-  after: Map<Size, Fraction>,
+// The sampling variance of a calf of these parents, out of 4 × `all_ways`.
+spec fn variance_ways(pedigree: Pedigree, sire: Int, dam: Int) -> Int {
+  2 * all_ways(pedigree) - matching_ways(pedigree, sire, sire) - matching_ways(pedigree, dam, dam)
+}
+
+spec fn is_variance(figure: Fraction, pedigree: Pedigree, sire: Int, dam: Int) -> Bool {
+  figure.equals(variance_ways(pedigree, sire, dam), 4 * all_ways(pedigree))
+}
+
+proof fn quarter_in_parts(pedigree: Pedigree, parent: Size, itself: Fraction) {
+  require is_kinship(itself, pedigree, parent, parent)
+  claim if itself.half().half() returns quarter { is_quarter(quarter, pedigree, parent) }
+
+  if itself.half() returns half and half.half() returns quarter {
+    (whole, own) = (all_ways(pedigree), matching_ways(pedigree, parent, parent))
+    half_in_parts(half, itself, own, whole)
+    half_in_parts(quarter, half, own, 2 * whole)
+  }
+}
+
+proof fn variance_in_parts(
+  pedigree: Pedigree,
+  sire: Int,
+  dam: Int,
+  by_sire: Fraction,
+  by_dam: Fraction,
+) {
+  require is_quarter(by_sire, pedigree, sire), is_quarter(by_dam, pedigree, dam)
+  claim if Fraction.whole(1).half().minus(by_sire).minus(by_dam) returns variance {
+    is_variance(variance, pedigree, sire, dam)
+  }
+
+  if Fraction.whole(1) returns one
+      and one.half() returns half
+      and half.minus(by_sire) returns rest
+      and rest.minus(by_dam) returns variance {
+    whole = all_ways(pedigree)
+    (x, y) = (matching_ways(pedigree, sire, sire), matching_ways(pedigree, dam, dam))
+    whole_in_parts(one, 2 * whole)
+    half_in_parts(half, one, 2 * whole, 2 * whole)
+    difference_in_parts(rest, half, by_sire, 2 * whole, x, 4 * whole)
+    difference_in_parts(variance, rest, by_dam, 2 * whole - x, y, 4 * whole)
+  }
+}
+
+// The kinship of `animal` with `other` has two parts, each out of 2 × `all_ways`. This one is the
+// mean of its kinships with the parents of `other`.
+spec fn inherited_ways(pedigree: Pedigree, animal: Int, other: Int) -> Int {
+  matching_ways(pedigree, animal, pedigree.sire(other))
+    + matching_ways(pedigree, animal, pedigree.dam(other))
+}
+
+// And this is the rest.
+spec fn own_ways(pedigree: Pedigree, animal: Int, other: Int) -> Int {
+  opaque
+  2 * matching_ways(pedigree, animal, other) - inherited_ways(pedigree, animal, other)
+}
+
+proof fn no_own_part_for_an_elder(pedigree: Pedigree, animal: Int, other: Int) {
+  require pedigree.birth(animal) < pedigree.birth(other)
+  claim own_ways(pedigree, animal, other) == 0
+
+  rules_of_kinship(pedigree, other, animal)
+  rules_of_kinship(pedigree, animal, pedigree.sire(other))
+  rules_of_kinship(pedigree, animal, pedigree.dam(other))
+}
+
+proof fn own_part_with_itself(pedigree: Pedigree, animal: Int) {
+  require pedigree.has(animal)
+
+  spec (sire, dam) = (pedigree.sire(animal), pedigree.dam(animal))
+  claim 2 * own_ways(pedigree, animal, animal) == variance_ways(pedigree, sire, dam)
+
+  parents_are_born_first(pedigree, animal)
+  rules_of_kinship(pedigree, animal, animal)
+  rules_of_kinship(pedigree, animal, sire)
+  rules_of_kinship(pedigree, animal, dam)
+  rules_of_kinship(pedigree, sire, dam)
+}
+
+// The rest starts as the variance of `other`, and halves at each step down a line of descent.
+proof fn own_part_is_passed_down(pedigree: Pedigree, animal: Int, other: Int) {
+  require pedigree.has(animal), pedigree.has(other)
+
+  spec (sire, dam) = (pedigree.sire(animal), pedigree.dam(animal))
+  claim 2 * own_ways(pedigree, animal, other)
+    == own_ways(pedigree, sire, other)
+      + own_ways(pedigree, dam, other)
+      + if animal == other { variance_ways(pedigree, sire, dam) } else { 0 }
+
+  parents_are_born_first(pedigree, animal)
+  parents_are_born_first(pedigree, other)
+  if pedigree.birth(animal) > pedigree.birth(other) {
+    rules_of_kinship(pedigree, animal, other)
+    rules_of_kinship(pedigree, animal, pedigree.sire(other))
+    rules_of_kinship(pedigree, animal, pedigree.dam(other))
+    return
+  }
+
+  no_own_part_for_an_elder(pedigree, sire, other)
+  no_own_part_for_an_elder(pedigree, dam, other)
+  if animal == other {
+    own_part_with_itself(pedigree, animal)
+  } else {
+    births_differ(pedigree, animal, other)
+    no_own_part_for_an_elder(pedigree, animal, other)
+  }
+}
+
+// So the rest is the share of the animal's genes that come from `other`, times that variance.
+proof fn colleau(pedigree: Pedigree, animal: Int, other: Size, tosses: Int) {
+  decreases max(tosses, 0)
+  require pedigree.has(other), tosses >= pedigree.birth(animal)
+
+  spec variance = variance_ways(pedigree, pedigree.sire(other), pedigree.dam(other))
+  claim ways_to(pedigree, animal, other, tosses) * variance
+    == 2 * own_ways(pedigree, animal, other) * power(2, tosses)
+
+  if not pedigree.has(animal) {
+    no_own_part_for_an_elder(pedigree, animal, other)
+    return
+  }
+
+  parents_are_born_first(pedigree, animal)
+  own_part_is_passed_down(pedigree, animal, other)
+  colleau(pedigree, pedigree.sire(animal), other, tosses - 1)
+  colleau(pedigree, pedigree.dam(animal), other, tosses - 1)
+}
+
+spec fn is_entry(figure: Fraction, figures: Map<Size, Fraction>, animal: Int) -> Bool {
+  if Size.of(animal) is some(key) and figures.get(key) is some(entry) {
+    figure == entry
+  } else {
+    figure.top() == 0
+  }
+}
+
+// The map has the animal's kinship with each of `done`, unless that's 0, and nothing else.
+spec fn are_kinships(
+  pedigree: Pedigree,
   animal: Size,
-  more: Fraction,
+  done: [Size],
+  kinships: Map<Size, Fraction>,
+) -> Bool {
+  (every other in done {
+    has_figure(kinships, other, matching_ways(pedigree, animal, other), all_ways(pedigree))
+  }) and every other, _ in kinships { done.has(other) }
+}
+
+proof fn entry_is_kinship(
+  pedigree: Pedigree,
+  animal: Size,
+  done: [Size],
+  kinships: Map<Size, Fraction>,
+  other: Int,
+  figure: Fraction,
+) {
+  require are_kinships(pedigree, animal, done, kinships), is_entry(figure, kinships, other)
+  require other == unknown or is_in(done, other)
+  claim is_kinship(figure, pedigree, animal, other)
+
+  rules_of_kinship(pedigree, other, animal)
+  zero_in_parts(figure, 0, all_ways(pedigree))
+}
+
+proof fn inherited_part(
+  pedigree: Pedigree,
+  animal: Size,
+  lineage: [Size],
+  at: Int,
+  kinships: Map<Size, Fraction>,
+  with_sire: Fraction,
+  with_dam: Fraction,
+) {
+  require pedigree.is_lineage(lineage), 0 <= at < lineage.size
+
+  spec (sire, dam) = (pedigree.sire(lineage[at]), pedigree.dam(lineage[at]))
+
+  require are_kinships(pedigree, animal, lineage[..at], kinships)
+  require is_entry(with_sire, kinships, sire), is_entry(with_dam, kinships, dam)
+
+  claim if with_sire.plus(with_dam).half() returns half {
+    half.equals(inherited_ways(pedigree, animal, lineage[at]), 2 * all_ways(pedigree))
+  }
+
+  if with_sire.plus(with_dam) returns sum and sum.half() returns half {
+    (x, y) = (matching_ways(pedigree, animal, sire), matching_ways(pedigree, animal, dam))
+    entry_is_kinship(pedigree, animal, lineage[..at], kinships, sire, with_sire)
+    entry_is_kinship(pedigree, animal, lineage[..at], kinships, dam, with_dam)
+    sum_in_parts(sum, with_sire, with_dam, x, y, all_ways(pedigree))
+    half_in_parts(half, sum, x + y, all_ways(pedigree))
+  }
+}
+
+proof fn share_of_one(pedigree: Pedigree, animal: Size, other: Size, shares: Map<Size, Fraction>) {
+  require are_gene_shares(pedigree, [animal], shares)
+  claim has_figure(
+    shares,
+    other,
+    ways_to(pedigree, animal, other, enough_tosses(pedigree)),
+    all_ways(pedigree),
+  )
+
+  prove has_figure(shares, other, share_of(pedigree, [animal], other), all_ways(pedigree))
+}
+
+proof fn with_own_part(
+  pedigree: Pedigree,
+  animal: Size,
   other: Size,
-  x: Int,
-  y: Int,
-  whole: Int,
-) {
-  require whole > 0, is_added(before, after, animal, more)
-  require has_figure(before, other, x, whole), more.equals(y, whole)
-  claim has_figure(after, other, x + if other == animal { y } else { 0 }, whole)
-
-  if other == animal and after.get(animal) is some(sum) {
-    if before.get(animal) is some(share) {
-      sum_in_parts(sum, share, more, x, y, whole)
-    } else {
-      either_ratio(sum, more.top(), more.bottom(), y, whole)
-    }
-  }
-}
-
-spec fn are_counts(group: [Size], counts: Map<Size, Fraction>) -> Bool {
-  every animal: Size {
-    has_figure(counts, animal, group.count(member => member == animal), 1)
-  }
-}
-
-proof fn counts_step(
-  group: [Size],
-  at: Int,
-  one: Fraction,
-  before: Map<Size, Fraction>,
-  after: Map<Size, Fraction>,
-) {
-  require 0 <= at < group.size, one.top() == 1, one.bottom() == 1
-  require are_counts(group[..at], before), is_added(before, after, group[at], one)
-  claim are_counts(group[..at + 1], after)
-
-  whole_in_parts(one, 1)
-  prove every animal: Size {
-    has_figure(after, animal, group[..at + 1].count(member => member == animal), 1)
-  } by {
-    had = group[..at].count(member => member == animal)
-    added_in_parts(before, after, group[at], one, animal, had, 1, 1)
-  }
-}
-
-// Of the 2^tosses ways to trace a gene copy back from the animal, how many pass through `ancestor`.
-spec fn ways_to(pedigree: Pedigree, animal: Int, ancestor: Size, tosses: Int) -> Int {
-  decreases max(tosses, 0)
-
-  here = if animal == ancestor { power(2, tosses) } else { 0 }
-  if not pedigree.has(animal) or tosses <= 0 { return here }
-  here
-    + ways_to(pedigree, pedigree.sire(animal), ancestor, tosses - 1)
-    + ways_to(pedigree, pedigree.dam(animal), ancestor, tosses - 1)
-}
-
-// The same, if only the animals in `done` have been traced back to their parents so far.
-spec fn ways_through(
-  pedigree: Pedigree,
-  done: [Size],
-  animal: Int,
-  ancestor: Size,
-  tosses: Int,
-) -> Int {
-  decreases max(tosses, 0)
-
-  here = if animal == ancestor { power(2, tosses) } else { 0 }
-  if not is_in(done, animal) or tosses <= 0 { return here }
-  here
-    + ways_through(pedigree, done, pedigree.sire(animal), ancestor, tosses - 1)
-    + ways_through(pedigree, done, pedigree.dam(animal), ancestor, tosses - 1)
-}
-
-spec fn is_in(animals: [Size], animal: Int) -> Bool {
-  any each in animals { each == animal }
-}
-
-spec fn share_of(pedigree: Pedigree, group: [Size], ancestor: Size) -> Int {
-  group.sum(member => ways_to(pedigree, member, ancestor, enough_tosses(pedigree)))
-}
-
-spec fn share_through(pedigree: Pedigree, done: [Size], group: [Size], ancestor: Size) -> Int {
-  group.sum(member => ways_through(pedigree, done, member, ancestor, enough_tosses(pedigree)))
-}
-
-spec fn are_gene_shares(pedigree: Pedigree, group: [Size], shares: Map<Size, Fraction>) -> Bool {
-  opaque
-  every ancestor: Size {
-    has_figure(shares, ancestor, share_of(pedigree, group, ancestor), all_ways(pedigree))
-  }
-}
-
-spec fn are_shares_through(
-  pedigree: Pedigree,
-  done: [Size],
-  group: [Size],
   shares: Map<Size, Fraction>,
-) -> Bool {
-  opaque
-  every ancestor: Size {
-    has_figure(shares, ancestor, share_through(pedigree, done, group, ancestor), all_ways(pedigree))
+  inherited: Fraction,
+  variance: Fraction,
+) {
+  require pedigree.has(other), are_gene_shares(pedigree, [animal], shares), shares.has(other)
+  require inherited.equals(inherited_ways(pedigree, animal, other), 2 * all_ways(pedigree))
+  require is_variance(variance, pedigree, pedigree.sire(other), pedigree.dam(other))
+  claim if inherited.plus(shares[other].times(variance)) returns total {
+    is_kinship(total, pedigree, animal, other)
+  }
+
+  if shares[other].times(variance) returns own and inherited.plus(own) returns total {
+    (whole, ways) = (all_ways(pedigree), matching_ways(pedigree, animal, other))
+    x = ways_to(pedigree, animal, other, enough_tosses(pedigree))
+    y = variance_ways(pedigree, pedigree.sire(other), pedigree.dam(other))
+    rest = own_ways(pedigree, animal, other)
+    share_of_one(pedigree, animal, other, shares)
+    product_in_parts(own, shares[other], variance, x, whole, y, 4 * whole)
+    prove x * y == 2 * rest * whole by { colleau(pedigree, animal, other, enough_tosses(pedigree)) }
+    either_ratio(own, x * y, whole * (4 * whole), rest, 2 * whole)
+    sum_in_parts(total, inherited, own, inherited_ways(pedigree, animal, other), rest, 2 * whole)
+    either_ratio(total, 2 * ways, 2 * whole, ways, whole)
   }
 }
 
-proof fn figure_either_way(
-  figures: Map<Size, Fraction>,
+proof fn with_no_own_part(
+  pedigree: Pedigree,
   animal: Size,
-  t1: Int,
-  b1: Int,
-  t2: Int,
-  b2: Int,
+  other: Size,
+  shares: Map<Size, Fraction>,
+  total: Fraction,
 ) {
-  require b1 > 0, b2 > 0, t1 * b2 == t2 * b1
-  claim has_figure(figures, animal, t1, b1) == has_figure(figures, animal, t2, b2)
+  require pedigree.has(other), are_gene_shares(pedigree, [animal], shares), not shares.has(other)
+  require total.equals(inherited_ways(pedigree, animal, other), 2 * all_ways(pedigree))
+  claim is_kinship(total, pedigree, animal, other)
 
-  if figures.get(animal) is some(figure) { either_ratio(figure, t1, b1, t2, b2) }
-}
-
-proof fn share_with_none_done(pedigree: Pedigree, group: [Size], ancestor: Size) {
-  claim share_through(pedigree, [], group, ancestor)
-    == group.count(member => member == ancestor) * all_ways(pedigree)
-
-  if group.size > 0 {
-    share_with_none_done(pedigree, group[..group.size - 1], ancestor)
+  (whole, ways) = (all_ways(pedigree), matching_ways(pedigree, animal, other))
+  share_of_one(pedigree, animal, other, shares)
+  prove own_ways(pedigree, animal, other) == 0 by {
+    colleau(pedigree, animal, other, enough_tosses(pedigree))
   }
+
+  either_ratio(total, 2 * ways, 2 * whole, ways, whole)
 }
 
-proof fn shares_at_the_start(pedigree: Pedigree, group: [Size], shares: Map<Size, Fraction>) {
-  require are_counts(group, shares)
-  claim are_shares_through(pedigree, [], group, shares)
-
-  prove every ancestor: Size {
-    has_figure(shares, ancestor, share_through(pedigree, [], group, ancestor), all_ways(pedigree))
-  } by {
-    count = group.count(member => member == ancestor)
-    share_with_none_done(pedigree, group, ancestor)
-    figure_either_way(shares, ancestor, count, 1, count * all_ways(pedigree), all_ways(pedigree))
-  }
-}
-
-// `more` is `done` and one other animal, whose parents are in neither.
-spec fn is_next(pedigree: Pedigree, done: [Size], more: [Size], next: Size) -> Bool {
-  more == [next] + done
-    and (every animal in more { pedigree.has(animal) })
-    and not is_in(done, next)
-    and not is_in(more, pedigree.sire(next))
-    and not is_in(more, pedigree.dam(next))
-}
-
-proof fn next_in_lineage(pedigree: Pedigree, lineage: [Size], at: Int) {
-  require pedigree.is_lineage(lineage), 0 <= at < lineage.size
-  claim is_next(pedigree, lineage[at + 1..], lineage[at..], lineage[at])
-
-  prove every later in at..lineage.size {
-    every earlier in 0..later { lineage[earlier] != lineage[later] }
-  }
-}
-
-// What goes to `parent` when `amount` goes to each of the child's parents.
-spec fn passed_on(pedigree: Pedigree, child: Size, parent: Size, amount: Int) -> Int {
-  (if pedigree.sire(child) == parent { amount } else { 0 })
-    + (if pedigree.dam(child) == parent { amount } else { 0 })
-}
-
-// Tracing one more animal back sends half of the ways that reach it to each of its parents.
-proof fn ways_step(
+proof fn kinships_step(
   pedigree: Pedigree,
-  done: [Size],
-  more: [Size],
-  next: Size,
-  animal: Int,
-  ancestor: Size,
-  tosses: Int,
-) {
-  decreases max(tosses, 0)
-  require is_next(pedigree, done, more, next), tosses >= pedigree.birth(animal)
-  claim 2 * ways_through(pedigree, more, animal, ancestor, tosses)
-    == 2 * ways_through(pedigree, done, animal, ancestor, tosses)
-      + passed_on(pedigree, next, ancestor, ways_through(pedigree, done, animal, next, tosses))
-
-  prove is_in(more, animal) == (animal == next or is_in(done, animal))
-
-  if is_in(done, animal) {
-    parents_are_born_first(pedigree, animal)
-    ways_step(pedigree, done, more, next, pedigree.sire(animal), ancestor, tosses - 1)
-    ways_step(pedigree, done, more, next, pedigree.dam(animal), ancestor, tosses - 1)
-  }
-}
-
-proof fn share_step(
-  pedigree: Pedigree,
-  done: [Size],
-  more: [Size],
-  next: Size,
-  group: [Size],
-  ancestor: Size,
-) {
-  require is_next(pedigree, done, more, next)
-  claim 2 * share_through(pedigree, more, group, ancestor)
-    == 2 * share_through(pedigree, done, group, ancestor)
-      + passed_on(pedigree, next, ancestor, share_through(pedigree, done, group, next))
-
-  if group.last() is some(member) {
-    share_step(pedigree, done, more, next, group[..group.size - 1], ancestor)
-    ways_step(pedigree, done, more, next, member, ancestor, enough_tosses(pedigree))
-  }
-}
-
-spec fn is_given(
-  before: Map<Size, Fraction>,
-  after: Map<Size, Fraction>,
-  parent: Size?,
-  half: Fraction,
-) -> Bool {
-  if parent is some(known) {
-    is_added(before, after, known, half)
-  } else {
-    identical(after, before)
-  }
-}
-
-proof fn shares_step(
-  pedigree: Pedigree,
+  animal: Size,
   lineage: [Size],
   at: Int,
-  group: [Size],
-  half: Fraction,
+  total: Fraction,
   before: Map<Size, Fraction>,
-  between: Map<Size, Fraction>,
   after: Map<Size, Fraction>,
 ) {
   require pedigree.is_lineage(lineage), 0 <= at < lineage.size
-  require are_shares_through(pedigree, lineage[at + 1..], group, before)
-  require before.has(lineage[at]), half.is_half(before[lineage[at]])
-  require is_given(before, between, pedigree.animals[lineage[at]].sire, half)
-  require is_given(between, after, pedigree.animals[lineage[at]].dam, half)
-  claim are_shares_through(pedigree, lineage[at..], group, after)
-
-  (done, more, next, whole) = (lineage[at + 1..], lineage[at..], lineage[at], all_ways(pedigree))
-  passed = share_through(pedigree, done, group, next)
-  next_in_lineage(pedigree, lineage, at)
-  prove has_figure(before, next, passed, whole)
-  half_in_parts(half, before[next], passed, whole)
-  prove every ancestor: Size {
-    has_figure(after, ancestor, share_through(pedigree, more, group, ancestor), whole)
-  } by {
-    had = share_through(pedigree, done, group, ancestor)
-    now = share_through(pedigree, more, group, ancestor)
-    share_step(pedigree, done, more, next, group, ancestor)
-    prove has_figure(before, ancestor, had, whole)
-    figure_either_way(before, ancestor, had, whole, 2 * had, 2 * whole)
-    figure_either_way(after, ancestor, now, whole, 2 * now, 2 * whole)
-    if pedigree.animals[next].sire is some(sire) {
-      added_in_parts(before, between, sire, half, ancestor, 2 * had, passed, 2 * whole)
-    }
-
-    midway = 2 * had + if pedigree.sire(next) == ancestor { passed } else { 0 }
-    if pedigree.animals[next].dam is some(dam) {
-      added_in_parts(between, after, dam, half, ancestor, midway, passed, 2 * whole)
-    }
+  require are_kinships(pedigree, animal, lineage[..at], before)
+  require is_kinship(total, pedigree, animal, lineage[at])
+  require every other: Size {
+    after.get(other)
+      == if other == lineage[at] and total.top() != 0 { total } else { before.get(other) }
   }
-}
 
-proof fn ways_through_a_lineage(
-  pedigree: Pedigree,
-  lineage: [Size],
-  animal: Int,
-  ancestor: Size,
-  tosses: Int,
-) {
-  decreases max(tosses, 0)
-  require pedigree.is_lineage(lineage), is_in(lineage, animal) or not pedigree.has(animal)
-  claim ways_through(pedigree, lineage, animal, ancestor, tosses)
-    == ways_to(pedigree, animal, ancestor, tosses)
+  claim are_kinships(pedigree, animal, lineage[..at + 1], after)
 
-  if tosses > 0 and pedigree.has(animal) {
-    ways_through_a_lineage(pedigree, lineage, pedigree.sire(animal), ancestor, tosses - 1)
-    ways_through_a_lineage(pedigree, lineage, pedigree.dam(animal), ancestor, tosses - 1)
-  }
-}
+  prove not before.has(lineage[at])
 
-proof fn share_through_a_lineage(
-  pedigree: Pedigree,
-  lineage: [Size],
-  group: [Size],
-  ancestor: Size,
-) {
-  require pedigree.is_lineage(lineage), every member in group { lineage.has(member) }
-  claim share_through(pedigree, lineage, group, ancestor) == share_of(pedigree, group, ancestor)
-
-  if group.last() is some(member) {
-    share_through_a_lineage(pedigree, lineage, group[..group.size - 1], ancestor)
-    ways_through_a_lineage(pedigree, lineage, member, ancestor, enough_tosses(pedigree))
-  }
-}
-
-proof fn shares_at_the_end(
-  pedigree: Pedigree,
-  lineage: [Size],
-  group: [Size],
-  shares: Map<Size, Fraction>,
-) {
-  require pedigree.is_lineage(lineage), every member in group { lineage.has(member) }
-  require are_shares_through(pedigree, lineage, group, shares)
-  claim are_gene_shares(pedigree, group, shares)
-
-  prove every ancestor: Size {
-    has_figure(shares, ancestor, share_of(pedigree, group, ancestor), all_ways(pedigree))
-  } by {
-    share_through_a_lineage(pedigree, lineage, group, ancestor)
-  }
+  zero_in_parts(total, matching_ways(pedigree, animal, lineage[at]), all_ways(pedigree))
 }
