@@ -1,8 +1,10 @@
 // What the herd file settles for the whole season. This links the board's numbers for cows and
 // bulls to the animals in the pedigree.
-import ./board { Board }
+import ./board { Board, is_over }
 import ./chance { Chance }
+import ./fraction { rounding_keeps_limits, rounds_in_parts, rounds_up_to }
 import ./herd { Herd }
+import ./heredity { all_ways, matching_ways, related_just_by_shared_ancestors, share_an_ancestor }
 import ./kinship { Kinship }
 import ./pedigree { Animal }
 
@@ -12,8 +14,12 @@ pub type Season {
   // The variety of the cows themselves, to compare their calves' with.
   pub readonly variety_of_cows: Chance,
 }
+  claim @kinship.pedigree == @herd.pedigree
 
 pub fn Season.new(take herd: Herd) -> Season {
+  claim result.herd == old herd
+  claim result.kinship.variety(result.herd.cows) == result.variety_of_cows
+
   kinship = Kinship.new(herd.pedigree, herd.cows + herd.bulls)
   variety_of_cows = kinship.variety(herd.cows) else panic("a herd has a cow")
   Season { herd, kinship, variety_of_cows }
@@ -30,15 +36,88 @@ pub fn Season.notices(self) -> List<Text> {
   })
 }
 
+// The inbreeding of this pair's calf is this, out of `all_ways`.
+spec fn calf_ways(herd: Herd, cow: Int, bull: Int) -> Int {
+  if 0 <= cow < herd.cows.size and 0 <= bull < herd.bulls.size {
+    matching_ways(herd.pedigree, herd.bulls[bull], herd.cows[cow])
+  } else {
+    0
+  }
+}
+
+// The cow has a figure for each of the first `bulls` bulls, which is their calf's inbreeding.
+spec fn is_row(herd: Herd, cow: Int, figures: [Chance], bulls: Int) -> Bool {
+  figures.size == bulls and every bull, figure in figures {
+    rounds_up_to(calf_ways(herd, cow, bull), all_ways(herd.pedigree), figure)
+  }
+}
+
+spec fn are_calves(herd: Herd, calves: [List<Chance>]) -> Bool {
+  opaque
+
+  calves.size == herd.cows.size
+    and every cow, figures in calves { is_row(herd, cow, figures, herd.bulls.size) }
+}
+
+// The board has the herd's capacities, and the figures that the herd's pedigree gives.
+pub spec fn is_board_of(herd: Herd, board: Board) -> Bool {
+  board.capacities == herd.capacities and are_calves(herd, board.calves.value)
+}
+
 pub fn Season.empty_board(self, limit: Chance) -> Board {
+  claim is_board_of(@herd, result)
+  claim result.limit == limit and every place in result.places { place is none }
+
   var calves = List.filled(@herd.cows.size, List<Chance>())
-  for bull in @herd.bulls {
-    for cow, inbreeding in @kinship.with_each(bull, @herd.cows) {
-      calves[cow].push(inbreeding.to_chance())
+  for bull, sire in @herd.bulls {
+    invariant calves.size == @herd.cows.size
+    invariant every cow, figures in calves { is_row(@herd, cow, figures, bull) }
+
+    for cow, inbreeding in @kinship.with_each(sire, @herd.cows) {
+      invariant calves.size == @herd.cows.size
+      invariant every other, figures in calves {
+        is_row(@herd, other, figures, if other < cow { bull + 1 } else { bull })
+      }
+
+      figure = inbreeding.to_chance()
+      proof rounds_in_parts(
+        inbreeding,
+        calf_ways(@herd, cow, bull),
+        all_ways(@herd.pedigree),
+        figure,
+      )
+      calves[cow].push(figure)
     }
   }
 
   Board.new(calves, @herd.capacities, limit)
+}
+
+// Whether the calf's exact inbreeding, by the pedigree and not by any board, is within the limit.
+pub spec fn is_within(herd: Herd, cow: Int, bull: Int, limit: Chance) -> Bool {
+  opaque
+
+  calf_ways(herd, cow, bull) * chance.certain <= limit * all_ways(herd.pedigree)
+}
+
+// What the board says of a pair is true of the pedigree.
+pub proof fn figures_tell_the_truth(herd: Herd, board: Board, cow: Int, bull: Int) {
+  require is_board_of(herd, board), 0 <= cow < herd.cows.size, 0 <= bull < herd.bulls.size
+  claim cow < board.calves.size and bull < board.calves[cow].size
+  claim (board.calves[cow][bull] <= board.limit) == is_within(herd, cow, bull, board.limit)
+  claim if board.places[cow] is some(place) and place == bull {
+    is_over(board, cow) == not is_within(herd, cow, bull, board.limit)
+  }
+
+  claim (board.calves[cow][bull] > 0)
+    == share_an_ancestor(herd.pedigree, herd.bulls[bull], herd.cows[cow])
+
+  prove is_row(herd, cow, board.calves[cow], herd.bulls.size)
+
+  (ways, whole) = (calf_ways(herd, cow, bull), all_ways(herd.pedigree))
+  rounding_keeps_limits(ways, whole, board.calves[cow][bull], board.limit)
+  rounding_keeps_limits(ways, whole, board.calves[cow][bull], 0)
+  related_just_by_shared_ancestors(herd.pedigree, herd.bulls[bull], herd.cows[cow])
 }
 
 // Returns the variety of the calves that this board would give, or none if no cow is placed.

@@ -181,3 +181,25 @@ pub proof fn difference_in_parts(
     whole,
   )
 }
+
+pub proof fn rounds_in_parts(fraction: Fraction, x: Int, whole: Int, figure: Int) {
+  require whole > 0, fraction.equals(x, whole)
+  require rounds_up_to(fraction.top(), fraction.bottom(), figure)
+  claim rounds_up_to(x, whole, figure)
+
+  (top, bottom) = (fraction.top() * chance.certain, fraction.bottom())
+  prove top * whole == x * chance.certain * bottom
+  cancel((figure - 1) * bottom, top, whole)
+  cancel(figure * bottom, top, whole)
+  cancel((figure - 1) * whole, x * chance.certain, bottom)
+  cancel(figure * whole, x * chance.certain, bottom)
+}
+
+// Rounding never takes a figure across a limit, in either direction.
+pub proof fn rounding_keeps_limits(top: Int, bottom: Int, figure: Int, limit: Int) {
+  require bottom > 0, rounds_up_to(top, bottom, figure)
+  claim (figure <= limit) == (top * chance.certain <= limit * bottom)
+
+  cancel(limit, figure, bottom)
+  cancel(figure - 1, limit, bottom)
+}
