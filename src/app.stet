@@ -6,8 +6,8 @@ import ./filling
 import ./kept_file { ChangedElsewhere, KeptFile }
 import ./look
 import ./pastures
-import ./plan { Plan }
-import ./season { Pair }
+import ./plan { Plan, every_exchange_is_fit_to_suggest }
+import ./season { Pair, is_board_of, is_fit_to_suggest, keeping_the_limit_is_enough }
 
 // What the last key did, or why it did nothing.
 pub type Message = note(Text) | warning(Text)
@@ -108,10 +108,20 @@ pub fn App.swap_with_cursor(edit self) {
   @put_back()
 }
 
+// The cows went from the one plan to the other as a suggestion may take them.
+spec fn follows_a_suggestion(before: Plan, after: Plan) -> Bool {
+  is_fit_to_suggest(before.season.herd, before.board.places, after.board.places, before.board.limit)
+    and after.board.limit == before.board.limit
+}
+
 pub fn App.place_waiting_cows(edit self) {
+  claim follows_a_suggestion(old @plan, @plan)
+
   @put_back()
   before = @plan.board.placed_count()
-  @change_to(filling.fill(@plan.board))
+  filled = filling.fill(@plan.board)
+  proof keeping_the_limit_is_enough(@plan.season.herd, @plan.board, filled)
+  @change_to(filled)
   placed = (@plan.board.placed_count() - before).with_noun("cow", "cows")
   left = @plan.board.cows_in(none).size
   if left == 0 { return @note("Placed {placed}, and none is waiting.") }
@@ -136,8 +146,13 @@ pub fn App.list_exchanges(edit self) {
 }
 
 pub fn App.make_exchange(edit self) {
+  claim follows_a_suggestion(old @plan, @plan)
+  claim @plan.board.places == (old @plan).exchanges[old @chosen_exchange].places
+
   before = look.percent_or_dash(@plan.board.average())
-  @change_to(@plan.exchanges[@chosen_exchange])
+  after = @plan.exchanges[@chosen_exchange]
+  proof every_exchange_is_fit_to_suggest(@plan, @chosen_exchange)
+  @change_to(after)
   @note("The average went from {before} to {look.percent_or_dash(@plan.board.average())}.")
   @dialog = none
 }
@@ -182,6 +197,8 @@ pub fn App.save(edit self, overrides: Bool = false) -> Bool {
 }
 
 fn App.change_to(edit self, take board: Board) {
+  proved require is_board_of(@plan.season.herd, board)
+
   @plan.change_to(board)
   @move_cursor(0, 0)
 }

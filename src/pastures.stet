@@ -38,6 +38,11 @@ pub data Restored { board: Board, notices: List<Text> }
 // Puts the cows of an empty board where the file has them, and takes the limit from it. The herd
 // may have changed since it was saved, so a row that no longer fits is reported and passed over.
 pub fn restore(bytes: [u8], season: Season, empty: Board) -> Restored {
+  // Whatever the file says, the figures and the capacities are still the herd's.
+  claim if succeeds {
+    result.board.calves.value == empty.calves.value and result.board.capacities == empty.capacities
+  }
+
   cows = numbers_by_id(season, season.herd.cows)
   bulls = numbers_by_id(season, season.herd.bulls)
   var places = empty.places, room = empty.capacities

@@ -2,7 +2,7 @@
 import ./board { Board }
 import ./chance { Chance }
 import ./exchanges { is_improvement, suggest }
-import ./season { Season }
+import ./season { Season, is_board_of, is_fit_to_suggest, keeping_the_limit_is_enough }
 
 pub type Plan {
   pub readonly season: Frozen<Season>,
@@ -12,12 +12,28 @@ pub type Plan {
   pub readonly exchanges: List<Board>,
   earlier: List<Frozen<Board>> = [],
 }
+  // Every board, even one that undo brings back, belongs to the herd that was loaded.
+  claim is_board_of(@season.herd, @board)
+  claim every board in @earlier { is_board_of(@season.herd, board.value) }
   // No suggestion is left over from an earlier board or an earlier limit.
   claim every after in @exchanges { is_improvement(@board, after) }
   // Nor is the variety.
   claim @variety == @season.variety(@board)
 
+pub proof fn every_exchange_is_fit_to_suggest(plan: Plan, at: Size) {
+  require at < plan.exchanges.size
+  claim is_fit_to_suggest(
+    plan.season.herd,
+    plan.board.places,
+    plan.exchanges[at].places,
+    plan.board.limit,
+  )
+
+  keeping_the_limit_is_enough(plan.season.herd, plan.board, plan.exchanges[at])
+}
+
 pub fn Plan.new(take season: Frozen<Season>, take board: Board) -> Plan {
+  proved require is_board_of(season.herd, board)
   claim result.board == old board and result.earlier.is_empty()
   claim identical(result.season, old season)
 
@@ -25,6 +41,7 @@ pub fn Plan.new(take season: Frozen<Season>, take board: Board) -> Plan {
 }
 
 pub fn Plan.change_to(edit self, take board: Board) {
+  proved require is_board_of(@season.herd, board)
   claim @board.places == (old board).places and @board.limit == (old board).limit
   claim identical(@season, old @season)
 
@@ -58,5 +75,7 @@ pub fn Plan.undo(edit self) -> Bool {
 }
 
 fn Plan.show(edit self, take board: Board) {
+  proved require is_board_of(@season.herd, board)
+
   self = Plan { ..Plan.new(@season, board), earlier: replace(edit @earlier, []) }
 }

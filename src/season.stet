@@ -1,6 +1,6 @@
 // What the herd file settles for the whole season. This links the board's numbers for cows and
 // bulls to the animals in the pedigree.
-import ./board { Board, is_over }
+import ./board { Board, Lane, fits, is_over, keeps_limit }
 import ./chance { Chance }
 import ./fraction { rounding_keeps_limits, rounds_in_parts, rounds_up_to }
 import ./herd { Herd }
@@ -118,6 +118,31 @@ pub proof fn figures_tell_the_truth(herd: Herd, board: Board, cow: Int, bull: In
   rounding_keeps_limits(ways, whole, board.calves[cow][bull], board.limit)
   rounding_keeps_limits(ways, whole, board.calves[cow][bull], 0)
   related_just_by_shared_ancestors(herd.pedigree, herd.bulls[bull], herd.cows[cow])
+}
+
+// The spec's rule for a suggestion, in the herd's own terms. No bull has more cows than the herd
+// file allows, and each cow that has moved gets a calf whose exact inbreeding is within the limit.
+pub spec fn is_fit_to_suggest(herd: Herd, before: [Lane], after: [Lane], limit: Chance) -> Bool {
+  opaque
+
+  before.size == herd.cows.size
+    and after.size == herd.cows.size
+    and fits(after, herd.capacities)
+    and every cow, place in after {
+      place == before[cow] or place is some(bull) and is_within(herd, cow, bull, limit)
+    }
+}
+
+pub proof fn keeping_the_limit_is_enough(herd: Herd, before: Board, after: Board) {
+  require is_board_of(herd, before), keeps_limit(before, after)
+  claim is_fit_to_suggest(herd, before.places, after.places, before.limit)
+
+  prove every cow, place in after.places {
+    place == before.places[cow] or place is some(bull) and is_within(herd, cow, bull, before.limit)
+  } by {
+    prove is_row(herd, cow, before.calves[cow], herd.bulls.size)
+    if place is some(bull) { figures_tell_the_truth(herd, before, cow, bull) }
+  }
 }
 
 // Returns the variety of the calves that this board would give, or none if no cow is placed.
