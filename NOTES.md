@@ -44,7 +44,8 @@
 - The saved lists include the waiting cows and the limit. `--limit` overrides the saved one.
 - If the herd has changed since the lists were saved, a row that no longer fits is pointed out at
   the start, and its cow waits if she's still breeding. The file only changes at the next save.
-- The program won't start if the pasture file holds anything but pasture lists. An empty one is fine.
+- The program won't start if the pasture file holds anything but pasture lists, even a column of
+  notes beside them. An empty file is fine.
 - Quitting asks about unsaved changes. After Ctrl-C or a signal, they're printed and not saved.
 - The exit code is 0 after a quit, 1 for a file or a terminal that can't be used, 2 for a wrong
   command line and 130 after Ctrl-C.

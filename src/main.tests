@@ -85,6 +85,22 @@ test "a file that doesn't hold pasture lists is left alone, even the herd's own"
   expect Fs.files["herd.csv"] == sample.herd_file and Fs.files["notes.txt"] == "buy hay"
 }
 
+test "a file that has pasture lists and more is left alone, since a save would lose the rest" {
+  run_as_written()
+  both = "id,sire,dam,role,capacity,bull,cow,limit %\nB,,,bull,1,,B,\nC,,,cow,,B,C,\n"
+  (file, text) = each(
+    ("herd.csv", both),
+    ("lists.csv", "bull,cow,limit %,notes\n1,5,,\n2,3,,lame\n"),
+    ("lists.csv", "bull,cow,limit %,,\n2,3,,lame,\n"),
+  )
+  Fs.files[file] = copy text.bytes
+  Env.arguments = ["herd.csv", file]
+  Stdin.after(1s, "\rsq")
+  code = main()
+  expect Fs.files[file] == text
+  expect code == 1 and Log.lines.any(line => line.contains("a save would lose"))
+}
+
 test "a parent with no row, and a saved row that no longer fits, are pointed out at the start" {
   run_as_written()
   Fs.files["herd.csv"] = copy sample.herd_file.replace("2,Ben,9", "2,Ben,99").bytes

@@ -49,6 +49,10 @@ pub fn restore(bytes: [u8], season: Season, empty: Board) -> Restored {
   var notices = List<Text>(), listed = Set<Text>()
   rows = sheet.rows(bytes, ["bull", "cow", "limit %"])
   for row in rows {
+    if row.filled_columns().first_where(column => not headings.has(column)) is some(other) {
+      fail row.problem("a save would lose what's in the column \"{other}\"")
+    }
+
     (cow_id, bull_id) = (id_in(row, "cow"), id_in(row, "bull"))
     if cow_id.is_empty() { fail row.problem("the cow is missing") }
     if not listed.add(unicode.name_key(cow_id)) { fail row.problem("{cow_id} is listed twice") }

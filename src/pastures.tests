@@ -43,6 +43,15 @@ test "lists that contradict themselves are refused" {
   expect restored(rows) fails BadFile { message: expected }
 }
 
+test "a column of someone's own is only allowed while it's empty" {
+  plan = sample.empty_plan()
+  start = "bull,cow,limit %,Notes\n2,3,5, \n"
+  expect restore(start, plan.season, plan.board).board.places == [1, none, none]
+  expect restore("{start}1,5,5,lame\n", plan.season, plan.board) fails BadFile {
+    message: "line 3: a save would lose what's in the column \"notes\"",
+  }
+}
+
 // Returns none if the herd file refuses these ids.
 fn season_with(ids: [Text; 6], name: Str) -> Season? {
   var file = csv.Writer.for_programs(',')

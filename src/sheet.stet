@@ -5,10 +5,13 @@ import unicode
 // Why a file is refused, in words for whoever has to mend it.
 pub data BadFile { message: Text }
 
+// `cells` leaves out those that are blank.
 pub type Row { pub readonly line: Size, cells: Map<Text, Text> }
 
 // Returns the cell without the spaces around it, or "" if the file has no such column.
 pub fn Row.cell(self, column: Str) -> Str { @cells.get(column) else "" }
+
+pub fn Row.filled_columns(self) -> List<Text> { @cells.keys() }
 
 pub fn Row.problem(self, message: Str) -> BadFile { BadFile { message: "line {@line}: {message}" } }
 
@@ -34,8 +37,12 @@ fn parse(text: Str, required: [Str]) -> List<Row> {
 
   while reader.next() {
     var cells = Map<Text, Text>()
-    for at, name in reader.names { cells[name] = unicode.trim(reader.row[at]) }
-    if cells.any((_, cell) => not cell.is_empty()) { found.push(Row { line: reader.line, cells }) }
+    for at, name in reader.names {
+      cell = unicode.trim(reader.row[at])
+      if not cell.is_empty() { cells[name] = cell }
+    }
+
+    if not cells.is_empty() { found.push(Row { line: reader.line, cells }) }
   }
 
   found
