@@ -181,6 +181,16 @@ pub fn App.pasture_lists(self) -> Text { pastures.write(@plan.season, @plan.boar
 
 // Closes any dialog, and returns whether the lists were saved.
 pub fn App.save(edit self, overrides: Bool = false) -> Bool {
+  // What's written is this board's lists, and it only counts as saved once that has worked.
+  claim before KeptFile.save(_, bytes, overriding) {
+    bytes == pastures.write((old @plan).season, (old @plan).board) and overriding == overrides
+  }
+
+  claim never uses files except [KeptFile.save]
+  claim result == (KeptFile.save returned _)
+  claim @saved == if result { @plan.board } else { old @saved }
+  claim identical(@plan, old @plan)
+
   @dialog = none
   @file.save(@pasture_lists(), overrides) catch e {
     match e {

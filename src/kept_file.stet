@@ -23,6 +23,11 @@ pub fn KeptFile.name(self) -> Text { "{@path.display()}" }
 // Replaces the file all at once. Unless `overrides` is set, this fails if that would lose something
 // that was written there by someone else.
 pub fn KeptFile.save(edit self, bytes: [u8], overrides: Bool = false) {
+  claim never uses files except [io.update]
+  claim before io.update(path) { path == old @path }
+  claim if succeeds { io.update returned _ }
+  claim @path == old @path
+
   io.update(@path, wait: longest_wait, found => {
     if found is some(current) and not overrides and not @is_expected(current) and current != bytes {
       fail ChangedElsewhere {}

@@ -30,6 +30,9 @@ Options is cli.Cli {
   herd as "HERD", pastures as "PASTURES", limit as "--limit PERCENT"
 }
 
+// Saving the pasture lists is the only way in which any file is changed.
+claim never uses files except [io.read, App.save]
+
 // 6.25% is the calf of first cousins.
 const usual_limit = 62_500_000
 
