@@ -16,6 +16,11 @@ test "cows that would do as well with any bull are spread among them" {
   expect [0, 1, 2].all(bull => fill(board).cows_in(bull).size == 2)
 }
 
+test "the cows that are already placed count when the others are spread" {
+  board = board_of(List<List<Int>>.filled(4, [0, 0]), [4, 4], [0, 0, none, none], 0)
+  expect fill(board).places == [0, 0, 1, 1]
+}
+
 test "no allowed placement has more cows, or as many with less inbreeding" (sketch: Sketch) {
   board = sketch.board()
   filled = fill(board)

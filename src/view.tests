@@ -11,6 +11,9 @@ const down = "\x1b[B"
 const right = "\x1b[C"
 const left = "\x1b[D"
 const escape = "\x1b"
+const page_up = "\x1b[5~"
+const page_down = "\x1b[6~"
+const home = "\x1b[H"
 const end = "\x1b[F"
 
 type Screen { app: App, session: ui.Session }
@@ -54,6 +57,10 @@ test "a board that's larger than the screen scrolls both ways" {
   var screen = Screen(file)
   expect screen.press("").contains("9 more →")
   expect screen.press(end).contains("↓ 0") and screen.selected() == "Cow50 ?"
+  _ = screen.press(page_up)
+  expect screen.selected() == "Cow40 ?"
+  _ = screen.press(home + page_down)
+  expect screen.selected() == "Cow11 ?"
   last_lanes = screen.press(right.repeat(20))
   expect last_lanes.contains("12 Bull12") and last_lanes.contains("← 9 more")
 }
@@ -141,8 +148,106 @@ test "ancestors that don't fit in the panel are listed by Enter" {
   var file = "id,sire,dam,role,capacity\nB,P,Q,bull,1\nC,R,S,cow,\n"
   file.add("P,G1,G2,,\nQ,G3,G4,,\nR,G1,G4,,\nS,G3,G2,,\nG1,Old,,,\nG3,Old,,,\n")
   var screen = Screen(file)
-  expect screen.press(" " + right).contains("and 2 more")
+  panel = screen.press(" " + right)
+  expect panel.contains("and 2 more") and not panel.contains("Old")
   expect screen.press("\r").contains("Old 1.56% 3 gens back 3 gens back")
+}
+
+const example_herd: [u8] = embed "../examples/herd.csv"
+
+// Quince is three generations from Old Tom and from Captain. Bramble is two from each, which adds
+// 1/64, and is also three from Old Tom by another line, which adds 1/128.
+fn quince_with_bramble() -> Screen {
+  var screen = Screen(example_herd.utf8_lossy(), size: (80, 50))
+  _ = screen.press(end + up + " " + right + right)
+  screen
+}
+
+test "the panel has each of the pair's parents, and what each shared ancestor adds" {
+  var screen = quince_with_bramble()
+  text = screen.press("")
+  for row in [
+    "╭ Quince × Bramble: calf inbreeding 3.91% ─",
+    "│ Quince sire Comet Shared ancestor adds to Quince to Bramble │",
+    "│ dam Clover Old Tom 2.34% 3 gens back grandparent │",
+    "│ Bramb… sire Duke Captain 1.56% 3 gens back grandparent │",
+    "│ dam Ruby │",
+  ] {
+    expect text.contains(row)
+  }
+}
+
+test "Enter lists the shared ancestors, largest first, and charts three generations of each side" {
+  var screen = quince_with_bramble()
+  _ = screen.press("\r")
+
+  // These are the dialog's columns and rows, inside its border.
+  rows = screen.frame().text().lines()[4..38].map(line => {
+    var inside = ""
+    for char in line.char_list()[6..74] { inside.push_char(char) }
+    inside.words().list().join(" ")
+  })
+
+  expect rows.join("\n") == """
+    Old Tom 2.34% 3 gens back grandparent
+    Captain 1.56% 3 gens back grandparent
+
+    Quince (C245)
+    ├ sire Comet (B23)
+    │ ├ sire Ranger (B17)
+    │ │ ├ sire Highlander (B12)
+    │ │ └ dam Primrose (C103)
+    │ └ dam Heather (C160)
+    │ ├ sire unknown
+    │ └ dam unknown
+    └ dam Clover (C203)
+    ├ sire Major (B15)
+    │ ├ sire Old Tom (B10) ◆ shared
+    │ └ dam Buttercup (C101)
+    └ dam Sage (C154)
+    ├ sire Captain (B11) ◆ shared
+    └ dam Buttercup (C101)
+
+    Bramble (B22)
+    ├ sire Duke (B16)
+    │ ├ sire Captain (B11) ◆ shared
+    │ │ ├ sire unknown
+    │ │ └ dam unknown
+    │ └ dam Marigold (C102)
+    │ ├ sire Old Tom (B10) ◆ shared
+    │ └ dam unknown
+    └ dam Ruby (C153)
+    ├ sire Old Tom (B10) ◆ shared
+    │ ├ sire unknown
+    │ └ dam unknown
+    └ dam Blossom (C105)
+    ├ sire unknown
+    └ dam unknown
+    """
+}
+
+test "a cow is marked if either parent is unknown" {
+  (parents, shown) = each(("S,D", "C"), (",D", "C ?"), ("S,", "C ?"), (",", "C ?"))
+  var screen = Screen("id,sire,dam,role,capacity\nB,,,bull,1\nC,{parents},cow,\n")
+  expect screen.selected() == shown
+}
+
+test "a calf that's exactly at the limit has no mark, and a billionth less of a limit marks it" {
+  (limit, is_over) = each(("25", false), ("24.9999999", true))
+  var screen = Screen()
+  text = screen.press("l{limit}\r12" + right)
+  expect text.contains("Ann × Abe: calf inbreeding 25.00%")
+  expect text.contains("25.00%, over the limit") == is_over and text.contains("25.00%!") == is_over
+  expect text.contains("1 over!") == is_over and text.contains("!") == is_over
+  expect (look.calf_style(250_000_000, screen.app.plan.board.limit) == look.alarm) == is_over
+}
+
+test "a swap warns about the other cow, if it takes her over the limit" {
+  var screen = Screen()
+  expect screen.press("21").contains("│1/1 full")
+  text = screen.press(right + " " + right + "x")
+  expect screen.app.plan.board.places == [0, 1, none] and text.contains("2 over!")
+  expect text.contains("Ann is with Abe: 25.00%, which is over the limit.")
 }
 
 test "e lists the exchanges with their effects, and Enter makes the chosen one" {
@@ -168,6 +273,20 @@ test "each listed exchange shows the variety that the board has once it's made" 
   var screen = Screen()
   expect screen.press("12e" + keys).contains("average {average}, variety {variety}")
   expect screen.press("\r").contains("average inbreeding {average} variety {variety}")
+}
+
+test "the list of exchanges is headed by the board's present figures" {
+  var screen = Screen()
+  listed = screen.press("11e")
+  expect listed.contains("Now: average 12.50%, variety 60.94%")
+  expect listed.contains("average 0.00%, variety 68.75%")
+}
+
+test "the list of exchanges opens at the best, wherever it was left" {
+  var screen = Screen()
+  _ = screen.press("12e" + down)
+  _ = screen.press(escape)
+  expect screen.press("e\r").contains("The average went from 18.75% to 0.00%.")
 }
 
 test "the variety of the cows leaves out the bulls, and doesn't follow the board" {
