@@ -19,6 +19,13 @@ test "someone else's save is only replaced on request" {
   expect io.read_text("lists") == "theirs"
   file.save("mine", overrides: true)
   expect io.read_text("lists") == "mine"
+  expect file.save("mine again") succeeds
+}
+
+test "someone else's save of the same lists is no conflict" {
+  var file = KeptFile.open("lists")
+  io.save("lists", "same")
+  expect file.save("same") succeeds
 }
 
 fn saves(take file: KeptFile, text: Str) -> Bool {

@@ -76,6 +76,29 @@ test "the board carries on from the saved lists, with their limit" {
   expect Fs.files["pastures.csv"].ends_with("1,Abe,4,Bea,0,,10\n2,Ben,3,Ann,0,,10\n,,5,Cat,,,10\n")
 }
 
+test "--limit overrides the saved limit" {
+  run_as_written()
+  Fs.files["pastures.csv"] = copy "bull,cow,limit %\n2,4,20\n".bytes
+  Env.arguments = ["herd.csv", "--limit", "10"]
+  Stdin.after(1s, "sq")
+  expect main() == 0 and Fs.files["pastures.csv"].contains("2,Ben,4,Bea,12.5,yes,10\n")
+}
+
+test "an empty pasture file is fine" {
+  run_as_written()
+  Fs.files["pastures.csv"] = []
+  Stdin.after(1s, "2sq")
+  expect main() == 0 and Fs.files["pastures.csv"].contains("2,Ben,3,Ann,0,,6.25\n")
+}
+
+test "lists that can't be read aren't taken to be missing" {
+  run_as_written()
+  Fs.files["pastures.csv"] = copy "bull,cow,limit %\n2,4,20\n".bytes
+  Fs.denied = ["pastures.csv"]
+  Stdin.after(1s, "q")
+  expect main() == 1 and Log.lines.any(line => line.contains("can't read the pasture lists"))
+}
+
 test "a file that doesn't hold pasture lists is left alone, even the herd's own" {
   run_as_written()
   Fs.files["notes.txt"] = copy "buy hay".bytes
@@ -116,4 +139,27 @@ test "lists that weren't saved are printed after Ctrl-C" {
   Stdin.after(1s, "2\x03")
   expect main() == 130 and Stdout.out.contains("2,Ben,3,Ann,0,,6.25\n")
   expect not Fs.files.has("pastures.csv")
+}
+
+test "lists that weren't saved are printed after a signal" {
+  run_as_written()
+  Stdin.after(1s, "2")
+  Signals.after(2s, :term)
+  _ = main()
+  expect Stdout.out.contains("2,Ben,3,Ann,0,,6.25\n") and not Fs.files.has("pastures.csv")
+}
+
+test "lists that were saved, or thrown away on purpose, aren't printed" {
+  run_as_written()
+  (keys, code) = each(("2s\x03", 130), ("2qn", 0))
+  Stdin.after(1s, keys)
+  expect main() == code and not Stdout.out.contains("2,Ben,3,Ann")
+}
+
+test "a name can't send commands to the terminal when the lists are printed" {
+  run_as_written()
+  Fs.files["herd.csv"] = copy sample.herd_file.replace("Ann", "Ann\x1b]0;x\x07").bytes
+  Stdin.after(1s, "2\x03")
+  expect main() == 130 and Stdout.out.contains("Ann\u{fffd}]0;x\u{fffd}")
+  expect not Stdout.out.contains("\x1b]0;x")
 }

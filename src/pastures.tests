@@ -23,6 +23,12 @@ test "the lists are grouped by bull, and mark a calf that's over the limit" {
   expect write(plan.season, close).contains("\n2,Ben,4,Bea,12.5,yes,6.25\n")
 }
 
+test "a calf that's exactly at the limit isn't marked in the lists" {
+  season = sample.empty_plan().season
+  board = season.empty_board(125_000_000).arranged([0, 1, none]) else panic("they fit")
+  expect write(season, board).contains("\n1,Abe,3,Ann,25,yes,12.5\n2,Ben,4,Bea,12.5,,12.5\n")
+}
+
 test "rows that no longer fit the herd are reported" {
   found = restored("2,3,12.5\n2,4,\n7,5,12.5\n1,8,12.5\n")
   expect found.board.places == [1, none, none] and found.board.limit == 125_000_000
@@ -36,6 +42,7 @@ test "rows that no longer fit the herd are reported" {
 test "lists that contradict themselves are refused" {
   (rows, expected) = each(
     ("1,3,5\n2,3,5\n", "line 3: 3 is listed twice"),
+    ("1,x,5\n2,X,5\n", "line 3: X is listed twice"),
     ("1,3,5\n2,4,6\n", "line 3: the limit isn't the same as on the rows above"),
     ("1,3,500\n", "line 2: the limit has to be a percentage from 0 to 100"),
     ("1,,5\n", "line 2: the cow is missing"),

@@ -361,6 +361,15 @@ test "lists that someone else has saved are only replaced after asking" {
   expect Fs.files["lists.csv"].contains("2,Ben,3,Ann")
 }
 
+test "Esc keeps someone else's lists, and leaves yours unsaved" {
+  var mine = Screen(), theirs = Screen()
+  _ = theirs.press("1s")
+  saved = Fs.files["lists.csv"]
+  _ = mine.press("2s")
+  expect mine.press(escape).contains("unsaved") and Fs.files["lists.csv"] == saved
+  expect mine.press("s").contains("Someone else has changed lists.csv")
+}
+
 test "? shows the whole help on a small screen, and keys don't reach the board through it" {
   var screen = Screen()
   text = screen.press("?1f")
