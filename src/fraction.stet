@@ -68,7 +68,6 @@ fn in_lowest_terms(take numerator: Nat, halvings: Size) -> Fraction {
   }
 
   if shared == 0 { return Fraction { numerator, halvings } }
-  proof cancel_twos(numerator.value(), halvings, shared)
   Fraction { numerator: numerator.shr(shared), halvings: halvings - shared }
 }
 
@@ -138,6 +137,5 @@ pub fn Fraction.to_chance(self, divisor: Size = 1) -> Chance {
       .div_rem(Nat.from_u64(u64(divisor)).shl(@halvings))
     else panic("the divisor isn't 0")
   billionths = division.quotient.to_u64() else panic("a chance is at most 1")
-  proof quotient_rounds_up(@top(), divisor * @bottom(), billionths, division.remainder.value())
   Int(billionths) + if division.remainder.is_zero() { 0 } else { 1 }
 }

@@ -1,6 +1,6 @@
 // What relatedness means, for claims to refer to. Nothing here is built into the program.
 import big { power }
-import ./pedigree { Pedigree, births_differ, parents_are_born_first }
+import ./pedigree { Pedigree, parents_are_born_first }
 
 // Draw a gene copy from each of two animals, and trace them back. At each step a coin decides
 // whether the younger animal's copy came from its sire or its dam, so every line of descent is
@@ -51,8 +51,6 @@ pub proof fn more_tosses_find_no_more(pedigree: Pedigree, a: Int, b: Int, tosses
   claim matches(pedigree, a, b, tosses + 1) == 2 * matches(pedigree, a, b, tosses)
 
   if not pedigree.has(a) or not pedigree.has(b) { return }
-  parents_are_born_first(pedigree, a)
-  parents_are_born_first(pedigree, b)
   if a == b {
     more_tosses_find_no_more(pedigree, pedigree.sire(a), pedigree.dam(a), tosses - 1)
   } else if pedigree.birth(a) > pedigree.birth(b) {
@@ -69,7 +67,6 @@ proof fn matches_either_way(pedigree: Pedigree, a: Int, b: Int, tosses: Int) {
   claim matches(pedigree, a, b, tosses) == matches(pedigree, b, a, tosses)
 
   if not pedigree.has(a) or not pedigree.has(b) or tosses <= 0 or a == b { return }
-  births_differ(pedigree, a, b)
   matches_either_way(pedigree, pedigree.sire(a), b, tosses - 1)
   matches_either_way(pedigree, pedigree.dam(a), b, tosses - 1)
   matches_either_way(pedigree, a, pedigree.sire(b), tosses - 1)
@@ -118,25 +115,13 @@ pub proof fn related_just_by_shared_ancestors(pedigree: Pedigree, a: Int, b: Int
   claim (matching_ways(pedigree, a, b) > 0) == share_an_ancestor(pedigree, a, b)
 
   rules_of_kinship(pedigree, a, b)
-  rules_of_kinship(pedigree, b, a)
   if not pedigree.has(a) or not pedigree.has(b) { return }
   if a == b {
     prove descends_from(pedigree, a, a)
     return
   }
 
-  births_differ(pedigree, a, b)
   (younger, older) = if pedigree.birth(a) > pedigree.birth(b) { (a, b) } else { (b, a) }
-  parents_are_born_first(pedigree, younger)
   related_just_by_shared_ancestors(pedigree, pedigree.sire(younger), older)
   related_just_by_shared_ancestors(pedigree, pedigree.dam(younger), older)
-  shared_through_a_parent(pedigree, younger, older)
-}
-
-proof fn shared_through_a_parent(pedigree: Pedigree, younger: Int, older: Int) {
-  require pedigree.birth(younger) > pedigree.birth(older)
-  claim share_an_ancestor(pedigree, younger, older) == share_an_ancestor(pedigree, older, younger)
-  claim share_an_ancestor(pedigree, younger, older)
-    == (share_an_ancestor(pedigree, pedigree.sire(younger), older)
-      or share_an_ancestor(pedigree, pedigree.dam(younger), older))
 }

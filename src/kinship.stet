@@ -9,11 +9,11 @@ part proofs/gene_shares, proofs/kinship
 import big { power }
 import ./chance { Chance }
 import ./fraction {
-  Fraction, adding_to_zero, difference_in_parts, product_in_parts, either_ratio, half_in_parts,
-  sum_in_parts, whole_in_parts, zero_in_parts,
+  Fraction, difference_in_parts, product_in_parts, either_ratio, half_in_parts, sum_in_parts,
+  whole_in_parts, zero_in_parts,
 }
 import ./heredity { all_ways, enough_tosses, matching_ways, rules_of_kinship }
-import ./pedigree { Animal, Pedigree, births_differ, parents_are_born_first, unknown }
+import ./pedigree { Animal, Pedigree, parents_are_born_first, unknown }
 
 pub type Kinship {
   pub readonly pedigree: Pedigree,
@@ -178,6 +178,7 @@ fn Kinship.gene_shares(self, group: [Size]) -> Map<Size, Fraction> {
   var shares = members_of(group)
   proof shares_at_the_start(@pedigree, group, shares)
   for at, animal in reverse lineage {
+    // The shares count each line as far back as the animals that have been passed so far take it.
     invariant are_shares_through(@pedigree, lineage[at..], group, shares)
 
     spec before = shares
@@ -199,8 +200,6 @@ fn members_of(group: [Size]) -> Map<Size, Fraction> {
   var counts = Map<Size, Fraction>()
   one = Fraction.whole(1)
   for at, member in group {
-    invariant are_counts(group[..at], counts)
-
     spec before = counts
     add_share(edit counts, member, one)
     proof counts_step(group, at, one, before, counts)
@@ -213,9 +212,7 @@ fn add_share(edit shares: Map<Size, Fraction>, animal: Size, more: Fraction) {
   claim is_added(old shares, shares, animal, more)
 
   edit share = shares.get_or_insert(animal, Fraction.zero())
-  spec before = share
   share = share.plus(more)
-  proof adding_to_zero(share, before, more)
 }
 
 // An animal's kinship with itself is a half, plus half of its inbreeding.

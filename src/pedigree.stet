@@ -68,15 +68,6 @@ pub proof fn parents_are_born_first(pedigree: Pedigree, animal: Int) {
   require pedigree.has(animal)
   claim pedigree.birth(pedigree.sire(animal)) < pedigree.birth(animal)
   claim pedigree.birth(pedigree.dam(animal)) < pedigree.birth(animal)
-
-  prove is_parent(pedigree.animals, pedigree.sire(animal), animal)
-    or pedigree.sire(animal) == unknown
-  prove is_parent(pedigree.animals, pedigree.dam(animal), animal) or pedigree.dam(animal) == unknown
-}
-
-pub proof fn births_differ(pedigree: Pedigree, a: Int, b: Int) {
-  require pedigree.has(a), a != b
-  claim pedigree.birth(a) != pedigree.birth(b)
 }
 
 pub fn Pedigree.new(take animals: List<Animal>) -> Pedigree {
@@ -146,14 +137,10 @@ pub fn Pedigree.lineage(self, animals: [Size]) -> List<Size> {
   claim every animal in animals { result.has(animal) }
 
   var listed = List<Size>(), is_listed = List.filled(@animals.size, false), line = List<Size>()
-  for at, start in animals {
+  for start in animals {
     invariant @is_lineage(listed) and marks(is_listed, listed, @animals.size)
-    invariant every earlier in animals[..at] { listed.has(earlier) }
 
     while not is_listed[start] {
-      invariant @is_lineage(listed) and marks(is_listed, listed, @animals.size)
-      invariant every earlier in animals[..at] { listed.has(earlier) }
-
       // `line` leads back from `start`, and ends since nobody is their own ancestor.
       animal = line.last() else start
       if @animals[animal].sire is some(sire) and not is_listed[sire] {

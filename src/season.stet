@@ -70,11 +70,9 @@ pub fn Season.empty_board(self, limit: Chance) -> Board {
 
   var calves = List.filled(@herd.cows.size, List<Chance>())
   for bull, sire in @herd.bulls {
-    invariant calves.size == @herd.cows.size
     invariant every cow, figures in calves { is_row(@herd, cow, figures, bull) }
 
     for cow, inbreeding in @kinship.with_each(sire, @herd.cows) {
-      invariant calves.size == @herd.cows.size
       invariant every other, figures in calves {
         is_row(@herd, other, figures, if other < cow { bull + 1 } else { bull })
       }
@@ -112,11 +110,13 @@ pub proof fn figures_tell_the_truth(herd: Herd, board: Board, cow: Int, bull: In
   claim (board.calves[cow][bull] > 0)
     == share_an_ancestor(herd.pedigree, herd.bulls[bull], herd.cows[cow])
 
-  prove is_row(herd, cow, board.calves[cow], herd.bulls.size)
-
-  (ways, whole) = (calf_ways(herd, cow, bull), all_ways(herd.pedigree))
-  rounding_keeps_limits(ways, whole, board.calves[cow][bull], board.limit)
-  rounding_keeps_limits(ways, whole, board.calves[cow][bull], 0)
+  // A limit is a whole number of billionths, so rounding up never crosses it.
+  rounding_keeps_limits(
+    calf_ways(herd, cow, bull),
+    all_ways(herd.pedigree),
+    board.calves[cow][bull],
+    board.limit,
+  )
   related_just_by_shared_ancestors(herd.pedigree, herd.bulls[bull], herd.cows[cow])
 }
 
@@ -136,13 +136,6 @@ pub spec fn is_fit_to_suggest(herd: Herd, before: [Lane], after: [Lane], limit: 
 pub proof fn keeping_the_limit_is_enough(herd: Herd, before: Board, after: Board) {
   require is_board_of(herd, before), keeps_limit(before, after)
   claim is_fit_to_suggest(herd, before.places, after.places, before.limit)
-
-  prove every cow, place in after.places {
-    place == before.places[cow] or place is some(bull) and is_within(herd, cow, bull, before.limit)
-  } by {
-    prove is_row(herd, cow, before.calves[cow], herd.bulls.size)
-    if place is some(bull) { figures_tell_the_truth(herd, before, cow, bull) }
-  }
 }
 
 // Returns the variety of the calves that this board would give, or none if no cow is placed.

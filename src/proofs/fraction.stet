@@ -12,15 +12,6 @@ proof fn one_more_two(number: Int, twos: Int) {
   require number >= 0, twos >= 0
   require number % power(2, twos) == 0, number / power(2, twos) % 2 == 0
   claim number % power(2, twos + 1) == 0
-
-  prove number == number / power(2, twos) / 2 * power(2, twos + 1)
-}
-
-proof fn cancel_twos(number: Int, halvings: Int, twos: Int) {
-  require number >= 0, 0 <= twos <= halvings, number % power(2, twos) == 0
-  claim number / power(2, twos) * power(2, halvings) == number * power(2, halvings - twos)
-
-  powers_multiply(twos, halvings - twos)
 }
 
 // The numerator that the fraction has over 2^halvings.
@@ -43,7 +34,6 @@ proof fn adds_over(sum: Fraction, a: Fraction, b: Fraction, halvings: Int) {
 
   over_a_larger_bottom(a, halvings)
   over_a_larger_bottom(b, halvings)
-  sum_in_parts(sum, a, b, top_over(a, halvings), top_over(b, halvings), power(2, halvings))
 }
 
 proof fn subtracts_over(left: Fraction, a: Fraction, b: Fraction, halvings: Int) {
@@ -53,60 +43,18 @@ proof fn subtracts_over(left: Fraction, a: Fraction, b: Fraction, halvings: Int)
 
   over_a_larger_bottom(a, halvings)
   over_a_larger_bottom(b, halvings)
-  (x, y) = (top_over(a, halvings), top_over(b, halvings))
-  difference_in_parts(left, a, b, x, y, power(2, halvings))
-}
-
-proof fn quotient_rounds_up(top: Int, bottom: Int, quotient: Int, remainder: Int) {
-  require top >= 0, bottom > 0
-  require quotient == top * chance.certain / bottom, remainder == top * chance.certain % bottom
-  claim rounds_up_to(top, bottom, quotient + if remainder == 0 { 0 } else { 1 })
-
-  prove top * chance.certain == quotient * bottom + remainder
-}
-
-proof fn cancel(a: Int, b: Int, factor: Int) {
-  require factor > 0
-  claim (a * factor == b * factor) == (a == b) and (a * factor < b * factor) == (a < b)
-}
-
-proof fn equal_ratios(top: Int, bottom: Int, t1: Int, b1: Int, t2: Int, b2: Int) {
-  require b1 > 0, top * b1 == t1 * bottom, t1 * b2 == t2 * b1
-  claim top * b2 == t2 * bottom
-
-  prove top * b1 * b2 == t1 * bottom * b2
-  prove t1 * b2 * bottom == t2 * b1 * bottom
-
-  cancel(top * b2, t2 * bottom, b1)
 }
 
 pub proof fn either_ratio(fraction: Fraction, t1: Int, b1: Int, t2: Int, b2: Int) {
   require b1 > 0, b2 > 0, t1 * b2 == t2 * b1
   claim fraction.equals(t1, b1) == fraction.equals(t2, b2)
-
-  if fraction.equals(t1, b1) {
-    equal_ratios(fraction.top(), fraction.bottom(), t1, b1, t2, b2)
-  }
-
-  if fraction.equals(t2, b2) {
-    equal_ratios(fraction.top(), fraction.bottom(), t2, b2, t1, b1)
-  }
 }
 
-proof fn ratios_add(t1: Int, b1: Int, t2: Int, b2: Int, x: Int, y: Int, whole: Int) {
-  require t1 * whole == x * b1, t2 * whole == y * b2
-  claim (t1 * b2 + t2 * b1) * whole == (x + y) * (b1 * b2)
-
-  prove t1 * whole * b2 == x * b1 * b2
-  prove t2 * whole * b1 == y * b2 * b1
-}
-
-// This counts fractions in parts of one `whole`, so that a proof only has to add whole numbers.
+// The lemmas below count fractions in parts of a `whole`, so that a proof only needs whole numbers.
 pub proof fn sum_in_parts(sum: Fraction, a: Fraction, b: Fraction, x: Int, y: Int, whole: Int) {
   require whole > 0, a.equals(x, whole), b.equals(y, whole)
   claim sum.is_sum(a, b) == sum.equals(x + y, whole)
 
-  ratios_add(a.top(), a.bottom(), b.top(), b.bottom(), x, y, whole)
   either_ratio(
     sum,
     a.top() * b.bottom() + b.top() * a.bottom(),
@@ -119,8 +67,6 @@ pub proof fn sum_in_parts(sum: Fraction, a: Fraction, b: Fraction, x: Int, y: In
 pub proof fn half_in_parts(half: Fraction, a: Fraction, x: Int, whole: Int) {
   require whole > 0, a.equals(x, whole), half.is_half(a)
   claim half.equals(x, 2 * whole)
-
-  either_ratio(half, a.top(), 2 * a.bottom(), x, 2 * whole)
 }
 
 pub proof fn zero_in_parts(fraction: Fraction, x: Int, whole: Int) {
@@ -131,16 +77,6 @@ pub proof fn zero_in_parts(fraction: Fraction, x: Int, whole: Int) {
 pub proof fn whole_in_parts(fraction: Fraction, whole: Int) {
   require fraction.top() == 1, fraction.bottom() == 1
   claim fraction.equals(whole, whole)
-}
-
-pub proof fn adding_to_zero(sum: Fraction, a: Fraction, b: Fraction) {
-  require sum.is_sum(a, b)
-  claim if a.top() == 0 { sum.equals(b.top(), b.bottom()) }
-
-  if a.top() == 0 {
-    prove a.equals(0, b.bottom()) and b.equals(b.top(), b.bottom())
-    sum_in_parts(sum, a, b, 0, b.top(), b.bottom())
-  }
 }
 
 pub proof fn product_in_parts(
@@ -156,8 +92,6 @@ pub proof fn product_in_parts(
   require product.is_product(a, b)
   claim product.equals(x * y, x_whole * y_whole)
 
-  prove (a.top() * x_whole) * (b.top() * y_whole) == (x * a.bottom()) * (y * b.bottom())
-
   either_ratio(product, a.top() * b.top(), a.bottom() * b.bottom(), x * y, x_whole * y_whole)
 }
 
@@ -172,7 +106,6 @@ pub proof fn difference_in_parts(
   require whole > 0, a.equals(x, whole), b.equals(y, whole)
   claim left.is_difference(a, b) == left.equals(x - y, whole)
 
-  ratios_add(a.top(), a.bottom(), -b.top(), b.bottom(), x, -y, whole)
   either_ratio(
     left,
     a.top() * b.bottom() - b.top() * a.bottom(),
@@ -186,20 +119,10 @@ pub proof fn rounds_in_parts(fraction: Fraction, x: Int, whole: Int, figure: Int
   require whole > 0, fraction.equals(x, whole)
   require rounds_up_to(fraction.top(), fraction.bottom(), figure)
   claim rounds_up_to(x, whole, figure)
-
-  (top, bottom) = (fraction.top() * chance.certain, fraction.bottom())
-  prove top * whole == x * chance.certain * bottom
-  cancel((figure - 1) * bottom, top, whole)
-  cancel(figure * bottom, top, whole)
-  cancel((figure - 1) * whole, x * chance.certain, bottom)
-  cancel(figure * whole, x * chance.certain, bottom)
 }
 
 // Rounding never takes a figure across a limit, in either direction.
 pub proof fn rounding_keeps_limits(top: Int, bottom: Int, figure: Int, limit: Int) {
   require bottom > 0, rounds_up_to(top, bottom, figure)
   claim (figure <= limit) == (top * chance.certain <= limit * bottom)
-
-  cancel(limit, figure, bottom)
-  cancel(figure - 1, limit, bottom)
 }

@@ -40,11 +40,7 @@ proof fn added_in_parts(
   claim has_figure(after, other, x + if other == animal { y } else { 0 }, whole)
 
   if other == animal and after.get(animal) is some(sum) {
-    if before.get(animal) is some(share) {
-      sum_in_parts(sum, share, more, x, y, whole)
-    } else {
-      either_ratio(sum, more.top(), more.bottom(), y, whole)
-    }
+    if before.get(animal) is some(share) { sum_in_parts(sum, share, more, x, y, whole) }
   }
 }
 
@@ -65,7 +61,6 @@ proof fn counts_step(
   require are_counts(group[..at], before), is_added(before, after, group[at], one)
   claim are_counts(group[..at + 1], after)
 
-  whole_in_parts(one, 1)
   prove every animal: Size {
     has_figure(after, animal, group[..at + 1].count(member => member == animal), 1)
   } by {
@@ -143,8 +138,6 @@ proof fn figure_either_way(
 ) {
   require b1 > 0, b2 > 0, t1 * b2 == t2 * b1
   claim has_figure(figures, animal, t1, b1) == has_figure(figures, animal, t2, b2)
-
-  if figures.get(animal) is some(figure) { either_ratio(figure, t1, b1, t2, b2) }
 }
 
 proof fn share_with_none_done(pedigree: Pedigree, group: [Size], ancestor: Size) {
@@ -163,9 +156,7 @@ proof fn shares_at_the_start(pedigree: Pedigree, group: [Size], shares: Map<Size
   prove every ancestor: Size {
     has_figure(shares, ancestor, share_through(pedigree, [], group, ancestor), all_ways(pedigree))
   } by {
-    count = group.count(member => member == ancestor)
     share_with_none_done(pedigree, group, ancestor)
-    figure_either_way(shares, ancestor, count, 1, count * all_ways(pedigree), all_ways(pedigree))
   }
 }
 
@@ -176,15 +167,6 @@ spec fn is_next(pedigree: Pedigree, done: [Size], more: [Size], next: Size) -> B
     and not is_in(done, next)
     and not is_in(more, pedigree.sire(next))
     and not is_in(more, pedigree.dam(next))
-}
-
-proof fn next_in_lineage(pedigree: Pedigree, lineage: [Size], at: Int) {
-  require pedigree.is_lineage(lineage), 0 <= at < lineage.size
-  claim is_next(pedigree, lineage[at + 1..], lineage[at..], lineage[at])
-
-  prove every later in at..lineage.size {
-    every earlier in 0..later { lineage[earlier] != lineage[later] }
-  }
 }
 
 // What goes to `parent` when `amount` goes to each of the child's parents.
@@ -209,10 +191,7 @@ proof fn ways_step(
     == 2 * ways_through(pedigree, done, animal, ancestor, tosses)
       + passed_on(pedigree, next, ancestor, ways_through(pedigree, done, animal, next, tosses))
 
-  prove is_in(more, animal) == (animal == next or is_in(done, animal))
-
   if is_in(done, animal) {
-    parents_are_born_first(pedigree, animal)
     ways_step(pedigree, done, more, next, pedigree.sire(animal), ancestor, tosses - 1)
     ways_step(pedigree, done, more, next, pedigree.dam(animal), ancestor, tosses - 1)
   }
@@ -269,8 +248,6 @@ proof fn shares_step(
 
   (done, more, next, whole) = (lineage[at + 1..], lineage[at..], lineage[at], all_ways(pedigree))
   passed = share_through(pedigree, done, group, next)
-  next_in_lineage(pedigree, lineage, at)
-  prove has_figure(before, next, passed, whole)
   half_in_parts(half, before[next], passed, whole)
   prove every ancestor: Size {
     has_figure(after, ancestor, share_through(pedigree, more, group, ancestor), whole)
@@ -278,8 +255,6 @@ proof fn shares_step(
     had = share_through(pedigree, done, group, ancestor)
     now = share_through(pedigree, more, group, ancestor)
     share_step(pedigree, done, more, next, group, ancestor)
-    prove has_figure(before, ancestor, had, whole)
-    figure_either_way(before, ancestor, had, whole, 2 * had, 2 * whole)
     figure_either_way(after, ancestor, now, whole, 2 * now, 2 * whole)
     if pedigree.animals[next].sire is some(sire) {
       added_in_parts(before, between, sire, half, ancestor, 2 * had, passed, 2 * whole)

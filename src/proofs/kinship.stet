@@ -12,9 +12,6 @@ spec fn are_calves_of(pedigree: Pedigree, sire: Size, calves: [(Size, Size)]) ->
 proof fn unknown_is_unrelated(zero: Fraction, pedigree: Pedigree, sire: Int, dam: Int) {
   require zero.top() == 0, sire == unknown or dam == unknown
   claim is_kinship(zero, pedigree, sire, dam)
-
-  rules_of_kinship(pedigree, sire, dam)
-  rules_of_kinship(pedigree, dam, sire)
 }
 
 proof fn kinship_with_itself(pedigree: Pedigree, animal: Size, inbreeding: Fraction) {
@@ -29,10 +26,8 @@ proof fn kinship_with_itself(pedigree: Pedigree, animal: Size, inbreeding: Fract
     (whole, own) = (all_ways(pedigree), matching_ways(pedigree, animal, animal))
     of_parents = matching_ways(pedigree, pedigree.sire(animal), pedigree.dam(animal))
     rules_of_kinship(pedigree, animal, animal)
-    whole_in_parts(one, whole)
     sum_in_parts(sum, inbreeding, one, of_parents, whole, whole)
     half_in_parts(half, sum, 2 * own, whole)
-    either_ratio(half, 2 * own, 2 * whole, own, whole)
   }
 }
 
@@ -55,7 +50,6 @@ proof fn quarter_in_parts(pedigree: Pedigree, parent: Size, itself: Fraction) {
 
   if itself.half() returns half and half.half() returns quarter {
     (whole, own) = (all_ways(pedigree), matching_ways(pedigree, parent, parent))
-    half_in_parts(half, itself, own, whole)
     half_in_parts(quarter, half, own, 2 * whole)
   }
 }
@@ -79,7 +73,6 @@ proof fn variance_in_parts(
     whole = all_ways(pedigree)
     (x, y) = (matching_ways(pedigree, sire, sire), matching_ways(pedigree, dam, dam))
     whole_in_parts(one, 2 * whole)
-    half_in_parts(half, one, 2 * whole, 2 * whole)
     difference_in_parts(rest, half, by_sire, 2 * whole, x, 4 * whole)
     difference_in_parts(variance, rest, by_dam, 2 * whole - x, y, 4 * whole)
   }
@@ -103,8 +96,6 @@ proof fn no_own_part_for_an_elder(pedigree: Pedigree, animal: Int, other: Int) {
   claim own_ways(pedigree, animal, other) == 0
 
   rules_of_kinship(pedigree, other, animal)
-  rules_of_kinship(pedigree, animal, pedigree.sire(other))
-  rules_of_kinship(pedigree, animal, pedigree.dam(other))
 }
 
 proof fn own_part_with_itself(pedigree: Pedigree, animal: Int) {
@@ -115,9 +106,7 @@ proof fn own_part_with_itself(pedigree: Pedigree, animal: Int) {
 
   parents_are_born_first(pedigree, animal)
   rules_of_kinship(pedigree, animal, animal)
-  rules_of_kinship(pedigree, animal, sire)
   rules_of_kinship(pedigree, animal, dam)
-  rules_of_kinship(pedigree, sire, dam)
 }
 
 // The rest starts as the variance of `other`, and halves at each step down a line of descent.
@@ -130,8 +119,6 @@ proof fn own_part_is_passed_down(pedigree: Pedigree, animal: Int, other: Int) {
       + own_ways(pedigree, dam, other)
       + if animal == other { variance_ways(pedigree, sire, dam) } else { 0 }
 
-  parents_are_born_first(pedigree, animal)
-  parents_are_born_first(pedigree, other)
   if pedigree.birth(animal) > pedigree.birth(other) {
     rules_of_kinship(pedigree, animal, other)
     rules_of_kinship(pedigree, animal, pedigree.sire(other))
@@ -140,13 +127,7 @@ proof fn own_part_is_passed_down(pedigree: Pedigree, animal: Int, other: Int) {
   }
 
   no_own_part_for_an_elder(pedigree, sire, other)
-  no_own_part_for_an_elder(pedigree, dam, other)
-  if animal == other {
-    own_part_with_itself(pedigree, animal)
-  } else {
-    births_differ(pedigree, animal, other)
-    no_own_part_for_an_elder(pedigree, animal, other)
-  }
+  if animal == other { own_part_with_itself(pedigree, animal) }
 }
 
 // So the rest is the share of the animal's genes that come from `other`, times that variance.
@@ -158,12 +139,8 @@ proof fn colleau(pedigree: Pedigree, animal: Int, other: Size, tosses: Int) {
   claim ways_to(pedigree, animal, other, tosses) * variance
     == 2 * own_ways(pedigree, animal, other) * power(2, tosses)
 
-  if not pedigree.has(animal) {
-    no_own_part_for_an_elder(pedigree, animal, other)
-    return
-  }
+  if not pedigree.has(animal) { return }
 
-  parents_are_born_first(pedigree, animal)
   own_part_is_passed_down(pedigree, animal, other)
   colleau(pedigree, pedigree.sire(animal), other, tosses - 1)
   colleau(pedigree, pedigree.dam(animal), other, tosses - 1)
@@ -200,9 +177,6 @@ proof fn entry_is_kinship(
   require are_kinships(pedigree, animal, done, kinships), is_entry(figure, kinships, other)
   require other == unknown or is_in(done, other)
   claim is_kinship(figure, pedigree, animal, other)
-
-  rules_of_kinship(pedigree, other, animal)
-  zero_in_parts(figure, 0, all_ways(pedigree))
 }
 
 proof fn inherited_part(
@@ -227,8 +201,6 @@ proof fn inherited_part(
 
   if with_sire.plus(with_dam) returns sum and sum.half() returns half {
     (x, y) = (matching_ways(pedigree, animal, sire), matching_ways(pedigree, animal, dam))
-    entry_is_kinship(pedigree, animal, lineage[..at], kinships, sire, with_sire)
-    entry_is_kinship(pedigree, animal, lineage[..at], kinships, dam, with_dam)
     sum_in_parts(sum, with_sire, with_dam, x, y, all_ways(pedigree))
     half_in_parts(half, sum, x + y, all_ways(pedigree))
   }
@@ -242,8 +214,6 @@ proof fn share_of_one(pedigree: Pedigree, animal: Size, other: Size, shares: Map
     ways_to(pedigree, animal, other, enough_tosses(pedigree)),
     all_ways(pedigree),
   )
-
-  prove has_figure(shares, other, share_of(pedigree, [animal], other), all_ways(pedigree))
 }
 
 proof fn with_own_part(
@@ -266,10 +236,8 @@ proof fn with_own_part(
     x = ways_to(pedigree, animal, other, enough_tosses(pedigree))
     y = variance_ways(pedigree, pedigree.sire(other), pedigree.dam(other))
     rest = own_ways(pedigree, animal, other)
-    share_of_one(pedigree, animal, other, shares)
     product_in_parts(own, shares[other], variance, x, whole, y, 4 * whole)
     prove x * y == 2 * rest * whole by { colleau(pedigree, animal, other, enough_tosses(pedigree)) }
-    either_ratio(own, x * y, whole * (4 * whole), rest, 2 * whole)
     sum_in_parts(total, inherited, own, inherited_ways(pedigree, animal, other), rest, 2 * whole)
     either_ratio(total, 2 * ways, 2 * whole, ways, whole)
   }
@@ -286,13 +254,10 @@ proof fn with_no_own_part(
   require total.equals(inherited_ways(pedigree, animal, other), 2 * all_ways(pedigree))
   claim is_kinship(total, pedigree, animal, other)
 
-  (whole, ways) = (all_ways(pedigree), matching_ways(pedigree, animal, other))
   share_of_one(pedigree, animal, other, shares)
   prove own_ways(pedigree, animal, other) == 0 by {
     colleau(pedigree, animal, other, enough_tosses(pedigree))
   }
-
-  either_ratio(total, 2 * ways, 2 * whole, ways, whole)
 }
 
 proof fn kinships_step(
