@@ -9,8 +9,9 @@ exchanges that lower the herd's average, and saves the pasture lists.
     tmp/main examples/herd.csv spring.csv --limit 12.5
 
 The lists are saved in the second file, or in pastures.csv, and the board starts from them if
-they're there. The inbreeding limit is 6.25% until you choose another. The board is best on a
-terminal of 80 by 24 or more.
+they're there. Keep your own notes elsewhere, since a file with more in it is refused. The
+inbreeding limit is 6.25% until you choose another. The board is best on a terminal of 80 by 24 or
+more.
 
 To try it, press `1` a few times to send cows to Atlas, `e` to see what could be better, and `f` to
 place the rest. At a limit of 6.25% there's no place for some of the cows, and at 12.5% they all fit.
@@ -44,25 +45,46 @@ It's a CSV file in UTF-8, with a row for each animal, in any order.
 - The `name` column is optional, and other columns are ignored.
 
 ## What's proved and what's tested
+The proofs start from the herd as it was read, and end at the figures and lists that are handed to
+the screen or the file. They say that an answer is right whenever there is one. That the program
+always gives one, and doesn't stop with an error instead, is only tested.
+
 **Proved:**
-- No animal is its own ancestor in a pedigree that's accepted. Turning the file's rows into that
-  pedigree, and accepting every pedigree that has no loop, are only tested.
-- On every board, including the suggested ones, each cow is waiting or with one bull, and no bull
-  has more cows than his capacity. The board never refuses a move to a lane with room, and moving
-  one cow moves no other.
-- The exchanges on offer always belong to the present board and limit.
+- No animal is its own ancestor in a pedigree that's accepted.
+- Each calf's inbreeding counts every line of descent, however long. It's the exact chance that a
+  gene copy from the cow and one from the bull trace back to the same copy, rounded up to a
+  billionth. src/heredity.stet defines that chance.
+- That figure is above zero just when the pair has a recorded ancestor in common, or one descends
+  from the other. So missing parents never make two animals related.
+- The board has those figures and the herd's capacities, after any move, undo or restored save.
+- On every board, including the suggested ones, each cow is waiting or with one bull, and is listed
+  in that lane alone. No bull has more cows than his capacity.
+- The board never refuses a move to a lane with room, a swap or a clearing. A move changes just one
+  cow's lane, a swap exchanges just two, and clearing leaves every cow waiting.
+- Undo brings back the board and the limit from before the last change, one change at a time.
+- The average is that of the placed cows' figures, rounded up to a billionth. A cow counts as over
+  the limit just when her calf's exact inbreeding is, and a figure gets its `!` just when it's over.
+- The exchanges on offer and the calves' variety always belong to the present board and limit, and
+  the list of exchanges opens with each one's own variety. How variety is worked out is only tested.
+- The program changes no file except by a save. A save is given the present board's lists, and they
+  only count as saved if it worked. What those lists say is only tested.
 
 **Checked on every suggestion,** by checks that are proved to be enough:
-- Each cow that an exchange or `f` moves gets a calf within the limit, by the board's figures.
+- Each cow that an exchange or `f` moves gets a calf whose exact inbreeding is within the limit.
 - An exchange keeps the same cows placed and lowers their calves' total inbreeding, and so their
-  average. `f` moves only waiting cows.
+  average, though that may not show once it's rounded. `f` moves only waiting cows.
 
 **Only tested:**
-- The figures themselves. They're worked out in exact fractions, and compared with trying every way
-  in which genes can be passed on, and with Wright's path method.
-- That an exchange is found whenever there is one worth making, and that `f` finds the best
-  placement. Both are compared with trying every placement on small boards.
-- Reading the herd, showing missing parents as unknown, the screen and the keys.
+- Reading the herd, and accepting every pedigree that has no loop. Drawn herd files are followed to
+  the board's figures, which are compared with trying every way in which genes can be passed on.
+- Variety, in the same way.
+- Which ancestors are listed as shared, and that their shares add up to the calf's inbreeding. They
+  are compared with Wright's path method.
+- That an exchange is found whenever there is one worth making, that the list has the best nine, and
+  that `f` finds the best placement. These are compared with trying every placement of five cows
+  with three or five bulls, and chains of up to 50 lanes are tried too.
+- The screen and the keys, including that missing parents are shown as unknown, and that the shared
+  ancestors on the screen are those of the selected pair.
 - That the saved lists read back as the same board, survive a power cut, and don't replace another
   file or someone else's save unasked.
 
