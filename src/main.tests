@@ -84,6 +84,17 @@ test "--limit overrides the saved limit" {
   expect main() == 0 and Fs.files["pastures.csv"].contains("2,Ben,4,Bea,12.5,yes,10\n")
 }
 
+test "lists that were saved before the pedigree was corrected count as unsaved" {
+  run_as_written()
+  Stdin.after(1s, "2sq")
+  expect main() == 0 and Fs.files["pastures.csv"].contains("2,Ben,3,Ann,0,,6.25\n")
+
+  // Ann turns out to be Ben's daughter.
+  Fs.files["herd.csv"] = copy sample.herd_file.replace("3,Ann,1", "3,Ann,2").bytes
+  Stdin.after(1s, "qy")
+  expect main() == 0 and Fs.files["pastures.csv"].contains("2,Ben,3,Ann,25,yes,6.25\n")
+}
+
 test "an empty pasture file is fine" {
   run_as_written()
   Fs.files["pastures.csv"] = []
