@@ -35,6 +35,12 @@ pub data App {
 }
 
 pub fn App.new(take plan: Plan, take file: KeptFile, take notices: List<Text> = []) -> App {
+  // The file may be out of date, so it only counts as saved if it has this board's lists, or none.
+  claim result.has_unsaved_changes()
+    == (result.file.contents is some(bytes)
+      and not bytes.is_empty()
+      and bytes.value != pastures.write(result.plan.season, result.plan.board))
+
   dialog: Dialog? = if notices.is_empty() { none } else { :notices(notices) }
   App { saved: plan.board, plan, file, dialog }
 }

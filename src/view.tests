@@ -384,7 +384,12 @@ test "whatever keys are pressed, on a screen of any size, no cow is lost and not
   choices: [u8; 25],
   columns: Columns,
   rows: Rows,
+  has_old_lists: Bool,
 ) {
+  if has_old_lists {
+    Fs.files["lists.csv"] = copy "bull,cow,limit %\n7,3,5\n".bytes
+  }
+
   var screen = Screen(size: (columns, rows))
   _ = screen.frame()
   for choice in choices {
@@ -411,5 +416,9 @@ fn expect_nothing_stale(app: App) {
 
   if app.dialog is some(:exchanges) {
     expect app.exchange_varieties == plan.exchanges.map(after => season.variety(after))
+  }
+
+  if Fs.files.get("lists.csv") is some(saved) {
+    expect app.has_unsaved_changes() == (saved != app.pasture_lists())
   }
 }
