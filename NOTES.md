@@ -44,6 +44,8 @@
 - The saved lists include the waiting cows and the limit. `--limit` overrides the saved one.
 - If the herd has changed since the lists were saved, a row that no longer fits is pointed out at
   the start, and its cow waits if she's still breeding. The file only changes at the next save.
+- The board opens as unsaved if the pasture file isn't just what a save would write, as after a
+  change to the pedigree, a new `--limit` or an edit by hand.
 - The program won't start if the pasture file holds anything but pasture lists, even a column of
   notes beside them. An empty file is fine.
 - Quitting asks about unsaved changes. After Ctrl-C or a signal, they're printed and not saved.

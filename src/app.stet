@@ -17,8 +17,8 @@ pub type Dialog = pedigree | exchanges | limit | help | notices(List<Text>) | qu
 pub data App {
   plan: Plan,
   file: KeptFile,
-  // The board as it was when it was opened or last saved.
-  saved: Board,
+  // The board as it was when it was opened or last saved, or none while the file is out of date.
+  saved: Board?,
   // The cursor. Column 0 is the waiting lane, and the bulls' lanes follow it.
   column: Size = 0,
   row: Size = 0,
@@ -42,7 +42,14 @@ pub fn App.new(take plan: Plan, take file: KeptFile, take notices: List<Text> = 
       and bytes.value != pastures.write(result.plan.season, result.plan.board))
 
   dialog: Dialog? = if notices.is_empty() { none } else { :notices(notices) }
-  App { saved: plan.board, plan, file, dialog }
+  var app = App { saved: plan.board, plan, file, dialog }
+  if app.file.contents is some(bytes)
+      and not bytes.is_empty()
+      and bytes.value != app.pasture_lists() {
+    app.saved = none
+  }
+
+  app
 }
 
 pub fn lane_at(column: Size) -> Lane { Size.of(column - 1) }
@@ -181,7 +188,7 @@ pub fn App.undo(edit self) {
   @move_cursor(0, 0)
 }
 
-pub fn App.has_unsaved_changes(self) -> Bool { @plan.board.differs_from(@saved) }
+pub fn App.has_unsaved_changes(self) -> Bool { @plan.board.differs_from(@saved else return true) }
 
 pub fn App.pasture_lists(self) -> Text { pastures.write(@plan.season, @plan.board) }
 
@@ -194,7 +201,7 @@ pub fn App.save(edit self, overrides: Bool = false) -> Bool {
 
   claim never uses files except [KeptFile.save]
   claim result == (KeptFile.save returned _)
-  claim @saved == if result { @plan.board } else { old @saved }
+  claim @saved == if result { some(@plan.board) } else { old @saved }
   claim identical(@plan, old @plan)
 
   @dialog = none

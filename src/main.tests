@@ -95,6 +95,16 @@ test "lists that were saved before the pedigree was corrected count as unsaved" 
   expect main() == 0 and Fs.files["pastures.csv"].contains("2,Ben,3,Ann,25,yes,6.25\n")
 }
 
+test "saved lists that are opened again only count as unsaved if --limit changes them" {
+  run_as_written()
+  Stdin.after(1s, "2sq")
+  expect main() == 0
+  (limit, is_unsaved) = each(("6.25", false), ("10", true))
+  Env.arguments = ["herd.csv", "--limit", limit]
+  Stdin.after(1s, "\x03")
+  expect main() == 130 and Log.lines.any(line => line.contains("weren't saved")) == is_unsaved
+}
+
 test "an empty pasture file is fine" {
   run_as_written()
   Fs.files["pastures.csv"] = []
@@ -139,7 +149,7 @@ test "a parent with no row, and a saved row that no longer fits, are pointed out
   run_as_written()
   Fs.files["herd.csv"] = copy sample.herd_file.replace("2,Ben,9", "2,Ben,99").bytes
   Fs.files["pastures.csv"] = copy "bull,cow,limit %\n7,3,5\n".bytes
-  Stdin.after(1s, "\rq")
+  Stdin.after(1s, "\rqn")
   expect main() == 0
   expect Stdout.out.contains("99 is named as a parent")
     and Stdout.out.contains("3 is waiting, since")
