@@ -145,6 +145,20 @@ test "a file that has pasture lists and more is left alone, since a save would l
   expect code == 1 and Log.lines.any(line => line.contains("a save would lose"))
 }
 
+test "another herd's lists are left alone, though both herds use the usual file" {
+  run_as_written()
+  Stdin.after(1s, "fsq")
+  expect main() == 0
+  lists = Fs.files["pastures.csv"]
+
+  Fs.files["heifers.csv"] = copy "id,sire,dam,role,capacity\nB,,,bull,1\nH,,,cow,\n".bytes
+  Env.arguments = ["heifers.csv"]
+  Stdin.after(1s, "\rfsq")
+  code = main()
+  expect Fs.files["pastures.csv"] == lists
+  expect code == 1 and Log.lines.any(line => line.contains("another herd's"))
+}
+
 test "a parent with no row, and a saved row that no longer fits, are pointed out at the start" {
   run_as_written()
   Fs.files["herd.csv"] = copy sample.herd_file.replace("2,Ben,9", "2,Ben,99").bytes
