@@ -39,6 +39,25 @@ test "rows that no longer fit the herd are reported" {
   ]
 }
 
+// In the sample herd, 3, 4 and 5 are this season's cows, 8 is an old one, and 0 and 6 are
+// strangers.
+type Id = Int where 0 <= it <= 9
+
+test "lists are only taken over if a save would keep one of their cows" (rows: List<(Id, Id)>) {
+  var text = "", cows = List<Int>()
+  for (bull, cow) in rows.first_items(4) {
+    if cows.has(cow) { continue }
+    cows.push(cow)
+    text.add("{bull},{cow},5\n")
+  }
+
+  if cows.is_empty() or cows.any(cow => cow is 3..=5) {
+    expect restored(text) succeeds
+  } else {
+    expect restored(text) fails BadFile { .. }
+  }
+}
+
 test "lists that contradict themselves are refused" {
   (rows, expected) = each(
     ("1,3,5\n2,3,5\n", "line 3: 3 is listed twice"),
