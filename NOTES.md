@@ -46,8 +46,9 @@
   the start, and its cow waits if she's still breeding. The file only changes at the next save.
 - The board opens as unsaved if the pasture file isn't just what a save would write, as after a
   change to the pedigree, a new `--limit` or an edit by hand.
-- The program won't start if the pasture file holds anything but pasture lists, even a column of
-  notes beside them. An empty file is fine.
+- The program won't start if the pasture file isn't pasture lists, if it has a column of notes beside
+  them, or if none of its cows is one of this season's. An empty file is fine. A save rewrites all
+  seven of the lists' own columns, so it doesn't keep a note that's typed into one of those.
 - Quitting asks about unsaved changes. After Ctrl-C or a signal, they're printed and not saved.
 - The exit code is 0 after a quit, 1 for a file or a terminal that can't be used, 2 for a wrong
   command line and 130 after Ctrl-C.

@@ -9,9 +9,9 @@ exchanges that lower the herd's average, and saves the pasture lists.
     tmp/main examples/herd.csv spring.csv --limit 12.5
 
 The lists are saved in the second file, or in pastures.csv, and the board starts from them if
-they're there. Keep your own notes elsewhere, since a file with more in it is refused. The
-inbreeding limit is 6.25% until you choose another. The board is best on a terminal of 80 by 24 or
-more.
+they're there. Give each herd a file of its own. Keep your notes elsewhere, since a save rewrites
+every cell, and a file with extra columns is refused. The inbreeding limit is 6.25% until you choose
+another. The board is best on a terminal of 80 by 24 or more.
 
 To try it, press `1` a few times to send cows to Atlas, `e` to see what could be better, and `f` to
 place the rest. At a limit of 6.25% there's no place for some of the cows, and at 12.5% they all fit.

@@ -76,7 +76,7 @@ fn open_app(options: Options) -> App {
     // Stopping here keeps a later save from replacing a file that was named by mistake.
     restored = pastures.restore(bytes.value, season, board) catch e {
       fail Failure {
-        message: "{path} doesn't hold pasture lists: {system.unquoted_line(e.message)}",
+        message: "{path} doesn't hold pasture lists for this herd: {system.unquoted_line(e.message)}",
       }
     }
 

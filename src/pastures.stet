@@ -4,7 +4,7 @@ import unicode
 import ./board { Board }
 import ./chance { Chance }
 import ./season { Season }
-import ./sheet { Row }
+import ./sheet { BadFile, Row }
 
 const headings: List<Text> = [
   "bull", "bull name", "cow", "cow name", "calf inbreeding %", "over limit", "limit %",
@@ -74,6 +74,12 @@ pub fn restore(bytes: [u8], season: Season, empty: Board) -> Restored {
 
     room[bull] -= 1
     places[cow] = bull
+  }
+
+  if not listed.is_empty() and not listed.any(key => cows.has(key)) {
+    fail BadFile {
+      message: "it has none of this season's cows, so it may be another herd's. Name another file after the herd file",
+    }
   }
 
   var board = empty.arranged(places) else panic("each cow was given a free place")
