@@ -65,6 +65,22 @@ test "a board that's larger than the screen scrolls both ways" {
   expect last_lanes.contains("12 Bull12") and last_lanes.contains("← 9 more")
 }
 
+test "cows whose ear tags only differ at the end can be told apart in a lane" {
+  var screen = Screen(
+    "id,sire,dam,role,capacity\nA,,,bull,2\nB,,,bull,2\nC,,,bull,2\nUK123456700001,,,cow,\nUK123456700002,,,cow,\n"
+  )
+  _ = screen.press("11" + right)
+  expect screen.selected() == "UK123456700001? 0.00%"
+}
+
+test "animals that have the same name are shown with their ids" {
+  var screen = Screen(
+    "id,name,sire,dam,role,capacity\nA,,,,bull,2\nB,,,,bull,2\nC1,Daisy,,,cow,\nC2,Daisy,A,C1,cow,\n"
+  )
+  text = screen.press("11" + right + down)
+  expect text.contains("Daisy (C2) → B") and text.contains("dam Daisy (C1)")
+}
+
 test "a short screen leaves out the pair's panel, to keep the cows in view" {
   var screen = Screen(size: (50, 14))
   text = screen.press("")
