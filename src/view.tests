@@ -81,6 +81,35 @@ test "animals that have the same name are shown with their ids" {
   expect text.contains("Daisy (C2) → B") and text.contains("dam Daisy (C1)")
 }
 
+type NamePart = nothing | prefix | tag | wide | one | two
+
+table text_of(part: NamePart) -> Str {
+  :nothing => ""
+  :prefix  => "Netherton "
+  :tag     => "UK123456"
+  :wide    => "牛"
+  :one     => "1"
+  :two     => "2"
+}
+
+test "whatever the animals are called, no two cows in a lane look alike" (
+  start: [NamePart; 2],
+  endings: [[NamePart; 2]; 3],
+) {
+  var file = "id,name,sire,dam,role,capacity\nA,,,,bull,3\nB,,,,bull,3\nC,,,,bull,3\n"
+  for at, ending in endings {
+    name = [start[0], start[1], ending[0], ending[1]].map(part => text_of(part)).join("")
+    file.add("C{at},{name},,,cow,\n")
+  }
+
+  var screen = Screen(file), rows = Set<Text>()
+  _ = screen.press("111" + right)
+  for _ in endings {
+    expect rows.add(screen.selected())
+    _ = screen.press(down)
+  }
+}
+
 test "a short screen leaves out the pair's panel, to keep the cows in view" {
   var screen = Screen(size: (50, 14))
   text = screen.press("")
