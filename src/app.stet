@@ -19,6 +19,8 @@ pub data App {
   file: KeptFile,
   // The board as it was when it was opened or last saved, or none while the file is out of date.
   saved: Board?,
+  // How much of each name the lanes have to show.
+  name_columns: Size,
   // The cursor. Column 0 is the waiting lane, and the bulls' lanes follow it.
   column: Size = 0,
   row: Size = 0,
@@ -42,7 +44,8 @@ pub fn App.new(take plan: Plan, take file: KeptFile, take notices: List<Text> = 
       and bytes.value != pastures.write(result.plan.season, result.plan.board))
 
   dialog: Dialog? = if notices.is_empty() { none } else { :notices(notices) }
-  var app = App { saved: plan.board, plan, file, dialog }
+  name_columns = look.columns_to_tell_apart(plan.season.labels())
+  var app = App { saved: plan.board, plan, file, name_columns, dialog }
   if app.file.contents is some(bytes)
       and not bytes.is_empty()
       and bytes.value != app.pasture_lists() {

@@ -55,7 +55,15 @@ fn animals_in(rows: [Row]) -> List<Animal> {
     animals[child].dam = dam
   }
 
+  mark_namesakes(edit animals)
   animals
+}
+
+fn mark_namesakes(edit animals: [Animal]) {
+  keys = animals.map(animal => unicode.name_key(animal.label()))
+  var counts = Map<Text, Int>()
+  for key in keys { counts.increment(key) }
+  for at, key in keys { animals[at].has_namesake = counts[key] > 1 }
 }
 
 fn find_parent(edit animals: List<Animal>, edit positions: Map<Text, Size>, id: Str) -> Size? {

@@ -7,9 +7,13 @@ import ./look
 
 const narrowest_lane = 20
 
+// A lane's border, and a cow's marks and figure, take this many columns.
+const beside_a_name = 11
+
 pub fn show(app: App) {
   ui.with_size((columns, _) => {
-    (first, end) = page(app.column, app.column_count(), max(columns / narrowest_lane, 1))
+    lane_width = max(narrowest_lane, app.name_columns + beside_a_name)
+    (first, end) = page(app.column, app.column_count(), max(columns / lane_width, 1))
     ui.row(height: :fill, () => {
       for column in first..end { show_lane(app, column) }
     })

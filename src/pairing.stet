@@ -52,7 +52,7 @@ fn show_parents(season: Season, animal: Animal) {
   }
 }
 
-fn name_of(season: Season, parent: Size?) -> Str {
+fn name_of(season: Season, parent: Size?) -> Text {
   season.animal(parent else return "unknown").label()
 }
 
@@ -168,7 +168,5 @@ fn add_branches(
 }
 
 fn chart_name(season: Season, position: Size, shared: Set<Size>) -> Text {
-  animal = season.animal(position)
-  name: Text = if animal.name.is_empty() { animal.id } else { "{animal.name} ({animal.id})" }
-  name + if shared.has(position) { "  ◆ shared" } else { "" }
+  season.animal(position).name_and_id() + if shared.has(position) { "  ◆ shared" } else { "" }
 }

@@ -2,11 +2,21 @@
 import graph { Graph }
 
 // A parent that's none is unknown.
-pub data Animal { id: Text, name: Text = "", sire: Size? = none, dam: Size? = none }
+pub data Animal {
+  id: Text,
+  name: Text = "",
+  has_namesake: Bool = false,
+  sire: Size? = none,
+  dam: Size? = none,
+}
 
-// What people call the animal.
-pub fn Animal.label(self) -> Str {
-  if @name.is_empty() { @id } else { @name }
+// What people call the animal, with its id if they call another the same.
+pub fn Animal.label(self) -> Text {
+  if @name.is_empty() or @has_namesake { @name_and_id() } else { @name }
+}
+
+pub fn Animal.name_and_id(self) -> Text {
+  if @name.is_empty() { @id } else { "{@name} ({@id})" }
 }
 
 pub fn Animal.parents(self) -> List<Size> { [@sire, @dam].filter_map(parent => parent) }

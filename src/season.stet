@@ -29,6 +29,11 @@ pub fn Season.animal(self, position: Size) -> read Animal { @herd.pedigree.anima
 pub fn Season.cow(self, cow: Size) -> read Animal { @animal(@herd.cows[cow]) }
 pub fn Season.bull(self, bull: Size) -> read Animal { @animal(@herd.bulls[bull]) }
 
+// What this season's cows and bulls are called.
+pub fn Season.labels(self) -> List<Text> {
+  (@herd.cows + @herd.bulls).map(position => @animal(position).label())
+}
+
 // A parent with no row may be a slip of the keyboard, which would hide a relationship.
 pub fn Season.notices(self) -> List<Text> {
   @herd.unlisted.map(parent => {

@@ -70,7 +70,7 @@ test "cows whose ear tags only differ at the end can be told apart in a lane" {
     "id,sire,dam,role,capacity\nA,,,bull,2\nB,,,bull,2\nC,,,bull,2\nUK123456700001,,,cow,\nUK123456700002,,,cow,\n"
   )
   _ = screen.press("11" + right)
-  expect screen.selected() == "UK123456700001? 0.00%"
+  expect screen.selected() == "UK123456700001 ? 0.00%"
 }
 
 test "animals that have the same name are shown with their ids" {
