@@ -25,6 +25,15 @@ test "a spreadsheet's marks, spaces, capitals and extra columns make no differen
   expect herd.cows == [1] and herd.capacities == [3]
 }
 
+test "other columns may share a heading, and lines of spaces are passed over" {
+  text = each(
+    "id,sire,dam,role,capacity,Milk,Acc,Weight,Acc\nB,,,bull,2,9,70,40,65\nC,,,cow,,,,,\n",
+    "{a_pair}  \n",
+    " \n,,,,\n{a_pair}",
+  )
+  expect problem_with(text) == "accepted"
+}
+
 test "a mark for a missing parent isn't taken for an animal" {
   mark = each("", "0", "?", "-", ".", "NA", "n/a", "None", "UNK", "Unknown")
   herd = Herd.read("{heading}B,{mark},{mark},bull,2\nC,{mark},{mark},cow,\n")
