@@ -1,3 +1,5 @@
+import csv
+
 const heading = "id,sire,dam,role,capacity\n"
 const a_pair = "{heading}B,,,bull,2\nC,,,cow,\n"
 
@@ -32,6 +34,33 @@ test "other columns may share a heading, and lines of spaces are passed over" {
     " \n,,,,\n{a_pair}",
   )
   expect problem_with(text) == "accepted"
+}
+
+type Punctuation = Size where it < 4
+
+const separators: List<csv.Separator> = [',', ';', '\t', '|']
+
+test "whatever the other columns and the blank rows hold, the herd is the same" (
+  separator: Punctuation,
+  others: List<(Punctuation, u8)>,
+  cell: Text,
+  blanks: [u8; 3],
+) {
+  extra = others.map(((mark, count)) => "x{Char(separators[mark])}".repeat(count % 9))
+  rows: List<List<Text>> = [
+    ["id", "name", "sire", "dam", "role", "capacity"],
+    ["B", "Ben", "S", "", "bull", "2"],
+    ["C", "", "B", "", "cow", ""],
+  ]
+
+  var file = csv.Writer.for_programs(separators[separator])
+  for at, row in rows {
+    if blanks[at] > 0 { file.write_row(List<Text>.filled(blanks[at] % 9 + 1, " ")) }
+    file.write_row(row + if at == 0 { extra } else { extra.map(_ => cell) })
+  }
+
+  plain = Herd.read(rows.map(row => row.join(",")).join("\n"))
+  expect Herd.read(file.take_text()) == plain
 }
 
 test "a mark for a missing parent isn't taken for an animal" {
