@@ -34,7 +34,7 @@
 - `f` breaks ties by spreading the cows among the bulls, but otherwise doesn't aim for variety. For
   that it gives up at most a billionth of inbreeding for each two cows that it keeps apart.
 - Ids and headings ignore case and the spaces around them. Semicolons, tabs or bars may separate
-  the cells in place of commas.
+  the cells in place of commas. Blank rows are skipped, even above the headings.
 - An animal is shown by its name, with its id if another in the pedigree has that name. The lanes
   widen, and fewer fit on the screen, until no two cows or bulls look alike.
 - A parent that's `0`, `?`, `-`, `.`, `NA`, `n/a`, `none`, `unk` or `unknown` is unknown, and none

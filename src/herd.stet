@@ -19,7 +19,7 @@ pub data Herd {
 const unknown_marks: List<Text> = ["", "0", "?", "-", ".", "na", "n/a", "none", "unk", "unknown"]
 
 pub fn Herd.read(bytes: [u8]) -> Herd {
-  rows = sheet.rows(bytes, ["id", "sire", "dam", "role", "capacity"])
+  rows = sheet.rows(bytes, ["id", "sire", "dam", "role", "capacity"], optional: ["name"])
   animals = animals_in(rows)
   pedigree = Pedigree.new(animals) catch own { fail loop_problem(rows, animals, own.line) }
 

@@ -92,6 +92,8 @@ test "a slip in a row is reported with its line" {
     ("X,,,bull,2.5", "a bull's capacity has to be a whole number of cows"),
     ("X,,B,,", "the dam, B, is also recorded as a bull or a sire"),
     ("X,Y,Y,,", "the dam, Y, is also recorded as a bull or a sire"),
+    ("X,,,", "a row has a different number of cells than the header"),
+    ("X,,,,,", "a row has a different number of cells than the header"),
     ("X,\"B,,,", "a quote isn't closed"),
   )
   expect problem_with("{a_pair}{row}\n") == "line 4: {expected}"
@@ -100,6 +102,8 @@ test "a slip in a row is reported with its line" {
 test "a file that can't make a board is refused" {
   expect problem_with("") == "the first row has no column called id"
   expect problem_with("id,sire,role,capacity\n") == "the first row has no column called dam"
+  expect problem_with("Sire,{heading}") == "line 1: two columns are called sire"
+  expect problem_with("name,name,{heading}") == "line 1: two columns are called name"
   expect problem_with("{heading}B,,,bull,2\n") == "no animal has the role cow"
   expect problem_with("{heading}C,,,cow,\n") == "no animal has the role bull"
   expect problem_with("{a_pair}X,C,,,\n") == "line 3: C is both a cow and a sire"

@@ -47,7 +47,7 @@ pub fn restore(bytes: [u8], season: Season, empty: Board) -> Restored {
   bulls = numbers_by_id(season, season.herd.bulls)
   var places = empty.places, room = empty.capacities
   var notices = List<Text>(), listed = Set<Text>()
-  rows = sheet.rows(bytes, ["bull", "cow", "limit %"])
+  rows = sheet.rows(bytes, ["bull", "cow", "limit %"], optional: headings)
   for row in rows {
     if row.filled_columns().first_where(column => not headings.has(column)) is some(other) {
       fail row.problem("a save would lose what's in the column \"{other}\"")

@@ -78,6 +78,13 @@ test "a column of someone's own is only allowed while it's empty" {
   }
 }
 
+test "a note isn't overlooked because its column has the same heading as another" {
+  plan = sample.empty_plan()
+  heading = each("notes", "cow name", "over limit")
+  lists = "bull,cow,limit %,{heading},{heading}\n2,3,5,lame,\n"
+  expect restore(lists, plan.season, plan.board) fails BadFile { .. }
+}
+
 // Returns none if the herd file refuses these ids.
 fn season_with(ids: [Text; 6], name: Str) -> Season? {
   var file = csv.Writer.for_programs(',')

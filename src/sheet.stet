@@ -15,35 +15,66 @@ pub fn Row.filled_columns(self) -> List<Text> { @cells.keys() }
 
 pub fn Row.problem(self, message: Str) -> BadFile { BadFile { message: "line {@line}: {message}" } }
 
-// Returns the rows that aren't blank. Headings may be in any case and any order, and the first row
-// has to have each of `required`.
-pub fn rows(bytes: [u8], required: [Str]) -> List<Row> {
+const separators: List<csv.Separator> = [',', ';', '\t', '|']
+
+// Returns the rows that aren't blank, after the first. That has the headings, in any case and any
+// order. It has to have each of `required` once, and may not repeat one of `optional`.
+pub fn rows(bytes: [u8], required: [Str], optional: [Text]) -> List<Row> {
   text = bytes.utf8() else fail BadFile { message: "it isn't UTF-8 text. Save it as CSV UTF-8" }
-  parse(text, required) catch csv.ParseError(e) {
+  parse(text, required, optional) catch csv.ParseError(e) {
     fail BadFile { message: "line {e.line}: {e.kind.message()}" }
   }
 }
 
-fn parse(text: Str, required: [Str]) -> List<Row> {
-  // Only the headings decide the separator, since the cells may be full of other punctuation.
-  separator = csv.guess_separator(text.split('\n').first_where(line => not line.is_blank()) else "")
-  var reader = csv.named_reader(text, separator), found = List<Row>()
-  reader.rename_columns(name => unicode.name_key(name))
+fn parse(text: Str, required: [Str], optional: [Text]) -> List<Row> {
+  var reader = csv.reader(text, separator_of(text, required)), found = List<Row>()
+  headings = read_headings(edit reader)
   for column in required {
-    if not reader.names.any(name => name == column) {
+    if not headings.has(column) {
       fail BadFile { message: "the first row has no column called {column}" }
     }
   }
 
-  while reader.next() {
-    var cells = Map<Text, Text>()
-    for at, name in reader.names {
-      cell = unicode.trim(reader.row[at])
-      if not cell.is_empty() { cells[name] = cell }
+  for at, heading in headings {
+    if (required.has(heading) or optional.has(heading)) and headings[..at].has(heading) {
+      fail BadFile { message: "line {reader.line}: two columns are called {heading}" }
+    }
+  }
+
+  while next_filled_row(edit reader) {
+    if reader.row.size != headings.size {
+      fail csv.ParseError { line: reader.line, kind: :wrong_cell_count }
     }
 
-    if not cells.is_empty() { found.push(Row { line: reader.line, cells }) }
+    var cells = Map<Text, Text>()
+    for at, heading in headings {
+      cell = unicode.trim(reader.row[at])
+      if not cell.is_empty() { cells[heading] = cell }
+    }
+
+    found.push(Row { line: reader.line, cells })
   }
 
   found
+}
+
+// Only the required headings decide, since any other cell may be full of punctuation.
+fn separator_of(text: Str, required: [Str]) -> csv.Separator {
+  separators.min_by(separator => {
+    var reader = csv.reader(text, separator)
+    headings = read_headings(edit reader) catch _ { [] }
+    required.count(column => not headings.has(column))
+  }) else panic("there's a separator to choose")
+}
+
+fn read_headings(edit reader: csv.Reader) -> List<Text> {
+  if next_filled_row(edit reader) { reader.row.map(cell => unicode.name_key(cell)) } else { [] }
+}
+
+fn next_filled_row(edit reader: csv.Reader) -> Bool {
+  while reader.next() {
+    if reader.row.any(cell => not unicode.trim(cell).is_empty()) { return true }
+  }
+
+  false
 }
