@@ -389,6 +389,15 @@ test "q asks about unsaved changes" {
   expect screen.session.has_quit() == quits and Fs.files.has("lists.csv") == saves
 }
 
+test "every kind of change after a save is unsaved, until it's undone" {
+  var screen = Screen()
+  _ = screen.press("1s")
+  keys = each("2", " " + right + " ", " " + right + "x", "f", "c", "e\r", "l5\r")
+  expect screen.press(keys).contains("unsaved")
+  expect not screen.press("u").contains("unsaved")
+  expect screen.press("uq").contains("Save the pasture lists first?")
+}
+
 test "a save that fails says why, and doesn't quit" {
   var screen = Screen()
   Fs.free_bytes = 0
