@@ -73,6 +73,20 @@ test "cows whose ear tags only differ at the end can be told apart in a lane" {
   expect screen.selected() == "UK123456700001 ? 0.00%"
 }
 
+test "long names are cut short only after they differ, for bulls as for cows" {
+  (role, keys) = each(("bull", right.repeat(3)), ("cow", "11" + right))
+  var file = "id,name,sire,dam,role,capacity\nA,,,,bull,2\n"
+  for name in ["Maple", "Olive"] {
+    file.add("{name},Netherton Lord {name} the Second,,,{role},1\n")
+  }
+
+  file.add("B,,,,bull,2\nC,,,,cow,\nD,,,,bull,2\n")
+  var screen = Screen(file, size: (each(72..=100), 14))
+  _ = screen.press(keys)
+  lanes = screen.frame().text().lines()[2..9].join("\n")
+  expect lanes.contains("Netherton Lord M") and lanes.contains("Netherton Lord O")
+}
+
 test "animals that have the same name are shown with their ids" {
   var screen = Screen(
     "id,name,sire,dam,role,capacity\nA,,,,bull,2\nB,,,,bull,2\nC1,Daisy,,,cow,\nC2,Daisy,A,C1,cow,\n"
