@@ -7,6 +7,11 @@
   random from next season's calves, don't come from the same ancestral copy.
 - **Which average do exchanges lower?** That of the calves' inbreeding, with one calf for each cow
   that's in a bull's lane.
+- **May an exchange bring in a waiting cow, in place of a placed one?** It doesn't, since that would
+  choose which cows breed. So the board may say that no exchange lowers the average, though such a
+  swap by hand would. `c` and then `f` does choose among all the cows.
+- **Should a closed terminal keep the unsaved lists?** They're printed, and so lost with the window.
+  The alternative is to write them to a second file, which the program may not do at present.
 
 ## Rules that must always hold
 1. A calf's inbreeding counts every line of descent in the pedigree, and the shares of the ancestors
@@ -20,8 +25,8 @@
 
 ## Other rules
 - Variety is measured against the pedigree's founders, and counts one calf for each placed cow. So
-  it's low while few cows are placed, and a swap never changes it. The figure beside it is the same
-  measure for all of this season's cows.
+  it's low while few cows are placed, and a swap between two bulls never changes it. The figure
+  beside it is the same measure for all of this season's cows.
 - A calf that's exactly at the limit is within it. Figures are rounded up to a billionth before
   they're compared, and to the nearest 0.01% on the screen, where only a true zero shows as 0.00%.
 - Shared ancestors are those of Wright's path method. One that the cow and the bull only share

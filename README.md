@@ -66,8 +66,10 @@ always gives one, and doesn't stop with an error instead, is only tested.
   the limit just when her calf's exact inbreeding is, and a figure gets its `!` just when it's over.
 - The exchanges on offer and the calves' variety always belong to the present board and limit, and
   the list of exchanges opens with each one's own variety. How variety is worked out is only tested.
-- The program changes no file except by a save. A save is given the present board's lists, and they
-  only count as saved if it worked. What those lists say is only tested.
+- The program changes no file except by a save. A save is given the present board's lists, and only
+  marks them as saved if it worked. What those lists say, and that the file gets them, is only tested.
+- The board opens as unsaved just when the pasture file holds something other than its lists. That
+  each later change shows as unsaved is only tested.
 
 **Checked on every suggestion,** by checks that are proved to be enough:
 - Each cow that an exchange or `f` moves gets a calf whose exact inbreeding is within the limit.
@@ -83,10 +85,11 @@ always gives one, and doesn't stop with an error instead, is only tested.
 - That an exchange is found whenever there is one worth making, that the list has the best nine, and
   that `f` finds the best placement. These are compared with trying every placement of five cows
   with three or five bulls, and chains of up to 50 lanes are tried too.
-- The screen and the keys, including that missing parents are shown as unknown, and that the shared
-  ancestors on the screen are those of the selected pair.
+- The screen and the keys, including that missing parents are shown as unknown, that no two cows in a
+  lane look alike, and that the shared ancestors on the screen are those of the selected pair.
 - That the saved lists read back as the same board, survive a power cut, and don't replace another
-  file or someone else's save unasked.
+  file or someone else's save unasked. Another herd's lists are only recognized if none of their ids
+  is that of one of this season's cows.
 
 A herd of 300 cows with 10,000 animals in its pedigree opens in about a tenth of a second. One of
 2,000 cows with 44,000 takes 6 seconds, and then a second to trace each pair's shared ancestors.
