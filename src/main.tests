@@ -4,6 +4,14 @@ import system { FakeDisk, FakeEnv, FakeLog, FakeStdin, FakeStdout }
 import unix { FakeTerminal }
 import ./sample
 
+const small_herd = """
+  id,name,sire,dam,role,capacity
+  B1,Atlas,,,bull,2
+  C1,Amber,,,cow,
+  C2,Bella,,,cow,
+
+  """
+
 fn disk_with_herd() -> FakeDisk {
   var disk = FakeDisk.new()
   disk.files["herd.csv"] = copy sample.herd_file.bytes
@@ -48,6 +56,13 @@ test "a pedigree with a loop is rejected before the screen opens" {
   Fs.files["herd.csv"] = copy sample.herd_file.replace("8,Dot,,", "8,Dot,,5").bytes
   expect main() == 1 and Stdout.out.is_empty()
   expect Log.lines.any(line => line.contains("line 7: 8 is recorded as its own ancestor"))
+}
+
+test "a row of zeros can't be an id" {
+  run_as_written()
+  Fs.files["herd.csv"] = copy "{small_herd}000,,,,,\n".bytes
+  Stdin.after(1s, "q")
+  expect main() == 1 and Log.lines.any(line => line.contains("line 5: 000 means unknown"))
 }
 
 test "it says so if the herd file is missing" {

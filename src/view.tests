@@ -202,6 +202,42 @@ test "Enter charts both pedigrees, with the missing parents as unknown" {
   expect not screen.press(escape).contains("◆") and screen.app.carried == 1
 }
 
+test "parents that a database or a spreadsheet wrote as missing are unknown" {
+  var screen = Screen("""
+    id,name,sire,dam,role,capacity
+    B1,Atlas,NULL,NULL,bull,2
+    C1,Amber,null,#N/A,cow,
+    C2,Bella,000000000000,#n/a,cow,
+    """)
+  expect screen.app.plan.season.notices().is_empty()
+  board = screen.press("")
+  expect board.contains("Amber ?") and board.contains("Bella ?")
+  expect board.contains("(the cows have 75.00%)")
+
+  (keys, cow) = each(("", "Amber"), (down, "Bella"))
+  pair = screen.press("{keys} {right}")
+  expect pair.contains("{cow} × Atlas: calf inbreeding 0.00%")
+  expect pair.count("sire unknown") == 2 and pair.count("dam unknown") == 2
+}
+
+test "an id that only starts with zeros is an animal, and so is one whose name is Null" {
+  var screen = Screen("""
+    id,name,sire,dam,role,capacity
+    B1,Atlas,007,00,bull,2
+    C1,Amber,007,00,cow,
+    C2,Null,7,00,cow,
+    """)
+  expect screen.app.plan.season.notices() == [
+    "007 is named as a parent but has no row, so its own parents are unknown.",
+    "7 is named as a parent but has no row, so its own parents are unknown.",
+  ]
+
+  with_amber = screen.press("11" + right)
+  expect with_amber.contains("Amber × Atlas: calf inbreeding 12.50%")
+  expect with_amber.contains("007 12.50% parent parent") and screen.app.pair?.links.size == 1
+  expect screen.press(down).contains("Null × Atlas: calf inbreeding 0.00%")
+}
+
 test "ancestors that don't fit in the panel are listed by Enter" {
   // The cow and the bull have the same four grandparents, and two of those are half siblings.
   var file = "id,sire,dam,role,capacity\nB,P,Q,bull,1\nC,R,S,cow,\n"
