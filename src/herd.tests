@@ -69,6 +69,16 @@ test "a mark for a missing parent isn't taken for an animal" {
   expect herd.pedigree.animals == [Animal { id: "B" }, Animal { id: "C" }]
 }
 
+test "no mark can be an id, and an id that only resembles one is real" {
+  mark = each("0", "00", "0".repeat(30), "NULL", "Null", "#N/A", "#n/a", "n/a")
+  expect problem_with("{a_pair} {mark} ,,,,\n")
+    == "line 4: {mark} means unknown, so it can't be an id"
+
+  id = each("{mark}7", "1{mark}", "-{mark}", "{mark}.0", "{mark} {mark}")
+  herd = Herd.read("{heading}B,{id},,bull,2\nC,{id},,cow,\n{id},,,,\n")
+  expect herd.pedigree.animals.map(animal => animal.sire) == [2, 2, none]
+}
+
 test "a parent with no row still links its calves" {
   herd = Herd.read("{heading}B,X,,bull,2\nC,x,,cow,\n")
   expect herd.pedigree.animals.map(animal => animal.sire) == [2, 2, none] and herd.unlisted == [2]

@@ -18,13 +18,39 @@ fn drawn_herd(edit rng: random.Rng) -> List<Animal> {
   animals
 }
 
+// Any of the marks that README.md lists, in any case and with any spaces around it.
+fn missing_parent(edit rng: random.Rng) -> Text {
+  zeros = "0".repeat(1 + rng.below(30))
+  marks: List<Text> = [
+    "",
+    "?",
+    "-",
+    ".",
+    "NA",
+    "n/a",
+    "#N/A",
+    "NULL",
+    "none",
+    "unk",
+    "unknown",
+    zeros,
+  ]
+  var cell = " ".repeat(rng.below(3))
+  for byte in marks[rng.below(marks.size)].bytes {
+    cell.push_char(Char(if rng.below(2) == 0 { byte.lower_ascii() } else { byte.upper_ascii() }))
+  }
+
+  cell + " ".repeat(rng.below(3))
+}
+
 // The rows are in any order, and the first sire has none. Each bull's capacity is his number.
 fn herd_file(animals: [Animal], edit rng: random.Rng) -> Text {
   var rows = List<Text>()
   for at in 1..animals.size {
     Animal { id, sire, dam, .. } = animals[at]
     role = if bulls.has(at) { "bull" } else if cows.has(at) { "cow" } else { "" }
-    parents = [sire, dam].map(parent => parent.map(known => " A{known}") else "?")
+    parents =
+      [sire, dam].map(parent => parent.map(known => " A{known}") else missing_parent(edit rng))
     rows.push("{id},{parents.join(",")},{role},{at}\n")
   }
 
@@ -65,6 +91,18 @@ test "each pair's figure, capacity and shared ancestors are those of the file" (
         expect link.back_from_bull == generations(animals, sire, ancestor)
       }
     }
+  }
+}
+
+test "a missing parent is unknown and gets no notice, however it's marked" (seed: u64) {
+  var rng = random.new(seed)
+  animals = drawn_herd(edit rng)
+  season = Season.new(Herd.read(herd_file(animals, edit rng)))
+  expect season.notices().all(notice => notice.starts_with("A0 "))
+  for found in season.herd.pedigree.animals {
+    drawn = animals[number_of(found)]
+    expect found.sire.map(sire => number_of(season.animal(sire))) == drawn.sire
+    expect found.dam.map(dam => number_of(season.animal(dam))) == drawn.dam
   }
 }
 
