@@ -16,7 +16,8 @@
 ## Rules that must always hold
 1. A calf's inbreeding counts every line of descent in the pedigree, and the shares of the ancestors
    responsible add up to it.
-2. A missing parent is shown as unknown, and never makes two animals related.
+2. A missing parent is shown as unknown, and never makes two animals related, whichever of the marks
+   in README.md stands for it.
 3. A pedigree in which an animal is its own ancestor is rejected.
 4. No bull ever has more cows than his capacity, and every cow is in exactly one lane.
 5. No suggestion puts a cow with a bull over the chosen inbreeding limit.
@@ -42,8 +43,7 @@
   the cells in place of commas. Blank rows are skipped, even above the headings.
 - An animal is shown by its name, with its id if another in the pedigree has that name. The lanes
   widen, and fewer fit on the screen, until no two cows or bulls look alike.
-- A parent that's `0`, `?`, `-`, `.`, `NA`, `n/a`, `none`, `unk` or `unknown` is unknown, and none
-  of those can be an id.
+- The marks for a missing parent only apply to ids, so an animal may have the name Null.
 - A parent with no row of its own still links its calves. It's pointed out at the start, since it
   may be a typing slip.
 - A herd file is refused if an id has two rows, if an animal is male in one place and female in

@@ -40,6 +40,9 @@ It's a CSV file in UTF-8, with a row for each animal, in any order.
 
 - `sire` and `dam` are ids. Leave one blank if it's unknown. Unknown parents count as unrelated, so
   a calf's true inbreeding can be higher than its pedigree shows.
+- These marks also mean unknown, in any case, and can't be ids: `?`, `-`, `.`, `NA`, `n/a`, `#N/A`,
+  `NULL`, `none`, `unk`, `unknown`, and any number of zeros with nothing else, such as `0` or `000`.
+  Any other parent is an animal, and is pointed out at the start if it has no row.
 - `role` is `cow` or `bull` for this season's animals, and blank for the others.
 - `capacity` is how many cows a bull can take.
 - The `name` column is optional, and other columns are ignored.
@@ -55,7 +58,7 @@ always gives one, and doesn't stop with an error instead, is only tested.
   gene copy from the cow and one from the bull trace back to the same copy, rounded up to a
   billionth. src/heredity.stet defines that chance.
 - That figure is above zero just when the pair has a recorded ancestor in common, or one descends
-  from the other. So missing parents never make two animals related.
+  from the other. So a parent that was read as missing never makes two animals related.
 - The board has those figures and the herd's capacities, after any move, undo or restored save.
 - On every board, including the suggested ones, each cow is waiting or with one bull, and is listed
   in that lane alone. No bull has more cows than his capacity.
@@ -77,8 +80,9 @@ always gives one, and doesn't stop with an error instead, is only tested.
   average, though that may not show once it's rounded. `f` moves only waiting cows.
 
 **Only tested:**
-- Reading the herd, and accepting every pedigree that has no loop. Drawn herd files are followed to
-  the board's figures, which are compared with trying every way in which genes can be passed on.
+- Reading the herd, including the marks for a missing parent, and accepting every pedigree that has
+  no loop. Drawn herd files are followed to the board's figures, which are compared with trying
+  every way in which genes can be passed on.
 - Variety, in the same way.
 - Which ancestors are listed as shared, and that their shares add up to the calf's inbreeding. They
   are compared with Wright's path method.

@@ -14,9 +14,13 @@ pub data Herd {
   unlisted: List<Size>,
 }
 
-// How herd books write "not recorded". Taking one of these for an id would make half siblings of
-// all the animals that have it.
-const unknown_marks: List<Text> = ["", "0", "?", "-", ".", "na", "n/a", "none", "unk", "unknown"]
+// How herd books, databases and spreadsheets write "not recorded", as does any number of zeros.
+// Taking one of these for an id would make half siblings of all the animals that have it.
+const unknown_marks: List<Text> = [
+  "", "?", "-", ".", "na", "n/a", "#n/a", "null", "none", "unk", "unknown",
+]
+
+fn means_unknown(key: Str) -> Bool { unknown_marks.has(key) or key.bytes.all(byte => byte == '0') }
 
 pub fn Herd.read(bytes: [u8]) -> Herd {
   rows = sheet.rows(bytes, ["id", "sire", "dam", "role", "capacity"], optional: ["name"])
@@ -39,7 +43,7 @@ fn animals_in(rows: [Row]) -> List<Animal> {
     id = row.cell("id")
     key = unicode.name_key(id)
     if key.is_empty() { fail row.problem("the id is missing") }
-    if unknown_marks.has(key) { fail row.problem("{id} means unknown, so it can't be an id") }
+    if means_unknown(key) { fail row.problem("{id} means unknown, so it can't be an id") }
     if positions.get(key) is some(first) {
       fail row.problem("{id} is already on line {rows[first].line}")
     }
@@ -68,7 +72,7 @@ fn mark_namesakes(edit animals: [Animal]) {
 
 fn find_parent(edit animals: List<Animal>, edit positions: Map<Text, Size>, id: Str) -> Size? {
   key = unicode.name_key(id)
-  if unknown_marks.has(key) { return none }
+  if means_unknown(key) { return none }
   if not positions.has(key) {
     positions[key] = animals.size
     animals.push(Animal { id })
