@@ -12,6 +12,8 @@ const small_herd = """
 
   """
 
+const list_headings = "bull,bull name,cow,cow name,calf inbreeding %,over limit,limit %\n"
+
 fn disk_with_herd() -> FakeDisk {
   var disk = FakeDisk.new()
   disk.files["herd.csv"] = copy sample.herd_file.bytes
@@ -158,6 +160,34 @@ test "a file that has pasture lists and more is left alone, since a save would l
   code = main()
   expect Fs.files[file] == text
   expect code == 1 and Log.lines.any(line => line.contains("a save would lose"))
+}
+
+test "lists with a note in place of a figure or a yes are left alone" {
+  run_as_written()
+  (rows, line, column) = each(
+    ("B1,Atlas,C1,Amber,0,lame - check first,6.25\n,,C2,Bella,,,6.25\n", 2, "over limit"),
+    ("B1,Atlas,C1,Amber,0,,6.25\n,,C9,Iris,sold 3 May,,6.25\n", 3, "calf inbreeding %"),
+  )
+  Fs.files["herd.csv"] = copy small_herd.bytes
+  Fs.files["pastures.csv"] = concat([list_headings, rows])
+  Stdin.after(1s, "\x1b")  // This closes any notice.
+  Stdin.after(2s, "qy")
+  code = main()
+  expect Fs.files["pastures.csv"] == "{list_headings}{rows}"
+  expect code == 1 and Stdout.out.is_empty()
+  expect Log.lines.any(logged => logged.contains("line {line}: ") and logged.contains(column))
+}
+
+test "figures that are only out of date open as unsaved, and a save corrects them" {
+  run_as_written()
+  rows = "B1,Atlas,C1,Amber,\"12,5\",YES,6.25\nB1,Atlas,C2,Bella,9.5E-05,no,6.25\n"
+  Fs.files["herd.csv"] = copy small_herd.bytes
+  Fs.files["pastures.csv"] = concat([list_headings, rows])
+  corrected = "{list_headings}B1,Atlas,C1,Amber,0,,6.25\nB1,Atlas,C2,Bella,0,,6.25\n"
+  Stdin.after(1s, "\x03")
+  expect main() == 130 and Stdout.out.contains("unsaved") and Stdout.out.contains(corrected)
+  Stdin.after(1s, "sq")
+  expect main() == 0 and Fs.files["pastures.csv"] == "\u{feff}{corrected}"
 }
 
 test "another herd's lists are left alone, though both herds use the usual file" {
