@@ -85,6 +85,74 @@ test "a note isn't overlooked because its column has the same heading as another
   expect restore(lists, plan.season, plan.board) fails BadFile { .. }
 }
 
+// What may become of a row, in lists whose first row has filled Ben's lane.
+table Fate  | bull: Str | cow: Str {
+  placed    | "1"       | "4"
+  waiting   | ""        | "4"
+  no_room   | "2"       | "4"
+  bull_gone | "7"       | "4"
+  cow_gone  | "1"       | "8"
+  no_cow    | ""        | ""
+}
+
+// Restores lists that have `typed` in this column of line 3.
+fn restored_with(fate: Fate, column: Str, typed: Str) -> Restored {
+  var file = csv.Writer.for_programs(',')
+  file.write_row(["bull", "cow", "limit %", column])
+  file.write_row(["2", "3", "5", ""])
+  file.write_row([fate.bull, fate.cow, "5", typed])
+  plan = sample.empty_plan()
+  restore(file.take_text(), plan.season, plan.board)
+}
+
+fn expect_refusal(fate: Fate, column: Str, typed: Str) {
+  _ = restored_with(fate, column, typed) catch e {
+    expect e.message.starts_with("line 3: ") and e.message.contains("\"{column}\"")
+    return
+  }
+
+  panic("a save would wipe out {typed}")
+}
+
+test "words in a column that a save works out are refused, on any row" (
+  fate: Fate,
+  start: Text,
+  end: Text,
+) {
+  column = each("over limit", "calf inbreeding %")
+  word = each("lame", "NaN", "inf", "?", "хромая")
+  expect_refusal(fate, column, "{start}{word}{end}")
+}
+
+test "a note is refused even if it looks like what belongs there" {
+  (column, notes): (Str, List<Text>) = each(
+    ("over limit", ["yes?", "no bull", "not", "yes no", "y", "-", "0", "6.25"]),
+    (
+      "calf inbreeding %",
+      ["yes", "no", "3 May", "3.5.27", "3/5", "3-5", "1 2", "5%%", "%", "-", "e"],
+    ),
+  )
+  for note in notes { expect_refusal(each(Fate.all), column, note) }
+}
+
+test "a figure in any spreadsheet's form, or a yes or no, changes nothing" (
+  fate: Fate,
+  whole: u8,
+  places: u64?,
+  exponent: u8?,
+) {
+  if fate is :no_cow { return }
+  blank = restored_with(fate, "over limit", "")
+  var figure = "{whole}"
+  if places is some(digits) { figure.add("{each(".", ",")}{digits}") }
+  if exponent is some(power) { figure.add("{each("E", "e")}-{power.zero_pad(2)}") }
+  figure.add(each("", "%", " %", "\u{a0}%"))
+  expect restored_with(fate, "calf inbreeding %", figure) == blank
+  for answer in ["yes", "no", "YES", " No "] {
+    expect restored_with(fate, "over limit", answer) == blank
+  }
+}
+
 // Returns none if the herd file refuses these ids.
 fn season_with(ids: [Text; 6], name: Str) -> Season? {
   var file = csv.Writer.for_programs(',')
@@ -111,6 +179,18 @@ test "ids that a spreadsheet would change or run are read back" {
 test "semicolons in the names aren't taken for the separator" {
   season = season_with(["1", "2", "3", "4", "5", "6"], ";\n;a") else panic("the herd is valid")
   expect_round_trip(season, [0, 1, none], 0)
+}
+
+test "saved lists open again whatever their figures are" (
+  calves: [[Chance; 3]; 3],
+  lanes: [LaneNumber; 3],
+  limit: Chance,
+) {
+  season = season_with(["1", "2", "3", "4", "5", "6"], "") else panic("the herd is valid")
+  empty = Board.new(calves.map(row => copy row[..]), [3, 3, 3], limit)
+  board = empty.arranged(lanes.map(lane => Size.of(lane - 1))) else panic("they fit")
+  saved = write(season, board)
+  expect write(season, restore(saved, season, empty).board) == saved
 }
 
 test "any board is read back as it was saved" (
