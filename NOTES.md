@@ -23,6 +23,9 @@
 5. No suggestion puts a cow with a bull over the chosen inbreeding limit.
 6. A suggested exchange lowers the herd's average, and never by leaving a cow without a bull.
 7. The saved pasture lists are what the board showed, and saving never destroys another file.
+8. A save never wipes out words that were typed in the "over limit" or "calf inbreeding %" column
+   before the program started.
+9. Lists that the program saved always open again with the same herd.
 
 ## Other rules
 - Variety is measured against the pedigree's founders, and counts one calf for each placed cow. So
@@ -53,9 +56,11 @@
   the start, and its cow waits if she's still breeding. The file only changes at the next save.
 - The board opens as unsaved if the pasture file isn't just what a save would write, as after a
   change to the pedigree, a new `--limit` or an edit by hand.
-- The program won't start if the pasture file isn't pasture lists, if it has a column of notes beside
-  them, or if none of its cows is one of this season's. An empty file is fine. A save rewrites all
-  seven of the lists' own columns, so it doesn't keep a note that's typed into one of those.
+- The program won't start if the pasture file isn't pasture lists, or if none of its cows is one of
+  this season's. An empty file is fine.
+- A note in the lists is refused with its line and its column, even on the row of a cow who is
+  waiting or has left the herd. `yes` and `no` may be in any case. A figure may have a decimal comma,
+  a `%` or an exponent, as in `6,25`, `6.25%` and `9.5E-05`, but not thousands separators.
 - Quitting asks about unsaved changes. After Ctrl-C or a signal, they're printed and not saved.
 - The exit code is 0 after a quit, 1 for a file or a terminal that can't be used, 2 for a wrong
   command line and 130 after Ctrl-C.

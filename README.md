@@ -9,9 +9,13 @@ exchanges that lower the herd's average, and saves the pasture lists.
     tmp/main examples/herd.csv spring.csv --limit 12.5
 
 The lists are saved in the second file, or in pastures.csv, and the board starts from them if
-they're there. Give each herd a file of its own. Keep your notes elsewhere, since a save rewrites
-every cell, and a file with extra columns is refused. The inbreeding limit is 6.25% until you choose
+they're there. Give each herd a file of its own. The inbreeding limit is 6.25% until you choose
 another. The board is best on a terminal of 80 by 24 or more.
+
+Keep your notes elsewhere, since a save rewrites every cell. The lists are refused at the start if
+there's anything in an extra column, anything but `yes` or `no` under "over limit", or anything but
+a number under "calf inbreeding %". Blank cells are fine there. A note under "bull name" or
+"cow name" can't be told from a changed name, so a save overwrites it.
 
 To try it, press `1` a few times to send cows to Atlas, `e` to see what could be better, and `f` to
 place the rest. At a limit of 6.25% there's no place for some of the cows, and at 12.5% they all fit.
@@ -94,6 +98,7 @@ always gives one, and doesn't stop with an error instead, is only tested.
 - That the saved lists read back as the same board, survive a power cut, and don't replace another
   file or someone else's save unasked. Another herd's lists are only recognized if none of their ids
   is that of one of this season's cows.
+- That lists with a note under "over limit" or "calf inbreeding %" are refused, on any row.
 
 A herd of 300 cows with 10,000 animals in its pedigree opens in about a tenth of a second. One of
 2,000 cows with 44,000 takes 6 seconds, and then a second to trace each pair's shared ancestors.

@@ -49,8 +49,10 @@ pub fn restore(bytes: [u8], season: Season, empty: Board) -> Restored {
   var notices = List<Text>(), listed = Set<Text>()
   rows = sheet.rows(bytes, ["bull", "cow", "limit %"], optional: headings)
   for row in rows {
-    if row.filled_columns().first_where(column => not headings.has(column)) is some(other) {
-      fail row.problem("a save would lose what's in the column \"{other}\"")
+    for column in row.filled_columns() {
+      if is_note(column, row.cell(column)) {
+        fail row.problem("a save would lose what's in the column \"{column}\"")
+      }
     }
 
     (cow_id, bull_id) = (id_in(row, "cow"), id_in(row, "bull"))
@@ -85,6 +87,21 @@ pub fn restore(bytes: [u8], season: Season, empty: Board) -> Restored {
   var board = empty.arranged(places) else panic("each cow was given a free place")
   if limit_in(rows) is some(limit) { board.limit = limit }
   Restored { board, notices }
+}
+
+// Whether a cell that isn't blank holds something of a person's own, which a save would wipe out.
+// A note in a name's column can't be told from a name that has changed.
+fn is_note(column: Str, cell: Str) -> Bool {
+  match column {
+    "over limit" => unicode.name_key(cell)[..] is not "yes" | "no"
+    "calf inbreeding %" => not is_figure(cell)
+    else => not headings.has(column)
+  }
+}
+
+// A spreadsheet may have rewritten a figure, as in 6,25 or 6.25% or 9.5E-05.
+fn is_figure(cell: Str) -> Bool {
+  unicode.trim(cell.trim_suffix("%")).replace(",", ".").to_float() is not none
 }
 
 fn id_in(row: Row, column: Str) -> Text { csv.unescape_formula(row.cell(column)) }

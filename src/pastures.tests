@@ -132,7 +132,7 @@ test "a note is refused even if it looks like what belongs there" {
       ["yes", "no", "3 May", "3.5.27", "3/5", "3-5", "1 2", "5%%", "%", "-", "e"],
     ),
   )
-  for note in notes { expect_refusal(each(Fate.all), column, note) }
+  expect_refusal(each(Fate.all), column, each(notes))
 }
 
 test "a figure in any spreadsheet's form, or a yes or no, changes nothing" (
