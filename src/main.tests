@@ -137,6 +137,29 @@ test "lists that can't be read aren't taken to be missing" {
   expect main() == 1 and Log.lines.any(line => line.contains("can't read the pasture lists"))
 }
 
+test "a slip in the folder's name is reported before the board opens" {
+  run_as_written()
+  Fs.files["herd.csv"] = copy small_herd.bytes
+  Env.arguments = ["herd.csv", "sprng/lists.csv"]
+  Stdin.after(1s, "q")
+  expect main() == 1 and Stdout.out.is_empty()
+  expect Log.lines.any(line => line.contains("sprng/lists.csv") and line.contains("folder"))
+  expect io.list_names(".") == ["herd.csv"]
+}
+
+test "a new file in a folder that exists only appears at the first save" {
+  run_as_written()
+  Fs.files["herd.csv"] = copy small_herd.bytes
+  io.make_folders("spring")
+  Env.arguments = ["herd.csv", "spring/lists.csv"]
+  Stdin.after(1s, "q")
+  expect main() == 0 and io.list_names("spring").is_empty()
+  Stdin.after(1s, "1sq")
+  expect main() == 0
+  expect Fs.files["spring/lists.csv"]
+    == "\u{feff}{list_headings}B1,Atlas,C1,Amber,0,,6.25\n,,C2,Bella,,,6.25\n"
+}
+
 test "a file that doesn't hold pasture lists is left alone, even the herd's own" {
   run_as_written()
   Fs.files["notes.txt"] = copy "buy hay".bytes
