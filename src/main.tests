@@ -1,4 +1,5 @@
 // These tests run the real main on a fake terminal. Time is simulated, so waiting takes no time.
+import file_details
 import sockets { FakeSignals }
 import system { FakeDisk, FakeEnv, FakeLog, FakeStdin, FakeStdout }
 import unix { FakeTerminal }
@@ -158,6 +159,54 @@ test "a new file in a folder that exists only appears at the first save" {
   expect main() == 0
   expect Fs.files["spring/lists.csv"]
     == "\u{feff}{list_headings}B1,Atlas,C1,Amber,0,,6.25\n,,C2,Bella,,,6.25\n"
+}
+
+table Step    | written: Str {
+  folder      | "spring"
+  slip        | "sprng"
+  file        | "herd.csv"
+  link        | "link"
+  broken_link | "broken"
+  same        | "."
+  above       | ".."
+}
+
+test "the board opens just when there's a folder to save in" (steps: [Step?; 3]) {
+  run_as_written()
+  io.make_folders("spring/spring")
+  file_details.make_symlink("spring", "link")
+  file_details.make_symlink("gone", "broken")
+  folder = steps.filter_map(step => step.map(found => "{found.written}/")).join("")
+  has_folder = io.stat(system.any_path("./{folder}"))?.kind == :folder
+  Env.arguments = ["herd.csv", "{folder}lists.csv"]
+  path = system.any_path("{folder}lists.csv")
+  changes = Fs.changes_tried
+  Stdin.after(1s, "sq")
+  code = main()
+  if has_folder {
+    expect code == 0 and io.exists(path)
+  } else {
+    expect code == 1 and Stdout.out.is_empty() and Fs.changes_tried == changes
+    expect Log.lines.any(line => line.contains(path.display()))
+  }
+}
+
+test "a missing folder that's named with no file in it is reported too" {
+  run_as_written()
+  path = each("sprng/", "sprng/.")
+  Env.arguments = ["herd.csv", path]
+  Stdin.after(1s, "q")
+  expect main() == 1 and Log.lines.any(line => line.contains(path))
+}
+
+test "a folder that can't be written in is only reported at the save" {
+  run_as_written()
+  io.make_folders("spring")
+  file_details.chmod("spring", each(0o555, 0o111))
+  Env.arguments = ["herd.csv", "spring/lists.csv"]
+  Stdin.after(1s, "s")
+  Stdin.after(2s, "q")
+  expect main() == 0 and Stdout.out.contains("denied")
 }
 
 test "a file that doesn't hold pasture lists is left alone, even the herd's own" {

@@ -19,7 +19,7 @@ fn wait_for(terminal: net.Conn, edit screen: tui.Pane, text: Str) {
 }
 
 // Opens herd.csv. For each step, it types the keys and waits for the text. Then it quits.
-fn play(steps: [(Str, Str)]) {
+fn play(steps: [(Str, Str)], uses_folder: Bool = false) {
   program = settings.program("PROGRAM") else panic("PROGRAM isn't set")
   options = exec.Start {
     input: :terminal,
@@ -29,7 +29,13 @@ fn play(steps: [(Str, Str)]) {
     input_permit: exec.any_input(),
   }
 
-  :started(child) = exec.start("{program} herd.csv", options) else panic("it didn't start")
+  command: exec.Command = if uses_folder {
+    "{program} herd.csv spring/lists.csv"
+  } else {
+    "{program} herd.csv"
+  }
+
+  :started(child) = exec.start(command, options) else panic("it didn't start")
   terminal = Exec.stream(child, :input) else panic("it has no terminal")
   var screen = tui.Pane.new(80, 24, 0)
   for (keys, text) in steps {
@@ -59,6 +65,18 @@ fn plan_the_example() {
   }
 
   play([("", "Placed 16 of 18")])
+}
+
+// The program's limits name the lists but not their folder, and only the built program has limits.
+fn keep_the_lists_in_a_folder() {
+  program = settings.program("PROGRAM") else panic("PROGRAM isn't set")
+  refused = exec.run("{program} herd.csv spring/lists.csv")
+  if refused.status is not :exited(1) or not refused.error.contains("folder") {
+    panic("it didn't say that the folder is missing")
+  }
+
+  io.make_folders("spring")
+  play([("", "Placed 0 of 18"), ("s", "Saved")], uses_folder: true)
 }
 
 // A closed herd of 15,750 animals in 30 generations, of which the last is breeding.
@@ -96,5 +114,6 @@ fn plan_a_large_herd() {
 
 fn main() {
   plan_the_example()
+  keep_the_lists_in_a_folder()
   plan_a_large_herd()
 }
