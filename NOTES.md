@@ -58,6 +58,8 @@
   change to the pedigree, a new `--limit` or an edit by hand.
 - The program won't start if the pasture file isn't pasture lists, or if none of its cows is one of
   this season's. An empty file is fine.
+- Nor will it start if the pasture file's folder doesn't exist, and it creates nothing. A new file
+  appears at the first save, and any other failure to save is reported then.
 - A note in the lists is refused with its line and its column, even on the row of a cow who is
   waiting or has left the herd. `yes` and `no` may be in any case. A figure may have a decimal comma,
   a `%` or an exponent, as in `6,25`, `6.25%` and `9.5E-05`, but not thousands separators.

@@ -9,8 +9,9 @@ exchanges that lower the herd's average, and saves the pasture lists.
     tmp/main examples/herd.csv spring.csv --limit 12.5
 
 The lists are saved in the second file, or in pastures.csv, and the board starts from them if
-they're there. Give each herd a file of its own. The inbreeding limit is 6.25% until you choose
-another. The board is best on a terminal of 80 by 24 or more.
+they're there. The file's folder has to exist already. Give each herd a file of its own. The
+inbreeding limit is 6.25% until you choose another. The board is best on a terminal of 80 by 24 or
+more.
 
 Keep your notes elsewhere, since a save rewrites every cell. The lists are refused at the start if
 there's anything in an extra column, anything but `yes` or `no` under "over limit", or anything but
@@ -99,6 +100,7 @@ always gives one, and doesn't stop with an error instead, is only tested.
   file or someone else's save unasked. Another herd's lists are only recognized if none of their ids
   is that of one of this season's cows.
 - That lists with a note under "over limit" or "calf inbreeding %" are refused, on any row.
+- That a missing folder for the lists is reported before the board opens.
 
 A herd of 300 cows with 10,000 animals in its pedigree opens in about a tenth of a second. One of
 2,000 cows with 44,000 takes 6 seconds, and then a second to trace each pair's shared ancestors.

@@ -1,17 +1,26 @@
 // A file that's open for a whole session, during which someone else may save it too.
 import io
+import unix { FileInfo }
 
 // `contents` is what the file held when this program last read or wrote it, or none if it was
 // missing.
 pub type KeptFile { path: Path, pub readonly contents: Frozen<List<u8>>? }
 
 pub data ChangedElsewhere {}
+pub data MissingFolder {}
 
 // The screen is frozen while a save waits for another to finish.
 const longest_wait = 5s
 
+// The file may be missing, but not its folder, since it could then never be saved.
 pub fn KeptFile.open(take path: Path) -> KeptFile {
   contents = io.read(path) catch io.Error { reason: :missing, .. } {
+    // A path that ends in a slash is itself the folder. For any other, `io.stat` on the folder
+    // would be denied, since the program's limits only name the file.
+    if path.display().ends_with("/") or FileInfo.open_parent(path, :read) is :failed(:missing) {
+      fail MissingFolder {}
+    }
+
     return KeptFile { path, contents: none }
   }
 

@@ -7,11 +7,12 @@ import printf
 import screen_io { ScreenIo }
 import system
 import terminal
+import unix { FileInfo }
 import extra/term_ui as ui
 import ./app { App }
 import ./chance
 import ./herd { Herd }
-import ./kept_file { KeptFile }
+import ./kept_file { KeptFile, MissingFolder }
 import ./pastures
 import ./plan { Plan }
 import ./season { Season }
@@ -31,7 +32,7 @@ Options is cli.Cli {
 }
 
 // Saving the pasture lists is the only way in which any file is changed.
-claim never uses files except [io.read, App.save]
+claim never uses files except [io.read, FileInfo.open_parent, App.save]
 
 // 6.25% is the calf of first cousins.
 const usual_limit = 62_500_000
@@ -68,7 +69,12 @@ fn open_app(options: Options) -> App {
   season = load_season(options.herd.path())
   path: Path = if options.pastures is some(chosen) { chosen.path() } else { "pastures.csv" }
   file = KeptFile.open(path) catch e {
-    fail Failure { message: "can't read the pasture lists: {e}" }
+    match e {
+      MissingFolder(_) => fail Failure {
+        message: "can't keep the pasture lists in {path}: there's no such folder",
+      }
+      io.Error(problem) => fail Failure { message: "can't read the pasture lists: {problem}" }
+    }
   }
 
   var board = season.empty_board(usual_limit), notices = List<Text>()
