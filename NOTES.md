@@ -1,17 +1,8 @@
 # Notes
 
 ## Open questions about the spec
-- **Does the limit bind the students too?** The spec only binds suggestions. A student may place a
-  cow over the limit by hand, and the pair is marked. Nobody may overfill a lane.
-- **What is "variety"?** It's taken to be gene diversity: the chance that two gene copies, drawn at
-  random from next season's calves, don't come from the same ancestral copy.
-- **Which average do exchanges lower?** That of the calves' inbreeding, with one calf for each cow
-  that's in a bull's lane.
-- **May an exchange bring in a waiting cow, in place of a placed one?** It doesn't, since that would
-  choose which cows breed. So the board may say that no exchange lowers the average, though such a
-  swap by hand would. `c` and then `f` does choose among all the cows.
-- **Should a closed terminal keep the unsaved lists?** They're printed, and so lost with the window.
-  The alternative is to write them to a second file, which the program may not do at present.
+- **May "limit %" have a decimal comma too?** A spreadsheet that rewrites a calf's figure as `6,25`
+  is likely to do the same to the limit, and the lists are then refused at the start, with the line.
 
 ## Rules that must always hold
 1. A calf's inbreeding counts every line of descent in the pedigree, and the shares of the ancestors
@@ -28,6 +19,9 @@
 9. Lists that the program saved always open again with the same herd.
 
 ## Other rules
+- The limit binds only suggestions. A student may place a cow over it by hand, and the pair is marked.
+- Variety is gene diversity: the chance that two gene copies, drawn at random from next season's
+  calves, don't come from the same ancestral copy.
 - Variety is measured against the pedigree's founders, and counts one calf for each placed cow. So
   it's low while few cows are placed, and a swap between two bulls never changes it. The figure
   beside it is the same measure for all of this season's cows.
@@ -35,6 +29,10 @@
   they're compared, and to the nearest 0.01% on the screen, where only a true zero shows as 0.00%.
 - Shared ancestors are those of Wright's path method. One that the cow and the bull only share
   through a nearer shared ancestor isn't listed.
+- The average is over the placed cows' calves, with one calf for each cow that's in a bull's lane.
+- An exchange never brings in a waiting cow in place of a placed one. So the board may say that no
+  exchange lowers the average, though such a swap by hand would. `c` and then `f` does choose among
+  all the cows.
 - An exchange has to save more than 0.001% of one calf's inbreeding for each cow that it moves.
 - The list has up to nine exchanges, from the best move and the best swap for each pair of lanes. A
   longer chain is offered only when none of those helps.
@@ -56,13 +54,14 @@
   the start, and its cow waits if she's still breeding. The file only changes at the next save.
 - The board opens as unsaved if the pasture file isn't just what a save would write, as after a
   change to the pedigree, a new `--limit` or an edit by hand.
-- The program won't start if the pasture file isn't pasture lists, or if none of its cows is one of
-  this season's. An empty file is fine.
+- The program won't start if the pasture file isn't pasture lists, or is another herd's. Those are
+  recognized only when none of their cows is one of this season's. An empty file is fine.
 - Nor will it start if the pasture file's folder doesn't exist, and it creates nothing. A new file
   appears at the first save, and any other failure to save is reported then.
 - A note in the lists is refused with its line and its column, even on the row of a cow who is
   waiting or has left the herd. `yes` and `no` may be in any case. A figure may have a decimal comma,
   a `%` or an exponent, as in `6,25`, `6.25%` and `9.5E-05`, but not thousands separators.
-- Quitting asks about unsaved changes. After Ctrl-C or a signal, they're printed and not saved.
+- Quitting asks about unsaved changes. After Ctrl-C, a signal or a closed terminal, they're printed
+  and not saved, and no recovery file is written.
 - The exit code is 0 after a quit, 1 for a file or a terminal that can't be used, 2 for a wrong
   command line and 130 after Ctrl-C.
