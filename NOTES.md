@@ -44,7 +44,7 @@
   the cells in place of commas. Blank rows are skipped, even above the headings.
 - An animal is shown by its name, with its id if another in the pedigree has that name. The lanes
   widen, and fewer fit on the screen, until no two cows or bulls look alike.
-- The marks for a missing parent only apply to ids, so an animal may have the name Null.
+- The marks for a missing parent don't apply to names, so an animal may have the name Null.
 - A parent with no row of its own still links its calves. It's pointed out at the start, since it
   may be a typing slip.
 - A herd file is refused if an id has two rows, if an animal is male in one place and female in
