@@ -1,8 +1,9 @@
 # Notes
 
 ## Open questions about the spec
-- **May "limit %" have a decimal comma too?** A spreadsheet that rewrites a calf's figure as `6,25`
-  is likely to do the same to the limit, and the lists are then refused at the start, with the line.
+- **Should a cow who sits out a season keep her bars?** A bar on a bull who's gone is kept, in case
+  he returns. The row of a cow who's gone is pointed out at the start, and the next save drops it as
+  before, so her bars go with it.
 
 ## Rules that must always hold
 1. A calf's inbreeding counts every line of descent in the pedigree, and the shares of the ancestors
@@ -14,9 +15,11 @@
 5. No suggestion puts a cow with a bull over the chosen inbreeding limit.
 6. A suggested exchange lowers the herd's average, and never by leaving a cow without a bull.
 7. The saved pasture lists are what the board showed, and saving never destroys another file.
-8. A save never wipes out words that were typed in the "over limit" or "calf inbreeding %" column
-   before the program started.
-9. Lists that the program saved always open again with the same herd.
+8. A save never wipes out words that were typed in the "over limit", "calf inbreeding %" or "pinned"
+   column before the program started.
+9. Saved lists always open again with the same places, pins and bars, for the same herd.
+10. No cow is ever with a bull who's barred from her, on any board or in any suggestion.
+11. No move, swap, fill, clearing or exchange takes a pinned cow out of her lane.
 
 ## Other rules
 - The limit binds only suggestions. A student may place a cow over it by hand, and the pair is marked.
@@ -32,7 +35,7 @@
 - The average is over the placed cows' calves, with one calf for each cow that's in a bull's lane.
 - An exchange never brings in a waiting cow in place of a placed one. So the board may say that no
   exchange lowers the average, though such a swap by hand would. `c` and then `f` does choose among
-  all the cows.
+  all the cows that aren't pinned.
 - An exchange has to save more than 0.001% of one calf's inbreeding for each cow that it moves.
 - The list has up to nine exchanges, from the best move and the best swap for each pair of lanes. A
   longer chain is offered only when none of those helps.
@@ -40,10 +43,22 @@
   and in the saved lists.
 - `f` breaks ties by spreading the cows among the bulls, but otherwise doesn't aim for variety. For
   that it gives up at most a billionth of inbreeding for each two cows that it keeps apart.
+- A pinned cow is refused even a move or a swap that would leave her in her own lane. A pin is given
+  as the reason before a bar, and a bar before a full lane. A cow that's carried stays in hand after
+  a refusal.
+- `b` opens at the first bull, and stays with its cow: the cursor follows her if a bar sends her to
+  wait. Lifting the bar doesn't send her back. A bull who's gone leaves the list once his bar is
+  lifted, and `u` brings it back.
+- The panel says why a cow is waiting even while she's carried over a bull's lane. It gives no
+  reason if a bull could take her.
+- A lane's heading has "barred" in place of the calf's figure. It leaves out the word "full" if
+  there's no room for it.
 - Ids and headings ignore case and the spaces around them. Semicolons, tabs or bars may separate
   the cells in place of commas. Blank rows are skipped, even above the headings.
 - An animal is shown by its name, with its id if another in the pedigree has that name. The lanes
   widen, and fewer fit on the screen, until no two cows or bulls look alike.
+- Where there's too little room, a name keeps its start and an id keeps its end. An animal that's
+  shown with both loses its name first. The footer's suggestion leaves out whole moves.
 - The marks for a missing parent don't apply to names, so an animal may have the name Null.
 - A parent with no row of its own still links its calves. It's pointed out at the start, since it
   may be a typing slip.
@@ -52,6 +67,9 @@
 - The saved lists include the waiting cows and the limit. `--limit` overrides the saved one.
 - If the herd has changed since the lists were saved, a row that no longer fits is pointed out at
   the start, and its cow waits if she's still breeding. The file only changes at the next save.
+- Under "barred bulls", blanks and repeats are skipped. Bulls who are gone keep the file's order and
+  spelling. A pinned row that can't be followed takes none of its bull's places.
+- "limit %" may have a decimal comma in the file, but `l` and `--limit` take only a point.
 - The board opens as unsaved if the pasture file isn't just what a save would write, as after a
   change to the pedigree, a new `--limit` or an edit by hand.
 - The program won't start if the pasture file isn't pasture lists, or is another herd's. Those are
