@@ -112,12 +112,13 @@ fn numbers_by_id(season: Season, animals: [Size]) -> Map<Text, Size> {
   numbers
 }
 
-// A row that's been added by hand may leave the limit blank.
+// A row that's been added by hand may leave the limit blank, and a spreadsheet may have given it a
+// decimal comma.
 fn limit_in(rows: [Row]) -> Chance? {
   var found: Chance? = none
   for row in rows {
     if row.cell("limit %").is_empty() { continue }
-    limit = chance.read_percent(row.cell("limit %"))
+    limit = chance.read_percent(row.cell("limit %").replace(",", "."))
       else fail row.problem("the limit has to be a percentage from 0 to 100")
 
     if found is some(earlier) and earlier != limit {

@@ -64,9 +64,17 @@ test "lists that contradict themselves are refused" {
     ("1,x,5\n2,X,5\n", "line 3: X is listed twice"),
     ("1,3,5\n2,4,6\n", "line 3: the limit isn't the same as on the rows above"),
     ("1,3,500\n", "line 2: the limit has to be a percentage from 0 to 100"),
+    ("1,3,\"1,2,5\"\n", "line 2: the limit has to be a percentage from 0 to 100"),
     ("1,,5\n", "line 2: the cow is missing"),
   )
   expect restored(rows) fails BadFile { message: expected }
+}
+
+test "the limit may have a decimal comma, on some rows or all" (limit: Chance) {
+  with_point = chance.exact_percent(limit)
+  with_comma = with_point.replace(".", ",") + each("", " %")
+  expect restored("1,3,\"{with_comma}\"\n").board.limit == limit
+  expect restored("1,3,{with_point}\n1,4,\"{with_comma}\"\n").board.limit == limit
 }
 
 test "a column of someone's own is only allowed while it's empty" {
