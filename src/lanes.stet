@@ -1,11 +1,12 @@
 // Draws the lanes, side by side.
 import extra/term_ui as ui
-import extra/tui { Style }
+import extra/tui { Style, display_width }
 import ./app { App, lane_at }
 import ./board { Lane }
 import ./look
 
 const narrowest_lane = 20
+const border_columns = 2
 
 // A lane's border, and a cow's marks and figure, take this many columns.
 const beside_a_name = 11
@@ -15,7 +16,7 @@ pub fn show(app: App) {
     lane_width = max(narrowest_lane, app.name_columns + beside_a_name)
     (first, end) = page(app.column, app.column_count(), max(columns / lane_width, 1))
     ui.row(height: :fill, () => {
-      for column in first..end { show_lane(app, column) }
+      for column in first..end { show_lane(app, column, columns / (end - first)) }
     })
 
     if end - first < app.column_count() {
@@ -35,17 +36,14 @@ fn page(selected: Size, count: Size, room: Size) -> (Size, Size) {
   (first, min(first + room, count))
 }
 
-fn show_lane(app: App, column: Size) {
+// The lane is `width` columns wide, or one more.
+fn show_lane(app: App, column: Size, width: Int) {
   lane = lane_at(column)
   cows = app.plan.board.cows_in(lane)
   has_cursor = column == app.column
   border = if has_cursor { look.accent } else { look.muted }
   ui.panel(title(app, lane), width: :fill, height: :fill, border_style: border, () => {
-    ui.row(() => {
-      ui.label(head_count(app, lane, cows.size), style: look.muted, width: :fill)
-      if lane is some(bull) { show_preview(app, bull) }
-    })
-
+    show_heading(app, lane, cows.size, width - border_columns)
     ui.with_size((_, rows) => {
       room = if cows.size > rows { max(rows - 1, 1) } else { rows }
       (first, end) = page(if has_cursor { app.row } else { 0 }, cows.size, room)
@@ -62,17 +60,26 @@ fn title(app: App, lane: Lane) -> Text {
   "{bull + 1} {app.plan.season.bull(bull).label()}"
 }
 
-fn head_count(app: App, lane: Lane, cows: Size) -> Text {
-  bull = lane else return cows.with_noun("cow", "cows")
+fn show_heading(app: App, lane: Lane, cows: Size, columns: Int) {
+  bull = lane else return ui.label(cows.with_noun("cow", "cows"), style: look.muted)
   capacity = app.plan.board.capacities[bull]
-  "{cows}/{capacity}" + if cows == capacity { " full" } else { "" }
+  var count = "{cows}/{capacity}" + if cows == capacity { " full" } else { "" }
+  var (preview, style) = preview_of(app, bull) else return ui.label(count, style: look.muted)
+
+  // A tight heading gives up the blank after the figure, and then the word that the count implies.
+  if display_width("{count} {preview}") > columns { preview = preview.trim_end() }
+  if display_width("{count} {preview}") > columns { count = count.trim_suffix(" full") }
+  ui.row(gap: 1, () => {
+    ui.label(count, style: look.muted, width: :fill)
+    ui.label(preview, style: style)
+  })
 }
 
-// Shows what the selected cow's calf would be in this lane.
-fn show_preview(app: App, bull: Size) {
-  cow = app.selected_cow() else return
+// Returns what the selected cow's calf would be in this lane.
+fn preview_of(app: App, bull: Size) -> (Text, Style)? {
+  cow = try app.selected_cow()
   (calf, limit) = (app.plan.board.calves[cow][bull], app.plan.board.limit)
-  ui.label("▸ {look.marked_percent(calf, limit)}", style: look.calf_style(calf, limit))
+  ("▸ {look.marked_percent(calf, limit)}", look.calf_style(calf, limit))
 }
 
 fn show_cow(app: App, cow: Size, has_cursor: Bool) {

@@ -42,6 +42,14 @@ test "each lane shows the calf that the selected cow would have there" {
   expect screen.press(down).contains("│3 cows ││0/2 ▸ 0.00% ││0/1 ▸ 12.50%!│")
 }
 
+test "a full lane's heading keeps a space before the figure, and cuts neither number" {
+  var file = "id,sire,dam,role,capacity\nA,,,bull,40\nB,,,bull,0\nC,,,bull,0\n"
+  for n in 1..=40 { file.add("Cow{n},,,cow,\n") }
+  (sire, heading) = each(("", "│40/40 full ▸ 0.00%│"), ("A", "│40/40 ▸ 25.00%!│"))
+  var screen = Screen("{file}Last,{sire},,cow,\n")
+  expect screen.press("1".repeat(40)).contains(heading)
+}
+
 test "the cursor stops at the edges, and a cow with a missing parent is marked" {
   var screen = Screen()
   _ = screen.press(up + left)
