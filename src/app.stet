@@ -5,6 +5,7 @@ import ./chance { Chance }
 import ./filling
 import ./kept_file { ChangedElsewhere, KeptFile }
 import ./look
+import ./names
 import ./pastures
 import ./plan { Plan, every_exchange_is_fit_to_suggest }
 import ./season { Pair, is_board_of, is_fit_to_suggest, keeping_the_limit_is_enough }
@@ -44,7 +45,7 @@ pub fn App.new(take plan: Plan, take file: KeptFile, take notices: List<Text> = 
       and bytes.value != pastures.write(result.plan.season, result.plan.board))
 
   dialog: Dialog? = if notices.is_empty() { none } else { :notices(notices) }
-  name_columns = look.columns_to_tell_apart(plan.season.labels())
+  name_columns = names.columns_to_tell_apart(plan.season.cows_and_bulls())
   var app = App { saved: plan.board, plan, file, name_columns, dialog }
   if app.file.contents is some(bytes)
       and not bytes.is_empty()

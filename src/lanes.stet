@@ -4,6 +4,7 @@ import extra/tui { Style, display_width }
 import ./app { App, lane_at }
 import ./board { Lane }
 import ./look
+import ./names
 
 const narrowest_lane = 20
 const border_columns = 2
@@ -42,22 +43,29 @@ fn show_lane(app: App, column: Size, width: Int) {
   cows = app.plan.board.cows_in(lane)
   has_cursor = column == app.column
   border = if has_cursor { look.accent } else { look.muted }
-  ui.panel(title(app, lane), width: :fill, height: :fill, border_style: border, () => {
-    show_heading(app, lane, cows.size, width - border_columns)
-    ui.with_size((_, rows) => {
-      room = if cows.size > rows { max(rows - 1, 1) } else { rows }
-      (first, end) = page(if has_cursor { app.row } else { 0 }, cows.size, room)
-      for row in first..end { show_cow(app, cows[row], has_cursor and row == app.row) }
-      if end - first < cows.size {
-        ui.label("↑ {first}  ↓ {cows.size - end}", style: look.muted, align: :center)
-      }
-    })
-  })
+  ui.panel(
+    title(app, lane, width - look.beside_a_title),
+    width: :fill,
+    height: :fill,
+    border_style: border,
+    () => {
+      show_heading(app, lane, cows.size, width - border_columns)
+      ui.with_size((_, rows) => {
+        room = if cows.size > rows { max(rows - 1, 1) } else { rows }
+        (first, end) = page(if has_cursor { app.row } else { 0 }, cows.size, room)
+        for row in first..end { show_cow(app, cows[row], has_cursor and row == app.row) }
+        if end - first < cows.size {
+          ui.label("↑ {first}  ↓ {cows.size - end}", style: look.muted, align: :center)
+        }
+      })
+    },
+  )
 }
 
-fn title(app: App, lane: Lane) -> Text {
+fn title(app: App, lane: Lane, columns: Int) -> Text {
   bull = lane else return "0 Waiting"
-  "{bull + 1} {app.plan.season.bull(bull).label()}"
+  number = "{bull + 1} "
+  number + names.fit(app.plan.season.bull(bull), columns - number.size)
 }
 
 fn show_heading(app: App, lane: Lane, cows: Size, columns: Int) {
@@ -86,7 +94,7 @@ fn show_cow(app: App, cow: Size, has_cursor: Bool) {
   (animal, board) = (app.plan.season.cow(cow), app.plan.board)
   ui.row(style: Style { reverse: has_cursor }, () => {
     if app.carried == cow { ui.label("» ", style: look.accent) }
-    ui.label(animal.label(), width: :fill)
+    names.show(animal)
     ui.label(if animal.parents().size < 2 { "?" } else { " " }, style: look.muted)
     if board.calf_of(cow) is some(calf) {
       style = look.calf_style(calf, board.limit)

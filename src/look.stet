@@ -1,5 +1,5 @@
 // The styles and the wording that the parts of the screen share. Nothing is told by color alone.
-import extra/tui { Style, display_width }
+import extra/tui { Style }
 import ./chance { Chance }
 
 pub const muted = Style { dim: true }
@@ -8,6 +8,9 @@ pub const accent = Style { color: :cyan, bold: true }
 pub const caution = Style { color: :yellow }
 pub const good = Style { color: :green }
 pub const alarm = Style { color: :red, bold: true }
+
+// A box's corners, and the spaces around its title, take this many columns.
+pub const beside_a_title = 4
 
 // The last character is ! if the calf is over the limit, and a space if it isn't.
 pub fn marked_percent(calf: Chance, limit: Chance) -> Text {
@@ -21,20 +24,3 @@ pub fn calf_style(calf: Chance, limit: Chance) -> Style {
 }
 
 pub fn percent_or_dash(value: Chance?) -> Text { chance.percent(value else return "–") }
-
-// Returns how many columns these labels need, so that no two look alike once they're cut short.
-pub fn columns_to_tell_apart(take labels: List<Text>) -> Size {
-  // After the start that two labels share come a character, which may be wide, and an ellipsis.
-  after_shared_start = 3
-
-  labels.sort()
-  var columns: Size = 0
-  for at in 1..labels.size {
-    (first, second) = (labels[at - 1], labels[at])
-    cut_short = display_width(first.common_prefix(second)) + after_shared_start
-    in_full = max(display_width(first), display_width(second))
-    columns = max(columns, min(cut_short, in_full))
-  }
-
-  columns
-}

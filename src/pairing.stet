@@ -1,20 +1,24 @@
 // Shows the selected cow with the bull of the cursor's lane: their parents, the ancestors that
 // they share, and the chart of their pedigrees.
 import extra/term_ui as ui
+import extra/tui { display_width }
 import ./app { App }
 import ./chance
 import ./look
+import ./names
 import ./pedigree { Animal }
 import ./season { Link, Season }
 
 const panel_rows = 5
+const relation_columns = 12
+const dialog_percent = 90
 
 // The chart goes back to the great-grandparents of the cow and the bull.
 const chart_generations = 3
 
-pub fn show_panel(app: App) {
+pub fn show_panel(app: App, columns: Size) {
   ui.panel(
-    title(app),
+    title(app, columns),
     height: :fixed(panel_rows + 2),
     padding: (1, 0),
     border_style: look.muted,
@@ -33,27 +37,32 @@ pub fn show_panel(app: App) {
   )
 }
 
-fn title(app: App) -> Text {
+// The box is `width` columns wide.
+fn title(app: App, width: Int) -> Text {
   cow = app.selected_cow() else return ""
   (season, board) = (app.plan.season, app.plan.board)
-  bull = app.lane() else return season.cow(cow).label()
+  columns = width - look.beside_a_title
+  bull = app.lane() else return names.fit(season.cow(cow), columns)
   calf = board.calves[cow][bull]
-  "{season.cow(cow).label()} × {season.bull(bull).label()}: calf inbreeding {chance.percent(calf)}"
+
+  // The box cuts a title that's too long, which mustn't take the end of the bull's id.
+  pair = names.fit_both(season.cow(cow), " × ", season.bull(bull), columns - display_width(":…"))
+  "{pair}: calf inbreeding {chance.percent(calf)}"
     + if calf > board.limit { ", over the limit" } else { "" }
 }
 
 fn show_parents(season: Season, animal: Animal) {
-  for (heading, side, parent) in [(animal.label(), "sire", animal.sire), ("", "dam ", animal.dam)] {
-    ui.row(gap: 1, () => {
-      ui.label(heading, style: look.strong, width: :percent(30))
-      ui.label(side, style: look.muted)
-      ui.label(name_of(season, parent), width: :fill)
+  ui.row(height: :fixed(2), gap: 1, () => {
+    names.show(animal, style: look.strong, width: :percent(30))
+    ui.column(width: :fill, () => {
+      for (side, parent) in [("sire", animal.sire), ("dam ", animal.dam)] {
+        ui.row(gap: 1, () => {
+          ui.label(side, style: look.muted)
+          if parent is some(known) { names.show(season.animal(known)) } else { ui.label("unknown") }
+        })
+      }
     })
-  }
-}
-
-fn name_of(season: Season, parent: Size?) -> Text {
-  season.animal(parent else return "unknown").label()
+  })
 }
 
 fn show_main_links(app: App) {
@@ -74,25 +83,28 @@ fn show_link_heading(app: App) {
   pair = app.pair else return
   if pair.links.is_empty() { return ui.label("They share no recorded ancestor.") }
   season = app.plan.season
-  (cow, bull) = (season.cow(pair.cow).label(), season.bull(pair.bull).label())
-  ui.column(style: look.muted, () => link_row("Shared ancestor", "adds", "to {cow}", "to {bull}"))
+  room = relation_columns - display_width("to ")
+  (cow, bull) = (names.fit(season.cow(pair.cow), room), names.fit(season.bull(pair.bull), room))
+  ui.column(style: look.muted, () => {
+    link_row("adds", "to {cow}", "to {bull}", () => ui.label("Shared ancestor", width: :fill))
+  })
 }
 
 fn show_link(season: Season, link: Link) {
   link_row(
-    season.animal(link.ancestor).label(),
     chance.percent(link.adds),
     relation(link.back_from_cow, "herself"),
     relation(link.back_from_bull, "himself"),
+    () => names.show(season.animal(link.ancestor)),
   )
 }
 
-fn link_row(ancestor: Str, adds: Str, to_cow: Str, to_bull: Str) {
+fn link_row(adds: Str, to_cow: Str, to_bull: Str, show_ancestor: fn()) {
   ui.row(gap: 1, () => {
-    ui.label(ancestor, width: :fill)
+    show_ancestor()
     ui.label(adds, align: :right, width: :fixed(7))
-    ui.label(to_cow, width: :fixed(12))
-    ui.label(to_bull, width: :fixed(12))
+    ui.label(to_cow, width: :fixed(relation_columns))
+    ui.label(to_bull, width: :fixed(relation_columns))
   })
 }
 
@@ -105,8 +117,9 @@ fn relation(generations_back: Size, itself: Str) -> Text {
   }
 }
 
-pub fn show_dialog(edit app: App) {
-  ui.dialog("pedigree", title(app), width: :percent(90), height: :percent(90), () => {
+pub fn show_dialog(edit app: App, screen_columns: Size) {
+  heading = title(app, screen_columns * dialog_percent / 100)
+  ui.dialog("pedigree", heading, width: :percent(dialog_percent), height: :percent(90), () => {
     show_details(app)
     ui.label("Unknown parents count as unrelated, so it may really be higher.", style: look.muted)
     ui.label("↑↓ scroll  Esc close", style: look.muted)
@@ -119,14 +132,9 @@ fn show_details(app: App) {
   season = app.plan.season
   links: [Link] = if app.pair is some(pair) { pair.links } else { [] }
   shared = Set.of(links.map(link => link.ancestor))
-  var chart = List<Text>()
-  if app.selected_cow() is some(cow) {
-    add_chart(edit chart, season, season.herd.cows[cow], shared)
-  }
-
-  if app.lane() is some(bull) {
-    add_chart(edit chart, season, season.herd.bulls[bull], shared)
-  }
+  var chart = List<ChartLine>()
+  if app.selected_cow() is some(cow) { add_chart(edit chart, season, season.herd.cows[cow]) }
+  if app.lane() is some(bull) { add_chart(edit chart, season, season.herd.bulls[bull]) }
 
   ui.scroll_list("details", 1 + links.size + chart.size, row => {
     if row == 0 {
@@ -134,39 +142,45 @@ fn show_details(app: App) {
     } else if row <= links.size {
       show_link(season, links[row - 1])
     } else {
-      ui.label(chart[row - 1 - links.size])
+      show_chart_line(season, chart[row - 1 - links.size], shared)
     }
   })
 }
 
-fn add_chart(edit lines: List<Text>, season: Season, animal: Size, shared: Set<Size>) {
-  lines.push("")
-  lines.push(chart_name(season, animal, shared))
-  add_branches(edit lines, season, animal, shared, "", chart_generations)
+data ChartLine { start: Text = "", animal: Size? = none }
+
+fn add_chart(edit lines: List<ChartLine>, season: Season, animal: Size) {
+  lines.push(ChartLine {})
+  lines.push(ChartLine { animal })
+  add_branches(edit lines, season, animal, "", chart_generations)
 }
 
 fn add_branches(
-  edit lines: List<Text>,
+  edit lines: List<ChartLine>,
   season: Season,
   child: Size,
-  shared: Set<Size>,
   indent: Str,
   generations: Int,
 ) {
   animal = season.animal(child)
   for (branch, below, parent) in [("├ sire", "│   ", animal.sire), ("└ dam ", "    ", animal.dam)] {
     known = parent else {
-      lines.push("{indent}{branch} unknown")
+      lines.push(ChartLine { start: "{indent}{branch} unknown" })
       continue
     }
 
-    lines.push("{indent}{branch} {chart_name(season, known, shared)}")
+    lines.push(ChartLine { start: "{indent}{branch} ", animal: known })
     if generations > 1 {
-      add_branches(edit lines, season, known, shared, "{indent}{below}", generations - 1)
+      add_branches(edit lines, season, known, "{indent}{below}", generations - 1)
     }
   }
 }
 
-fn chart_name(season: Season, position: Size, shared: Set<Size>) -> Text {
-  season.animal(position).name_and_id() + if shared.has(position) { "  ◆ shared" } else { "" }
+fn show_chart_line(season: Season, line: ChartLine, shared: Set<Size>) {
+  animal = line.animal else return ui.label(line.start)
+  mark = if shared.has(animal) { "  ◆ shared" } else { "" }
+  ui.with_size(:fill, :fixed(1), (columns, _) => {
+    name = names.fit_with_id(season.animal(animal), columns - display_width(line.start + mark))
+    ui.label("{line.start}{name}{mark}")
+  })
 }

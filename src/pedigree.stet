@@ -12,8 +12,10 @@ pub data Animal {
 
 // What people call the animal, with its id if they call another the same.
 pub fn Animal.label(self) -> Text {
-  if @name.is_empty() or @has_namesake { @name_and_id() } else { @name }
+  if @is_called_by_id() { @name_and_id() } else { @name }
 }
+
+pub fn Animal.is_called_by_id(self) -> Bool { @name.is_empty() or @has_namesake }
 
 pub fn Animal.name_and_id(self) -> Text {
   if @name.is_empty() { @id } else { "{@name} ({@id})" }

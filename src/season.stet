@@ -29,9 +29,8 @@ pub fn Season.animal(self, position: Size) -> read Animal { @herd.pedigree.anima
 pub fn Season.cow(self, cow: Size) -> read Animal { @animal(@herd.cows[cow]) }
 pub fn Season.bull(self, bull: Size) -> read Animal { @animal(@herd.bulls[bull]) }
 
-// What this season's cows and bulls are called.
-pub fn Season.labels(self) -> List<Text> {
-  (@herd.cows + @herd.bulls).map(position => @animal(position).label())
+pub fn Season.cows_and_bulls(self) -> List<Animal> {
+  (@herd.cows + @herd.bulls).map(position => copy @animal(position))
 }
 
 // A parent with no row may be a slip of the keyboard, which would hide a relationship.

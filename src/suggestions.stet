@@ -1,9 +1,12 @@
 // Shows the suggested exchanges.
 import extra/term_ui as ui
+import extra/tui { display_width }
 import ./app { App }
 import ./board { Board }
 import ./chance
 import ./look
+import ./names
+import ./pedigree { Animal }
 import ./plan { Plan }
 
 pub fn show_best(plan: Plan) {
@@ -11,23 +14,41 @@ pub fn show_best(plan: Plan) {
   best = plan.exchanges.first()
     else return ui.label("No exchange within the limit lowers the average.", style: look.muted)
 
-  names = moves_to(plan, best).map(move => "{move.cow} → {move.to}").join(", ")
-  ui.label(
-    "Suggested (e), for an average of {look.percent_or_dash(best.average())}: {names}",
-    style: look.good,
-  )
+  start = "Suggested (e), for an average of {look.percent_or_dash(best.average())}: "
+  ui.with_size(:fill, :fixed(1), (columns, _) => {
+    moves = summary(moves_to(plan, best), columns - display_width(start))
+    ui.label(start + moves, style: look.good)
+  })
 }
 
-data Move { cow: Text, from: Text, to: Text, before: Text, after: Text }
+// Leaves out whole moves that don't fit, since cutting the line could take the end of an id.
+fn summary(moves: [Move], columns: Int) -> Text {
+  var line = ""
+  for at, move in moves {
+    more = if at + 1 < moves.size { ", …" } else { "" }
+    room = columns - display_width(more)
+    if at == 0 {
+      line = names.fit_both(move.cow, " → ", move.to, room)
+    } else {
+      longer = "{line}, {move.cow.label()} → {move.to.label()}"
+      if display_width(longer) > room { return "{line}, …" }
+      line = longer
+    }
+  }
+
+  line
+}
+
+data Move { cow: Animal, from: Animal, to: Animal, before: Text, after: Text }
 
 fn moves_to(plan: Plan, after: Board) -> List<Move> {
   var moves = List<Move>()
   for cow, place in plan.board.places {
     if (place, after.places[cow]) is (some(from), some(to)) and from != to {
       moves.push(Move {
-        cow: plan.season.cow(cow).label(),
-        from: plan.season.bull(from).label(),
-        to: plan.season.bull(to).label(),
+        cow: plan.season.cow(cow),
+        from: plan.season.bull(from),
+        to: plan.season.bull(to),
         before: chance.percent(after.calves[cow][from]),
         after: chance.percent(after.calves[cow][to]),
       })
@@ -50,7 +71,8 @@ pub fn show_dialog(edit app: App) {
       chosen = ui.list("exchanges", plan.exchanges.size, app.chosen_exchange, at => {
         ui.label(figures(plan.exchanges[at], app.exchange_varieties[at]), style: look.strong)
         for move in moves_to(plan, plan.exchanges[at]) {
-          ui.text("  {move.cow}: from {move.from} ({move.before}) to {move.to} ({move.after})")
+          (cow, from, to) = (move.cow.label(), move.from.label(), move.to.label())
+          ui.text("  {cow}: from {from} ({move.before}) to {to} ({move.after})")
         }
       })
 

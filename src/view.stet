@@ -5,6 +5,7 @@ import ./chance
 import ./help
 import ./lanes
 import ./look
+import ./names
 import ./pairing
 import ./suggestions
 
@@ -17,15 +18,17 @@ const rows_for_pair_panel = 15
 // This runs again after every key, so it only changes the state inside a handler.
 pub fn show(edit app: App) {
   show_summary(app)
-  ui.with_size((_, rows) => {
+  var screen_columns: Size = 0
+  ui.with_size((columns, rows) => {
+    screen_columns = columns
     lanes.show(app)
-    if rows >= rows_for_pair_panel { pairing.show_panel(app) }
+    if rows >= rows_for_pair_panel { pairing.show_panel(app, columns) }
   })
 
   ui.column(padding: (1, 0), () => show_footer(app))
   handle_keys(edit app)
   match app.dialog {
-    some(:pedigree) => pairing.show_dialog(edit app)
+    some(:pedigree) => pairing.show_dialog(edit app, screen_columns)
     some(:exchanges) => suggestions.show_dialog(edit app)
     some(:limit) => show_limit_dialog(edit app)
     some(:notices(notices)) => if show_notices(notices) { app.dialog = none }
@@ -67,7 +70,7 @@ fn show_footer(app: App) {
     some(:note(text)) => ui.text(text)
     some(:warning(text)) => ui.text(text, style: look.alarm)
     none if app.carried is some(cow) => {
-      ui.label("Carrying {app.plan.season.cow(cow).label()}.", style: look.accent)
+      names.show(app.plan.season.cow(cow), "Carrying ", ".", look.accent)
     }
     none => ui.label("")
   }

@@ -81,6 +81,46 @@ test "cows whose ear tags only differ at the end can be told apart in a lane" {
   expect screen.selected() == "UK123456700001 ? 0.00%"
 }
 
+// Each cow is the half sister of one bull, and every id is `start` and then three digits.
+fn tagged_herd(start: Str) -> Text {
+  """
+    id,sire,dam,role,capacity
+    {start}301,{start}101,{start}201,bull,1
+    {start}302,{start}102,{start}202,bull,1
+    {start}701,{start}101,{start}203,cow,
+    {start}702,{start}102,{start}204,cow,
+    """
+}
+
+test "the panel and the suggestion keep the ends of ear tags" {
+  var screen = Screen(tagged_herd("UK123456300"))
+  text = screen.press("12" + right)
+  for row in [
+    "│ …00701 sire …23456300101 Shared ancestor adds to …56300701 to …56300301 │",
+    "│ dam …23456300203 UK123456300101 12.50% parent parent │",
+    "│ …00301 sire …23456300101 │",
+    "of 0.00%: UK123456300701 → UK123456300302, … ",
+  ] {
+    expect text.contains(row)
+  }
+}
+
+test "no id loses its end anywhere, however long it is" {
+  var screen =
+    Screen(tagged_herd("UK" + "9".repeat(each(9, 30, 100))), size: (each(60, 80, 101), 24))
+  text = screen.press(each("", " ", "12" + right, "12{right} ", "12{right}\r", "12e"))
+  ids = text.replace("│", " ").words().filter(word => word.contains("UK") or word.contains("99"))
+  expect not ids.is_empty() and not ids.any(id => id.ends_with("…") and not id.ends_with(":…"))
+}
+
+test "cows whose ids only differ at the start can be told apart in a lane" {
+  var screen = Screen(
+    "id,sire,dam,role,capacity\nA,,,bull,2\nB,,,bull,2\nC,,,bull,2\nUK123456700001,,,cow,\nIE123456700001,,,cow,\n"
+  )
+  _ = screen.press("11" + right)
+  expect screen.selected() == "UK123456700001 ? 0.00%"
+}
+
 test "long names are cut short only after they differ, for bulls as for cows" {
   (role, keys) = each(("bull", right.repeat(3)), ("cow", "11" + right))
   var file = "id,name,sire,dam,role,capacity\nA,,,,bull,2\n"

@@ -1,0 +1,41 @@
+const tagged = Animal { id: "UK123456700010" }
+const named = Animal { id: "UK123456700010", name: "Buttercup" }
+const namesake = Animal { id: "C201", name: "Buttercup", has_namesake: true }
+
+expect fit(tagged, 14) == "UK123456700010" and fit(tagged, 6) == "…00010"
+expect fit(named, 9) == "Buttercup" and fit(named, 6) == "Butte…"
+expect fit(namesake, 16) == "Buttercup (C201)" and fit(namesake, 11) == "But… (C201)"
+expect fit(namesake, 4) == "…01)"
+expect fit_both(tagged, " × ", named, 26) == "UK123456700010 × Buttercup"
+expect fit_both(tagged, " × ", named, 23) == "…3456700010 × Buttercup"
+expect fit_both(tagged, " × ", tagged, 15) == "…00010 × …00010"
+
+table Part | written: Str {
+  nothing  | ""
+  herd     | "UK123456"
+  wide     | "牛"
+  one      | "1"
+  two      | "2"
+}
+
+fn joined(parts: [Part]) -> Text { parts.map(part => "{part.written}").join("") }
+
+test "in the columns that tell them apart, or more, no two animals look alike" (
+  drawn: [([Part; 3], [Part; 2]); 4],
+  spare: u8,
+) {
+  var animals = List<Animal>()
+  for (id, name) in drawn {
+    animal = Animal { id: "{joined(id)}9", name: joined(name) }
+    if not animals.any(other => other.id == animal.id) { animals.push(animal) }
+  }
+
+  labels = animals.map(animal => animal.label())
+  for at, label in labels {
+    animals[at].has_namesake = labels.count(other => other == label) > 1
+  }
+
+  columns = columns_to_tell_apart(animals) + spare % 8
+  shown = animals.map(animal => fit(animal, columns))
+  expect Set.of(shown).size == animals.size and shown.all(text => display_width(text) <= columns)
+}
