@@ -1,6 +1,6 @@
 // The state of the interface, and what the keys do to it.
 import io
-import ./board { Board, Lane }
+import ./board { Board, Lane, keeps_pinned_cows }
 import ./chance { Chance }
 import ./filling
 import ./kept_file { ChangedElsewhere, KeptFile }
@@ -120,7 +120,7 @@ pub fn App.swap_with_cursor(edit self) {
   (some(cow), some(other)) = (@carried, @cow_at_cursor())
     else return @warn("To swap, pick up a cow with Space, select another and press x.")
 
-  @change_to(@plan.board.with_swap(cow, other))
+  @change_to(@plan.board.with_swap(cow, other) else return)
   @report_place_of(if @plan.board.is_over_limit(other) { other } else { cow })
   @put_back()
 }
@@ -225,6 +225,7 @@ pub fn App.save(edit self, overrides: Bool = false) -> Bool {
 
 fn App.change_to(edit self, take board: Board) {
   proved require is_board_of(@plan.season.herd, board)
+  proved require keeps_pinned_cows(@plan.board, board.places)
 
   @plan.change_to(board)
   @move_cursor(0, 0)

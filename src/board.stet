@@ -10,9 +10,11 @@ pub type Board {
   pub readonly capacities: List<Size>,
   // Each cow's lane.
   pub readonly places: List<Lane>,
+  // Whether each cow has to stay in her lane. One who's pinned while she waits is held back.
+  pub readonly pins: List<Bool>,
   pub limit: Chance,
 }
-  claim @places.size == @calves.size
+  claim @places.size == @calves.size and @pins.size == @calves.size
   claim every row in @calves.value { row.size == @capacities.size }
   // Every cow is waiting or with a bull that exists, and no bull has more than he can take.
   claim fits(@places, @capacities)
@@ -26,7 +28,7 @@ pub spec fn fits(places: [Lane], capacities: [Size]) -> Bool {
     }
 }
 
-// Every cow starts out waiting.
+// Every cow starts out waiting, and unpinned.
 pub fn Board.new(
   take calves: List<List<Chance>>,
   take capacities: List<Size>,
@@ -35,21 +37,28 @@ pub fn Board.new(
   require calves.all(row => row.size == capacities.size)
   claim result.calves.value == old calves and result.capacities == old capacities
   claim result.limit == limit and every place in result.places { place is none }
+  claim every is_pinned in result.pins { not is_pinned }
 
   places = List<Lane>.filled(calves.size, none)
-  Board { calves: Frozen.of(calves), capacities, places, limit }
+  pins = List.filled(calves.size, false)
+  Board { calves: Frozen.of(calves), capacities, places, pins, limit }
 }
 
-// This is the only way to change where cows are. It returns none if they don't fit.
+// This is the only way to change where cows are. It returns none if they don't fit, or if a pinned
+// cow would move.
 pub fn Board.arranged(self, take places: List<Lane>) -> Board? {
   claim (result is not none)
-    == ((old places).size == @places.size and fits(old places, @capacities))
-  claim if result is some(board) { board.places == old places and same_season(self, board) }
+    == (keeps_pinned_cows(self, old places) and fits(old places, @capacities))
+  claim if result is some(board) { board.places == old places and same_terms(self, board) }
 
   if places.size != @places.size { return none }
   if places.any(place => place is some(bull) and bull >= @capacities.size) { return none }
   for bull, capacity in @capacities {
     if head_count(places, bull) > capacity { return none }
+  }
+
+  for cow, place in places {
+    if @pins[cow] and place != @places[cow] { return none }
   }
 
   Board { ..self, places }
@@ -59,20 +68,50 @@ pub spec fn same_season(a: Board, b: Board) -> Bool {
   a.calves.value == b.calves.value and a.capacities == b.capacities and a.limit == b.limit
 }
 
+// The boards differ at most in where the cows are.
+pub spec fn same_terms(a: Board, b: Board) -> Bool { same_season(a, b) and a.pins == b.pins }
+
+// With these places, every cow that's pinned on the board is still in her lane.
+pub spec fn keeps_pinned_cows(board: Board, places: [Lane]) -> Bool {
+  places.size == board.places.size and every cow in 0..places.size {
+    if board.pins[cow] { places[cow] == board.places[cow] }
+  }
+}
+
+pub fn Board.set_pin(edit self, cow: Size, is_pinned: Bool) {
+  require cow < @places.size
+  claim same_season(old self, self) and @places == old @places
+  claim every other in 0..@places.size {
+    @pins[other] == if other == cow { is_pinned } else { (old @pins)[other] }
+  }
+
+  @pins[cow] = is_pinned
+}
+
+// What the students have decided that keeps a cow from a lane.
+pub type Obstacle = pinned
+
+// Both searches and every move by hand ask this. A pin counts even against her own lane.
+pub fn Board.obstacle(self, cow: Size, _to: Lane) -> Obstacle? {
+  if @pins[cow] { :pinned } else { none }
+}
+
 fn head_count(places: [Lane], bull: Size) -> Size {
   places.count(place => place is some(with_bull) and with_bull == bull)
 }
 
 pub fn Board.free_places(self, bull: Size) -> Size { @capacities[bull] - head_count(@places, bull) }
 
-// Returns none if the lane is full. The limit doesn't apply, since it only binds suggestions.
+// Returns none if she's pinned or the lane is full. The limit doesn't apply, since it only binds
+// suggestions.
 pub fn Board.with_move(self, cow: Size, to: Lane) -> Board? {
   require cow < @places.size
-  claim (result is not none) == match to {
-    none => true
-    some(bull) => bull < @capacities.size
-      and (@places[cow] == to or head_count(@places, bull) < @capacities[bull])
-  }
+  claim (result is not none)
+    == (not @pins[cow] and match to {
+      none => true
+      some(bull) => bull < @capacities.size
+        and (@places[cow] == to or head_count(@places, bull) < @capacities[bull])
+    })
 
   claim if result is some(board) {
     every other in 0..@places.size {
@@ -80,37 +119,53 @@ pub fn Board.with_move(self, cow: Size, to: Lane) -> Board? {
     }
   }
 
-  claim if result is some(board) { same_season(self, board) }
+  claim if result is some(board) { same_terms(self, board) }
 
+  if @obstacle(cow, to) is not none { return none }
   var places = @places
   places[cow] = to
   @arranged(places)
 }
 
-// Puts each of the two cows in the other's lane, which works even if both lanes are full.
-pub fn Board.with_swap(self, first: Size, second: Size) -> Board {
+// Puts each of the two cows in the other's lane, which works even if both lanes are full. Returns
+// none if either is pinned.
+pub fn Board.with_swap(self, first: Size, second: Size) -> Board? {
   require first < @places.size, second < @places.size
   claim never panics
-  claim same_season(self, result)
-  claim result.places[first] == @places[second] and result.places[second] == @places[first]
-  claim every other in 0..@places.size {
-    other == first or other == second or result.places[other] == @places[other]
+  claim (result is none) == (@pins[first] or @pins[second])
+  claim if result is some(board) {
+    same_terms(self, board)
+      and board.places[first] == @places[second]
+      and board.places[second] == @places[first]
+      and every other in 0..@places.size {
+        other == first or other == second or board.places[other] == @places[other]
+      }
   }
 
+  if @obstacle(first, @places[second]) is not none { return none }
+  if @obstacle(second, @places[first]) is not none { return none }
   var places = @places
   places.swap(first, second)
-  @arranged(places) else panic("a swap leaves each lane with as many cows")
+  some(@arranged(places) else panic("a swap leaves each lane with as many cows"))
 }
 
 pub fn Board.cleared(self) -> Board {
   claim never panics
-  claim same_season(self, result) and every place in result.places { place is none }
+  claim same_terms(self, result)
+  claim every cow in 0..@places.size {
+    result.places[cow] == if @pins[cow] { @places[cow] } else { none }
+  }
 
-  @arranged(List<Lane>.filled(@places.size, none)) else panic("there's always room to wait")
+  var places = @places
+  for cow, is_pinned in @pins {
+    if not is_pinned { places[cow] = none }
+  }
+
+  @arranged(places) else panic("there's always room to wait")
 }
 
 pub fn Board.differs_from(self, other: Board) -> Bool {
-  @places != other.places or @limit != other.limit
+  @places != other.places or @limit != other.limit or @pins != other.pins
 }
 
 pub fn Board.cows_in(self, lane: Lane) -> List<Size> {
@@ -196,7 +251,7 @@ pub fn Board.average(self) -> Chance? {
 
 // Every cow that has moved is now with a bull, and their calf is within the limit.
 pub spec fn keeps_limit(before: Board, after: Board) -> Bool {
-  same_season(before, after)
+  same_terms(before, after)
     and after.places.size == before.places.size
     and every cow in 0..before.places.size {
       after.places[cow] == before.places[cow]

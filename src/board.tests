@@ -16,8 +16,25 @@ test "a full lane, or one that doesn't exist, takes no cow" {
 }
 
 test "cows can swap between full lanes, or with one that's waiting" {
-  expect small_board([0, 1, none]).with_swap(0, 1).places == [1, 0, none]
-  expect small_board([0, 1, none]).with_swap(2, 1).places == [0, none, 1]
+  expect small_board([0, 1, none]).with_swap(0, 1)?.places == [1, 0, none]
+  expect small_board([0, 1, none]).with_swap(2, 1)?.places == [0, none, 1]
+}
+
+test "a pinned cow can't be moved or swapped, even while she waits" {
+  var board = small_board([0, none, none])
+  (pinned, other) = each((0, 1), (1, 0), (1, 2))
+  board.set_pin(pinned, true)
+  expect board.with_move(pinned, each(none, 0, 1)) is none
+  expect board.with_swap(pinned, other) is none and board.with_swap(other, pinned) is none
+  expect board.arranged([1, 0, none]) is none
+  board.set_pin(pinned, false)
+  expect board.with_move(pinned, 1) is not none and board.with_swap(pinned, other) is not none
+}
+
+test "clearing leaves a pinned cow where she is" {
+  var board = small_board([0, 1, none])
+  board.set_pin(1, true)
+  expect board.cleared().places == [none, 1, none] and board.cleared().pins == board.pins
 }
 
 test "the average leaves out the cows that are waiting" {

@@ -7,6 +7,7 @@ pub const percent = 10_000_000
 
 pub type Percent = Int where 0 <= it <= 12
 pub type Capacity = Size where it <= 3
+pub type Cow = Size where it < 5
 pub type LaneNumber = Int where 0 <= it <= 3
 
 // Lane 0 is the waiting lane.
@@ -29,6 +30,15 @@ pub fn Sketch.board(self) -> Board {
     if board.with_move(cow, Size.of(lane - 1)) is some(moved) { board = moved }
   }
 
+  board
+}
+
+// What the students have decided about the five cows. Most are left free, so that there's still
+// something to suggest.
+pub data Decisions { pinned: [Cow?; 3] }
+
+pub fn Decisions.applied_to(self, take board: Board) -> Board {
+  for cow in @pinned.filter_map(cow => cow) { board.set_pin(cow, true) }
   board
 }
 
@@ -70,14 +80,15 @@ pub fn fine_board(seed: u64) -> Board {
   board
 }
 
-// Lists every placement that overfills no lane, and in which each cow that has moved is with a bull
-// within the limit.
+// Lists every placement that overfills no lane, and in which each cow that has moved isn't pinned,
+// and is with a bull within the limit.
 pub fn allowed_placements(board: Board) -> List<List<Lane>> {
   var found: List<List<Lane>> = [[]]
   for cow, place in board.places {
     var longer = List<List<Lane>>()
     for start in found {
       longer.push(start + [place])
+      if board.pins[cow] { continue }
       for bull, calf in board.calves[cow] {
         if place != bull and calf <= board.limit { longer.push(start + [some(bull)]) }
       }

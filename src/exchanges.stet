@@ -1,7 +1,7 @@
 // Finds ways to move cows among the bulls that lower the herd's average inbreeding. The search only
 // proposes moves, and `checked` decides whether they're fit to suggest.
 import graph { Network }
-import ./board { Board, is_over, keeps_limit, placed_on, total_of }
+import ./board { Board, is_over, keeps_limit, keeps_pinned_cows, placed_on, total_of }
 
 const most_listed = 9
 
@@ -12,6 +12,7 @@ const worth_a_move = 10_000
 // The same cows are placed, so a lower total is a lower average.
 pub spec fn is_improvement(before: Board, after: Board) -> Bool {
   keeps_limit(before, after)
+    and keeps_pinned_cows(before, after.places)
     and (every cow in 0..before.places.size {
       (after.places[cow] is none) == (before.places[cow] is none)
     })
@@ -89,7 +90,7 @@ fn cheapest_moves(board: Board) -> Map<(Size, Size), Move> {
   for cow, place in board.places {
     from = place else continue
     for to, calf in board.calves[cow] {
-      if to == from or calf > board.limit { continue }
+      if to == from or calf > board.limit or board.obstacle(cow, to) is not none { continue }
       move = Move { cow, from, to, cost: calf - board.calves[cow][from] + worth_a_move }
       edit best = cheapest.get_or_insert((from, to), move)
       if move.cost < best.cost { best = move }

@@ -1,6 +1,6 @@
 import ./board { Lane }
 import ./chance
-import ./boards { Sketch, allowed_placements, board_of, fine_board, total_for }
+import ./boards { Decisions, Sketch, allowed_placements, board_of, fine_board, total_for }
 
 fn suggested(board: Board) -> List<List<Lane>> { suggest(board).map(after => after.places) }
 
@@ -25,6 +25,12 @@ test "a cow moves on to make room for another" {
   expect suggested(board_of([[5, 0, 9], [9, 0, 1]], [1, 1, 1], [0, 1], 6)) == [[1, 2]]
 }
 
+test "if the best cow to move is pinned, the next best is suggested" {
+  var board = board_of([[6, 0], [3, 0]], [2, 1], [0, 0], 6)
+  board.set_pin(0, true)
+  expect suggested(board) == [[0, 1]]
+}
+
 test "a tie, an empty board or a single bull gives no suggestion" {
   expect suggested(board_of([[3, 3], [3, 3]], [2, 2], [0, 1], 6)).is_empty()
   expect suggested(board_of([[3, 0]], [1, 1], [none], 6)).is_empty()
@@ -40,8 +46,9 @@ test "a saving that's only rounding isn't suggested" {
 
 test "there's a suggestion just when some allowed placement of the same cows is better" (
   sketch: Sketch,
+  decisions: Decisions,
 ) {
-  board = sketch.board()
+  board = each(sketch.board(), decisions.applied_to(sketch.board()))
   better = allowed_placements(board).filter(places => {
     places.map(place => place is none) == board.places.map(place => place is none)
       and total_for(board, places) < total_for(board, board.places)
@@ -138,8 +145,10 @@ fn follow_suggestions(take board: Board) -> Size {
 
 test "on boards with fine differences, the list is always the one that the notes describe" (
   seed: u64,
+  decisions: Decisions,
 ) {
   _ = follow_suggestions(fine_board(seed))
+  _ = follow_suggestions(decisions.applied_to(fine_board(seed)))
 }
 
 test "those boards do call for chains through four lanes and five" {

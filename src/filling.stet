@@ -1,11 +1,11 @@
 // Suggests lanes for the cows that are waiting.
 import graph { Network }
-import ./board { Board, keeps_limit }
+import ./board { Board, keeps_limit, keeps_pinned_cows }
 
-// Places as many of the waiting cows as the capacities and the limit allow, with the least
-// inbreeding that does so. The cows that are already placed stay where they are.
+// Places as many of the waiting cows as the capacities, the limit and the pins allow, with the
+// least inbreeding that does so. The cows that are already placed stay where they are.
 pub fn fill(board: Board) -> Board {
-  claim keeps_limit(board, result)
+  claim keeps_limit(board, result) and keeps_pinned_cows(board, result.places)
   claim every cow in 0..board.places.size {
     if board.places[cow] is not none { result.places[cow] == board.places[cow] }
   }
@@ -19,7 +19,7 @@ pub fn fill(board: Board) -> Board {
     places[cow] = bull
   }
 
-  board.arranged(places) else panic("the search overfilled a lane")
+  board.arranged(places) else panic("the search proposed places that the board refuses")
 }
 
 // This is the cheapest maximum flow from a source, through the cows and then the bulls, to a sink.
@@ -33,7 +33,7 @@ fn best_matches(board: Board) -> List<(Size, Size)> {
   var pairs = List<(Size, Size)>(), edges = List<(Int, Int)>(), costs = List<u32>()
   for cow in waiting {
     for bull, calf in board.calves[cow] {
-      if calf > board.limit { continue }
+      if calf > board.limit or board.obstacle(cow, bull) is not none { continue }
       pairs.push((cow, bull))
       edges.push((cow, first_bull + bull))
       costs.push(u32(calf))

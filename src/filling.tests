@@ -1,5 +1,5 @@
 import ./board { Lane }
-import ./boards { Sketch, allowed_placements, board_of, fine_board, total_for }
+import ./boards { Decisions, Sketch, allowed_placements, board_of, fine_board, total_for }
 import ./chance
 import ./exchanges
 
@@ -9,6 +9,12 @@ test "a cow takes her second-best bull, if another cow can only go to her best" 
 
 test "a cow with no bull within the limit is left waiting" {
   expect fill(board_of([[7, 25], [0, 1]], [2, 2], [none, none], 6)).places == [none, 0]
+}
+
+test "a cow that's held back leaves her place to another" {
+  var board = board_of([[0], [5]], [1], [none, none], 6)
+  board.set_pin(0, true)
+  expect fill(board).places == [none, 0]
 }
 
 test "cows that would do as well with any bull are spread among them" {
@@ -21,8 +27,11 @@ test "the cows that are already placed count when the others are spread" {
   expect fill(board).places == [0, 0, 1, 1]
 }
 
-test "no allowed placement has more cows, or as many with less inbreeding" (sketch: Sketch) {
-  board = sketch.board()
+test "no allowed placement has more cows, or as many with less inbreeding" (
+  sketch: Sketch,
+  decisions: Decisions,
+) {
+  board = each(sketch.board(), decisions.applied_to(sketch.board()))
   filled = fill(board)
   options = allowed_placements(board).filter(places => {
     every cow, place in board.places { place is none or places[cow] == place }
@@ -46,8 +55,11 @@ fn cost_with_crowding(board: Board, places: [Lane]) -> Int {
   cost
 }
 
-test "with fine differences, no placement has more cows, or as many at less cost" (seed: u64) {
-  board = fine_board(seed).cleared()
+test "with fine differences, no placement has more cows, or as many at less cost" (
+  seed: u64,
+  decisions: Decisions,
+) {
+  board = each(fine_board(seed), decisions.applied_to(fine_board(seed))).cleared()
   filled = fill(board)
   least = cost_with_crowding(board, filled.places)
   for places in allowed_placements(board) {
@@ -62,6 +74,10 @@ test "calves that are only billionths apart count as tied" {
   expect fill(board).cows_in(1).size == 1
 }
 
-test "filling a cleared board leaves no exchange to suggest" (sketch: Sketch) {
-  expect exchanges.suggest(fill(sketch.board().cleared())).is_empty()
+test "filling a cleared board leaves no exchange to suggest" (
+  sketch: Sketch,
+  decisions: Decisions,
+) {
+  board = each(sketch.board(), decisions.applied_to(sketch.board()))
+  expect exchanges.suggest(fill(board.cleared())).is_empty()
 }

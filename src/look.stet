@@ -23,4 +23,9 @@ pub fn calf_style(calf: Chance, limit: Chance) -> Style {
   if calf > limit { alarm } else if calf == 0 { good } else { caution }
 }
 
+// What goes before each item of a list.
+pub fn pointer(is_chosen: Bool) -> Text {
+  if is_chosen { "> " } else { "  " }
+}
+
 pub fn percent_or_dash(value: Chance?) -> Text { chance.percent(value else return "–") }

@@ -1,5 +1,5 @@
 // The board as the students have it now, with what follows from it.
-import ./board { Board }
+import ./board { Board, keeps_pinned_cows }
 import ./chance { Chance }
 import ./exchanges { is_improvement, suggest }
 import ./season { Season, is_board_of, is_fit_to_suggest, keeping_the_limit_is_enough }
@@ -42,11 +42,14 @@ pub fn Plan.new(take season: Frozen<Season>, take board: Board) -> Plan {
 
 pub fn Plan.change_to(edit self, take board: Board) {
   proved require is_board_of(@season.herd, board)
-  claim @board.places == (old board).places and @board.limit == (old board).limit
+
+  // Every change but undo comes through here, so none takes a pinned cow out of her lane.
+  proved require keeps_pinned_cows(@board, board.places)
+  claim same_choices(@board, old board)
   claim identical(@season, old @season)
 
   // Each real change can be undone, and nothing else is remembered.
-  claim if @board.places == (old @board).places and @board.limit == (old @board).limit {
+  claim if same_choices(@board, old @board) {
     @earlier == old @earlier
   } else {
     is_one_change_after(self, old self)
@@ -55,6 +58,10 @@ pub fn Plan.change_to(edit self, take board: Board) {
   if not board.differs_from(@board) { return }
   @earlier.push(Frozen.of(@board))
   @show(board)
+}
+
+spec fn same_choices(a: Board, b: Board) -> Bool {
+  a.places == b.places and a.limit == b.limit and a.pins == b.pins
 }
 
 spec fn is_one_change_after(later: Plan, plan: Plan) -> Bool {

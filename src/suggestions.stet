@@ -69,10 +69,11 @@ pub fn show_dialog(edit app: App) {
       ui.label("Now: {figures(plan.board, plan.variety)}")
       ui.separator()
       chosen = ui.list("exchanges", plan.exchanges.size, app.chosen_exchange, at => {
-        ui.label(figures(plan.exchanges[at], app.exchange_varieties[at]), style: look.strong)
+        heading = figures(plan.exchanges[at], app.exchange_varieties[at])
+        ui.label(look.pointer(at == app.chosen_exchange) + heading, style: look.strong)
         for move in moves_to(plan, plan.exchanges[at]) {
           (cow, from, to) = (move.cow.label(), move.from.label(), move.to.label())
-          ui.text("  {cow}: from {from} ({move.before}) to {to} ({move.after})")
+          ui.text("    {cow}: from {from} ({move.before}) to {to} ({move.after})")
         }
       })
 

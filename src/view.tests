@@ -425,6 +425,14 @@ test "the list of exchanges is headed by the board's present figures" {
   expect listed.contains("average 0.00%, variety 68.75%")
 }
 
+test "the chosen exchange is marked with a character" {
+  (keys, average) = each(("", "0.00%"), (down, "12.50%"), (down + up, "0.00%"))
+  var screen = Screen()
+  text = screen.press("12e" + keys)
+  expect text.count(">") == 1 and text.contains("> average {average}")
+  expect screen.selected().contains("> average {average}")
+}
+
 test "the list of exchanges opens at the best, wherever it was left" {
   var screen = Screen()
   _ = screen.press("12e" + down)
