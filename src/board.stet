@@ -12,12 +12,28 @@ pub type Board {
   pub readonly places: List<Lane>,
   // Whether each cow has to stay in her lane. One who's pinned while she waits is held back.
   pub readonly pins: List<Bool>,
+  // Whether each bull is barred from each cow, by cow and then by bull.
+  pub readonly bars: Frozen<List<List<Bool>>>,
+  // For each cow, the ids of barred bulls who aren't here this season, in case they return.
+  pub readonly absent_bars: Frozen<List<List<Text>>>,
   pub limit: Chance,
 }
   claim @places.size == @calves.size and @pins.size == @calves.size
   claim every row in @calves.value { row.size == @capacities.size }
   // Every cow is waiting or with a bull that exists, and no bull has more than he can take.
   claim fits(@places, @capacities)
+  claim @bars.size == @calves.size and @absent_bars.size == @calves.size
+  claim every row in @bars.value { row.size == @capacities.size }
+  // No cow is with a bull who's barred from her.
+  claim keeps_bars(@bars.value, @places)
+
+pub spec fn is_barred(bars: [List<Bool>], cow: Int, lane: Lane) -> Bool {
+  0 <= cow < bars.size and lane is some(bull) and bull < bars[cow].size and bars[cow][bull]
+}
+
+spec fn keeps_bars(bars: [List<Bool>], places: [Lane]) -> Bool {
+  every cow, place in places { not is_barred(bars, cow, place) }
+}
 
 pub spec fn fits(places: [Lane], capacities: [Size]) -> Bool {
   (every place in places {
@@ -28,7 +44,7 @@ pub spec fn fits(places: [Lane], capacities: [Size]) -> Bool {
     }
 }
 
-// Every cow starts out waiting, and unpinned.
+// Every cow starts out waiting, with no pin and no bar.
 pub fn Board.new(
   take calves: List<List<Chance>>,
   take capacities: List<Size>,
@@ -38,17 +54,22 @@ pub fn Board.new(
   claim result.calves.value == old calves and result.capacities == old capacities
   claim result.limit == limit and every place in result.places { place is none }
   claim every is_pinned in result.pins { not is_pinned }
+  claim every row in result.bars.value { not row.has(true) }
 
   places = List<Lane>.filled(calves.size, none)
   pins = List.filled(calves.size, false)
-  Board { calves: Frozen.of(calves), capacities, places, pins, limit }
+  bars = Frozen.of(List.filled(calves.size, List.filled(capacities.size, false)))
+  absent_bars = Frozen.of(List.filled(calves.size, List<Text>()))
+  Board { calves: Frozen.of(calves), capacities, places, pins, bars, absent_bars, limit }
 }
 
-// This is the only way to change where cows are. It returns none if they don't fit, or if a pinned
-// cow would move.
+// This is the only way to give a cow a bull. It returns none if the cows don't fit, or if that
+// would go against a pin or a bar.
 pub fn Board.arranged(self, take places: List<Lane>) -> Board? {
   claim (result is not none)
-    == (keeps_pinned_cows(self, old places) and fits(old places, @capacities))
+    == (keeps_pinned_cows(self, old places)
+      and fits(old places, @capacities)
+      and keeps_bars(@bars.value, old places))
   claim if result is some(board) { board.places == old places and same_terms(self, board) }
 
   if places.size != @places.size { return none }
@@ -58,7 +79,7 @@ pub fn Board.arranged(self, take places: List<Lane>) -> Board? {
   }
 
   for cow, place in places {
-    if @pins[cow] and place != @places[cow] { return none }
+    if place != @places[cow] and @obstacle(cow, place) is not none { return none }
   }
 
   Board { ..self, places }
@@ -69,7 +90,13 @@ pub spec fn same_season(a: Board, b: Board) -> Bool {
 }
 
 // The boards differ at most in where the cows are.
-pub spec fn same_terms(a: Board, b: Board) -> Bool { same_season(a, b) and a.pins == b.pins }
+pub spec fn same_terms(a: Board, b: Board) -> Bool {
+  same_season(a, b) and a.pins == b.pins and same_bars(a, b)
+}
+
+pub spec fn same_bars(a: Board, b: Board) -> Bool {
+  a.bars.value == b.bars.value and a.absent_bars.value == b.absent_bars.value
+}
 
 // With these places, every cow that's pinned on the board is still in her lane.
 pub spec fn keeps_pinned_cows(board: Board, places: [Lane]) -> Bool {
@@ -80,7 +107,7 @@ pub spec fn keeps_pinned_cows(board: Board, places: [Lane]) -> Bool {
 
 pub fn Board.set_pin(edit self, cow: Size, is_pinned: Bool) {
   require cow < @places.size
-  claim same_season(old self, self) and @places == old @places
+  claim same_season(old self, self) and same_bars(old self, self) and @places == old @places
   claim every other in 0..@places.size {
     @pins[other] == if other == cow { is_pinned } else { (old @pins)[other] }
   }
@@ -88,12 +115,49 @@ pub fn Board.set_pin(edit self, cow: Size, is_pinned: Bool) {
   @pins[cow] = is_pinned
 }
 
+// Barring a cow's own bull sends her to wait. If she's pinned, this returns false instead.
+pub fn Board.set_bar(edit self, cow: Size, bull: Size, is_set: Bool) -> Bool {
+  require cow < @places.size, bull < @capacities.size
+  claim result == not (is_set and (old @places)[cow] == bull and (old @pins)[cow])
+  claim same_season(old self, self) and @pins == old @pins
+  claim @absent_bars.value == (old @absent_bars).value
+  claim every other in 0..@places.size {
+    is_sent = result and is_set and other == cow and (old @places)[cow] == bull
+    @places[other] == if is_sent { none } else { (old @places)[other] }
+  }
+
+  claim every dam in 0..@places.size {
+    every sire in 0..@capacities.size {
+      @bars[dam][sire]
+        == if result and dam == cow and sire == bull { is_set } else { (old @bars)[dam][sire] }
+    }
+  }
+
+  if is_set and @places[cow] == bull {
+    if @pins[cow] { return false }
+    @places[cow] = none
+  }
+
+  @bars.edit_value(bars => bars[cow][bull] = is_set)
+  true
+}
+
+pub fn Board.set_absent_bars(edit self, cow: Size, ids: [Text]) {
+  require cow < @places.size
+  claim same_season(old self, self) and @places == old @places and @pins == old @pins
+  claim @bars.value == (old @bars).value
+
+  @absent_bars.edit_value(absent => absent[cow] = copy ids)
+}
+
 // What the students have decided that keeps a cow from a lane.
-pub type Obstacle = pinned
+pub type Obstacle = pinned | barred(Size)
 
 // Both searches and every move by hand ask this. A pin counts even against her own lane.
-pub fn Board.obstacle(self, cow: Size, _to: Lane) -> Obstacle? {
-  if @pins[cow] { :pinned } else { none }
+pub fn Board.obstacle(self, cow: Size, to: Lane) -> Obstacle? {
+  if @pins[cow] { return :pinned }
+  if to is some(bull) and bull < @capacities.size and @bars[cow][bull] { return :barred(bull) }
+  none
 }
 
 fn head_count(places: [Lane], bull: Size) -> Size {
@@ -102,14 +166,15 @@ fn head_count(places: [Lane], bull: Size) -> Size {
 
 pub fn Board.free_places(self, bull: Size) -> Size { @capacities[bull] - head_count(@places, bull) }
 
-// Returns none if she's pinned or the lane is full. The limit doesn't apply, since it only binds
-// suggestions.
+// Returns none if there's an obstacle or the lane is full. The limit doesn't apply, since it only
+// binds suggestions.
 pub fn Board.with_move(self, cow: Size, to: Lane) -> Board? {
   require cow < @places.size
   claim (result is not none)
     == (not @pins[cow] and match to {
       none => true
       some(bull) => bull < @capacities.size
+        and not @bars[cow][bull]
         and (@places[cow] == to or head_count(@places, bull) < @capacities[bull])
     })
 
@@ -128,11 +193,15 @@ pub fn Board.with_move(self, cow: Size, to: Lane) -> Board? {
 }
 
 // Puts each of the two cows in the other's lane, which works even if both lanes are full. Returns
-// none if either is pinned.
+// none if either meets an obstacle.
 pub fn Board.with_swap(self, first: Size, second: Size) -> Board? {
   require first < @places.size, second < @places.size
   claim never panics
-  claim (result is none) == (@pins[first] or @pins[second])
+  claim (result is none)
+    == (@pins[first]
+      or @pins[second]
+      or is_barred(@bars.value, first, @places[second])
+      or is_barred(@bars.value, second, @places[first]))
   claim if result is some(board) {
     same_terms(self, board)
       and board.places[first] == @places[second]
@@ -165,7 +234,11 @@ pub fn Board.cleared(self) -> Board {
 }
 
 pub fn Board.differs_from(self, other: Board) -> Bool {
-  @places != other.places or @limit != other.limit or @pins != other.pins
+  @places != other.places
+    or @limit != other.limit
+    or @pins != other.pins
+    or @bars.value != other.bars.value
+    or @absent_bars.value != other.absent_bars.value
 }
 
 pub fn Board.cows_in(self, lane: Lane) -> List<Size> {

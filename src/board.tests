@@ -37,6 +37,25 @@ test "clearing leaves a pinned cow where she is" {
   expect board.cleared().places == [none, 1, none] and board.cleared().pins == board.pins
 }
 
+test "a bar refuses a move or a swap to that bull, for that cow alone, until it's lifted" {
+  var board = small_board([0, none, none])
+  expect board.set_bar(1, 0, true) and board.set_bar(1, 1, true)
+  expect board.with_move(1, 1) is none and board.arranged([none, 0, none]) is none
+  expect board.with_swap(0, 1) is none and board.with_swap(1, 0) is none
+  expect board.with_move(2, 1) is not none and board.with_swap(0, 2) is not none
+  expect board.cleared().bars == board.bars
+  expect board.set_bar(1, 1, false) and board.with_move(1, 1) is not none
+}
+
+test "barring her own bull sends a cow to wait, unless she's pinned" {
+  var board = small_board([0, 1, none])
+  board.set_pin(1, true)
+  before = board
+  expect not board.set_bar(1, 1, true) and board == before
+  expect board.set_bar(1, 0, true) and board.places == [0, 1, none]
+  expect board.set_bar(0, 0, true) and board.places == [none, 1, none]
+}
+
 test "the average leaves out the cows that are waiting" {
   expect small_board([none, none, none]).average() is none
   expect small_board([1, 0, none]).average() == 30

@@ -35,9 +35,13 @@ pub fn Sketch.board(self) -> Board {
 
 // What the students have decided about the five cows. Most are left free, so that there's still
 // something to suggest.
-pub data Decisions { pinned: [Cow?; 3] }
+pub data Decisions { pinned: [Cow?; 3], barred: [(Cow, u8)?; 6] }
 
 pub fn Decisions.applied_to(self, take board: Board) -> Board {
+  for (cow, bull) in @barred.filter_map(bar => bar) {
+    _ = board.set_bar(cow, bull % board.capacities.size, true)
+  }
+
   for cow in @pinned.filter_map(cow => cow) { board.set_pin(cow, true) }
   board
 }
@@ -81,7 +85,7 @@ pub fn fine_board(seed: u64) -> Board {
 }
 
 // Lists every placement that overfills no lane, and in which each cow that has moved isn't pinned,
-// and is with a bull within the limit.
+// and is with an unbarred bull within the limit.
 pub fn allowed_placements(board: Board) -> List<List<Lane>> {
   var found: List<List<Lane>> = [[]]
   for cow, place in board.places {
@@ -90,6 +94,7 @@ pub fn allowed_placements(board: Board) -> List<List<Lane>> {
       longer.push(start + [place])
       if board.pins[cow] { continue }
       for bull, calf in board.calves[cow] {
+        if board.bars[cow][bull] { continue }
         if place != bull and calf <= board.limit { longer.push(start + [some(bull)]) }
       }
     }

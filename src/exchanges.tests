@@ -31,6 +31,12 @@ test "if the best cow to move is pinned, the next best is suggested" {
   expect suggested(board) == [[0, 1]]
 }
 
+test "three cows go round when a bar rules out the swap" {
+  var board = board_of([[5, 0, 9], [0, 5, 0], [0, 9, 5]], [1, 1, 1], [0, 1, 2], 6)
+  expect suggested(board) == [[1, 0, 2]]
+  expect board.set_bar(1, 0, true) and suggested(board) == [[1, 2, 0]]
+}
+
 test "a tie, an empty board or a single bull gives no suggestion" {
   expect suggested(board_of([[3, 3], [3, 3]], [2, 2], [0, 1], 6)).is_empty()
   expect suggested(board_of([[3, 0]], [1, 1], [none], 6)).is_empty()

@@ -2,8 +2,8 @@
 import graph { Network }
 import ./board { Board, keeps_limit, keeps_pinned_cows }
 
-// Places as many of the waiting cows as the capacities, the limit and the pins allow, with the
-// least inbreeding that does so. The cows that are already placed stay where they are.
+// Places as many of the waiting cows as the capacities, the limit, the pins and the bars allow,
+// with the least inbreeding that does so. The cows that are already placed stay where they are.
 pub fn fill(board: Board) -> Board {
   claim keeps_limit(board, result) and keeps_pinned_cows(board, result.places)
   claim every cow in 0..board.places.size {

@@ -1,5 +1,5 @@
 // The board as the students have it now, with what follows from it.
-import ./board { Board, keeps_pinned_cows }
+import ./board { Board, keeps_pinned_cows, same_bars }
 import ./chance { Chance }
 import ./exchanges { is_improvement, suggest }
 import ./season { Season, is_board_of, is_fit_to_suggest, keeping_the_limit_is_enough }
@@ -61,7 +61,7 @@ pub fn Plan.change_to(edit self, take board: Board) {
 }
 
 spec fn same_choices(a: Board, b: Board) -> Bool {
-  a.places == b.places and a.limit == b.limit and a.pins == b.pins
+  a.places == b.places and a.limit == b.limit and a.pins == b.pins and same_bars(a, b)
 }
 
 spec fn is_one_change_after(later: Plan, plan: Plan) -> Bool {
