@@ -13,7 +13,10 @@ const small_herd = """
 
   """
 
-const list_headings = "bull,bull name,cow,cow name,calf inbreeding %,over limit,limit %\n"
+const old_headings = "bull,bull name,cow,cow name,calf inbreeding %,over limit,limit %\n"
+
+const list_headings =
+  "bull,bull name,cow,cow name,calf inbreeding %,over limit,limit %,pinned,barred bulls\n"
 
 fn disk_with_herd() -> FakeDisk {
   var disk = FakeDisk.new()
@@ -91,7 +94,9 @@ test "the board carries on from the saved lists, with their limit" {
   expect main() == 0
   Stdin.after(1s, "1qy")
   expect main() == 0
-  expect Fs.files["pastures.csv"].ends_with("1,Abe,4,Bea,0,,10\n2,Ben,3,Ann,0,,10\n,,5,Cat,,,10\n")
+  expect Fs.files["pastures.csv"].ends_with(
+    "1,Abe,4,Bea,0,,10,,\n2,Ben,3,Ann,0,,10,,\n,,5,Cat,,,10,,\n"
+  )
 }
 
 test "--limit overrides the saved limit" {
@@ -99,18 +104,18 @@ test "--limit overrides the saved limit" {
   Fs.files["pastures.csv"] = copy "bull,cow,limit %\n2,4,20\n".bytes
   Env.arguments = ["herd.csv", "--limit", "10"]
   Stdin.after(1s, "sq")
-  expect main() == 0 and Fs.files["pastures.csv"].contains("2,Ben,4,Bea,12.5,yes,10\n")
+  expect main() == 0 and Fs.files["pastures.csv"].contains("2,Ben,4,Bea,12.5,yes,10,,\n")
 }
 
 test "lists that were saved before the pedigree was corrected count as unsaved" {
   run_as_written()
   Stdin.after(1s, "2sq")
-  expect main() == 0 and Fs.files["pastures.csv"].contains("2,Ben,3,Ann,0,,6.25\n")
+  expect main() == 0 and Fs.files["pastures.csv"].contains("2,Ben,3,Ann,0,,6.25,,\n")
 
   // Ann turns out to be Ben's daughter.
   Fs.files["herd.csv"] = copy sample.herd_file.replace("3,Ann,1", "3,Ann,2").bytes
   Stdin.after(1s, "qy")
-  expect main() == 0 and Fs.files["pastures.csv"].contains("2,Ben,3,Ann,25,yes,6.25\n")
+  expect main() == 0 and Fs.files["pastures.csv"].contains("2,Ben,3,Ann,25,yes,6.25,,\n")
 }
 
 test "saved lists that are opened again only count as unsaved if --limit changes them" {
@@ -127,7 +132,7 @@ test "an empty pasture file is fine" {
   run_as_written()
   Fs.files["pastures.csv"] = []
   Stdin.after(1s, "2sq")
-  expect main() == 0 and Fs.files["pastures.csv"].contains("2,Ben,3,Ann,0,,6.25\n")
+  expect main() == 0 and Fs.files["pastures.csv"].contains("2,Ben,3,Ann,0,,6.25,,\n")
 }
 
 test "lists that can't be read aren't taken to be missing" {
@@ -158,7 +163,7 @@ test "a new file in a folder that exists only appears at the first save" {
   Stdin.after(1s, "1sq")
   expect main() == 0
   expect Fs.files["spring/lists.csv"]
-    == "\u{feff}{list_headings}B1,Atlas,C1,Amber,0,,6.25\n,,C2,Bella,,,6.25\n"
+    == "\u{feff}{list_headings}B1,Atlas,C1,Amber,0,,6.25,,\n,,C2,Bella,,,6.25,,\n"
 }
 
 table Step    | written: Str {
@@ -241,11 +246,11 @@ test "lists with a note in place of a figure or a yes are left alone" {
     ("B1,Atlas,C1,Amber,0,,6.25\n,,C9,Iris,sold 3 May,,6.25\n", 3, "calf inbreeding %"),
   )
   Fs.files["herd.csv"] = copy small_herd.bytes
-  Fs.files["pastures.csv"] = concat([list_headings, rows])
+  Fs.files["pastures.csv"] = concat([old_headings, rows])
   Stdin.after(1s, "\x1b")  // This closes any notice.
   Stdin.after(2s, "qy")
   code = main()
-  expect Fs.files["pastures.csv"] == "{list_headings}{rows}"
+  expect Fs.files["pastures.csv"] == "{old_headings}{rows}"
   expect code == 1 and Stdout.out.is_empty()
   expect Log.lines.any(logged => logged.contains("line {line}: ") and logged.contains(column))
 }
@@ -254,12 +259,67 @@ test "figures that are only out of date open as unsaved, and a save corrects the
   run_as_written()
   rows = "B1,Atlas,C1,Amber,\"12,5\",YES,6.25\nB1,Atlas,C2,Bella,9.5E-05,no,6.25\n"
   Fs.files["herd.csv"] = copy small_herd.bytes
-  Fs.files["pastures.csv"] = concat([list_headings, rows])
-  corrected = "{list_headings}B1,Atlas,C1,Amber,0,,6.25\nB1,Atlas,C2,Bella,0,,6.25\n"
+  Fs.files["pastures.csv"] = concat([old_headings, rows])
+  corrected = "{list_headings}B1,Atlas,C1,Amber,0,,6.25,,\nB1,Atlas,C2,Bella,0,,6.25,,\n"
   Stdin.after(1s, "\x03")
   expect main() == 130 and Stdout.out.contains("unsaved") and Stdout.out.contains(corrected)
   Stdin.after(1s, "sq")
   expect main() == 0 and Fs.files["pastures.csv"] == "\u{feff}{corrected}"
+}
+
+fn start_with_lists(lists: Str) {
+  run_as_written()
+  Fs.files["herd.csv"] = copy sample.half_siblings_file.bytes
+  Fs.files["pastures.csv"] = copy lists.bytes
+}
+
+test "pinned cows get a bull's places first, and a bar on a bull who's gone is kept" {
+  start_with_lists(
+    list_headings + """
+      B1,Atlas,C1,Amber,12.5,yes,6.25,no,
+      B1,Atlas,C2,Bella,0,,6.25,,
+      B1,Atlas,C3,Clover,0,,6.25,YES,B9; b2
+      """
+  )
+  Stdin.after(1s, "\rsq")
+  expect main() == 0 and Stdout.out.contains("C2 is waiting, since B1 has no room for her.")
+  expect Stdout.out.contains("B9 isn't one of this season's bulls")
+  expect Fs.files["pastures.csv"] == "\u{feff}{list_headings}" + """
+    B1,Atlas,C1,Amber,12.5,yes,6.25,,
+    B1,Atlas,C3,Clover,0,,6.25,yes,B2;B9
+    ,,C2,Bella,,,6.25,,
+
+    """
+}
+
+test "a cow who's listed with a barred bull waits unpinned, and keeps the bar" {
+  start_with_lists("{list_headings}B2,Boris,C1,Amber,0,,6.25,yes,B2\n")
+  Stdin.after(1s, "\rsq")
+  expect main() == 0
+  expect Stdout.out.contains("C1 is waiting and unpinned, since B2 is barred from her.")
+  expect Fs.files["pastures.csv"].contains("\n,,C1,Amber,,,6.25,,B2\n")
+}
+
+test "lists with a note in place of a pin are left alone" {
+  lists = "{list_headings}B2,Boris,C1,Amber,0,,6.25,maybe,B2\n"
+  start_with_lists(lists)
+  Stdin.after(1s, "\rsq")
+  expect main() == 1 and Fs.files["pastures.csv"] == lists
+  expect Log.lines.any(line => line.contains("line 2: ") and line.contains("pinned"))
+}
+
+test "lists from before pins and bars open as unsaved, and a save adds the columns" {
+  row = each("\"12,5\",,\"12,5\"", "12.5,,12.5")
+  waiting = ",,C2,Bella,,,12.5\n,,C3,Clover,,,12.5\n"
+  start_with_lists("\u{feff}{old_headings}B1,Atlas,C1,Amber,{row}\n{each("", waiting)}")
+  Stdin.after(1s, "sq")
+  expect main() == 0 and Stdout.out.contains("unsaved")
+  expect Fs.files["pastures.csv"] == "\u{feff}{list_headings}" + """
+    B1,Atlas,C1,Amber,12.5,,12.5,,
+    ,,C2,Bella,,,12.5,,
+    ,,C3,Clover,,,12.5,,
+
+    """
 }
 
 test "another herd's lists are left alone, though both herds use the usual file" {
@@ -289,7 +349,7 @@ test "a parent with no row, and a saved row that no longer fits, are pointed out
 test "lists that weren't saved are printed after Ctrl-C" {
   run_as_written()
   Stdin.after(1s, "2\x03")
-  expect main() == 130 and Stdout.out.contains("2,Ben,3,Ann,0,,6.25\n")
+  expect main() == 130 and Stdout.out.contains("2,Ben,3,Ann,0,,6.25,,\n")
   expect not Fs.files.has("pastures.csv")
 }
 
@@ -298,7 +358,7 @@ test "lists that weren't saved are printed after a signal" {
   Stdin.after(1s, "2")
   Signals.after(2s, :term)
   _ = main()
-  expect Stdout.out.contains("2,Ben,3,Ann,0,,6.25\n") and not Fs.files.has("pastures.csv")
+  expect Stdout.out.contains("2,Ben,3,Ann,0,,6.25,,\n") and not Fs.files.has("pastures.csv")
 }
 
 test "lists that were saved, or thrown away on purpose, aren't printed" {

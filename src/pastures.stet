@@ -3,40 +3,90 @@ import csv
 import unicode
 import ./board { Board }
 import ./chance { Chance }
+import ./id_list
 import ./season { Season }
 import ./sheet { BadFile, Row }
 
 const headings: List<Text> = [
-  "bull", "bull name", "cow", "cow name", "calf inbreeding %", "over limit", "limit %",
+  "bull", "bull name", "cow", "cow name", "calf inbreeding %", "over limit", "limit %", "pinned",
+  "barred bulls",
+]
+
+// Ids and names are marked as text, so that a spreadsheet won't change them.
+const formats: List<csv.ColumnFormat> = [
+  :words,
+  :words,
+  :words,
+  :words,
+  :general,
+  :general,
+  :general,
+  :general,
+  :words,
 ]
 
 pub fn write(season: Season, board: Board) -> Text {
-  var out = csv.Writer.for_people(',', [:words, :words, :words, :words], line_ending: :lf)
-  out.write_row(headings)
+  var writer = csv.Writer.for_people(',', formats, line_ending: :lf)
+
+  // Without this mark, Excel garbles any name that isn't ASCII.
+  var text = "\u{feff}{line_of(edit writer, headings)}"
   limit = chance.exact_percent(board.limit)
   for bull in 0..board.capacities.size {
     sire = season.bull(bull)
     for cow in board.cows_in(bull) {
       dam = season.cow(cow)
       calf = chance.exact_percent(board.calves[cow][bull])
-      over: Text = if board.is_over_limit(cow) { "yes" } else { "" }
-      out.write_row([sire.id, sire.name, dam.id, dam.name, calf, over, limit])
+      (over, pinned) = (yes_or_blank(board.is_over_limit(cow)), yes_or_blank(board.pins[cow]))
+      cells: List<Text> = [sire.id, sire.name, dam.id, dam.name, calf, over, limit, pinned]
+      text.add(line_with_ids(edit writer, cells, barred_ids(season, board, cow)))
     }
   }
 
   for cow in board.cows_in(none) {
-    out.write_row(["", "", season.cow(cow).id, season.cow(cow).name, "", "", limit])
+    dam = season.cow(cow)
+    cells: List<Text> = ["", "", dam.id, dam.name, "", "", limit, yes_or_blank(board.pins[cow])]
+    text.add(line_with_ids(edit writer, cells, barred_ids(season, board, cow)))
   }
 
-  // Without this mark, Excel garbles any name that isn't ASCII.
-  "\u{feff}{out.take_text()}"
+  text
+}
+
+fn yes_or_blank(is_so: Bool) -> Text {
+  if is_so { "yes" } else { "" }
+}
+
+fn barred_ids(season: Season, board: Board, cow: Size) -> List<Text> {
+  var ids = List<Text>()
+  for bull, is_barred in board.bars[cow] {
+    if is_barred { ids.push(season.bull(bull).id) }
+  }
+
+  ids + board.absent_bars[cow]
+}
+
+fn line_of(edit writer: csv.Writer, cells: [Text]) -> Text {
+  writer.write_row(cells)
+  writer.take_text()
+}
+
+// The writer quotes a whole row that has a semicolon, in case a spreadsheet splits it there. That
+// isn't needed if each id would be safe as a cell of its own, with no quotes and no mark.
+fn line_with_ids(edit writer: csv.Writer, cells: [Text], ids: [Text]) -> Text {
+  row = cells + [id_list.write(ids)]
+  if ids.size > 1 {
+    apart = line_of(edit writer, cells + ids)
+    if not apart.contains("\"") and not apart.contains("'") { return "{row.join(",")}\n" }
+  }
+
+  line_of(edit writer, row)
 }
 
 // `notices` says which rows couldn't be followed.
 pub data Restored { board: Board, notices: List<Text> }
 
-// Puts the cows of an empty board where the file has them, and takes the limit from it. The herd
-// may have changed since it was saved, so a row that no longer fits is reported and passed over.
+// Puts the cows of an empty board where the file has them, and takes the pins, the bars and the
+// limit from it. The herd may have changed since it was saved, so a row that no longer fits is
+// reported.
 pub fn restore(bytes: [u8], season: Season, empty: Board) -> Restored {
   // Whatever the file says, the figures and the capacities are still the herd's.
   claim if succeeds {
@@ -45,9 +95,55 @@ pub fn restore(bytes: [u8], season: Season, empty: Board) -> Restored {
 
   cows = numbers_by_id(season, season.herd.cows)
   bulls = numbers_by_id(season, season.herd.bulls)
-  var places = empty.places, room = empty.capacities
-  var notices = List<Text>(), listed = Set<Text>()
   rows = sheet.rows(bytes, ["bull", "cow", "limit %"], optional: headings)
+  check_rows(rows, cows)
+
+  var board = empty, places = empty.places, room = empty.capacities
+  var pinned = List<Size>(), notices = List<(Size, Text)>()
+
+  // Pinned cows get their bull's places first.
+  for row in rows.sorted_by(row => not is_pinned(row)) {
+    (cow_id, bull_id) = (id_in(row, "cow"), id_in(row, "bull"))
+    cow = cows.get(unicode.name_key(cow_id)) else {
+      notices.push(
+        (row.line, "{cow_id} is in the pasture lists, but isn't one of this season's cows.")
+      )
+      continue
+    }
+
+    for id in restore_bars(edit board, cow, row, bulls) {
+      notices.push(
+        (row.line, "{id} isn't one of this season's bulls, but stays barred from {cow_id}.")
+      )
+    }
+
+    if not bull_id.is_empty() {
+      places[cow] = take_place(
+        edit room,
+        bulls.get(unicode.name_key(bull_id)),
+        board.bars[cow],
+      ) catch e {
+        state = if is_pinned(row) { "waiting and unpinned" } else { "waiting" }
+        notices.push((row.line, "{cow_id} is {state}, since {bull_id} {e.reason}."))
+        continue
+      }
+    }
+
+    if is_pinned(row) { pinned.push(cow) }
+  }
+
+  var placed = board.arranged(places) else panic("each cow has a free place with an unbarred bull")
+  for cow in pinned { placed.set_pin(cow, true) }
+  if limit_in(rows) is some(limit) { placed.limit = limit }
+  Restored {
+    board: placed,
+    notices: notices.sorted_by(((line, _)) => line).map(((_, text)) => text),
+  }
+}
+
+// Fails unless these are this herd's lists, with nothing in them that a save would lose.
+fn check_rows(rows: [Row], cows: Map<Text, Size>) {
+  var listed = Set<Text>()
   for row in rows {
     for column in row.filled_columns() {
       if is_note(column, row.cell(column)) {
@@ -55,27 +151,9 @@ pub fn restore(bytes: [u8], season: Season, empty: Board) -> Restored {
       }
     }
 
-    (cow_id, bull_id) = (id_in(row, "cow"), id_in(row, "bull"))
+    cow_id = id_in(row, "cow")
     if cow_id.is_empty() { fail row.problem("the cow is missing") }
     if not listed.add(unicode.name_key(cow_id)) { fail row.problem("{cow_id} is listed twice") }
-    cow = cows.get(unicode.name_key(cow_id)) else {
-      notices.push("{cow_id} is in the pasture lists, but isn't one of this season's cows.")
-      continue
-    }
-
-    if bull_id.is_empty() { continue }
-    bull = bulls.get(unicode.name_key(bull_id)) else {
-      notices.push("{cow_id} is waiting, since {bull_id} isn't one of this season's bulls.")
-      continue
-    }
-
-    if room[bull] == 0 {
-      notices.push("{cow_id} is waiting, since {bull_id} has no room for her.")
-      continue
-    }
-
-    room[bull] -= 1
-    places[cow] = bull
   }
 
   if not listed.is_empty() and not listed.any(key => cows.has(key)) {
@@ -83,17 +161,47 @@ pub fn restore(bytes: [u8], season: Season, empty: Board) -> Restored {
       message: "it has none of this season's cows, so it may be another herd's. Name another file after the herd file",
     }
   }
+}
 
-  var board = empty.arranged(places) else panic("each cow was given a free place")
-  if limit_in(rows) is some(limit) { board.limit = limit }
-  Restored { board, notices }
+fn is_pinned(row: Row) -> Bool { unicode.name_key(row.cell("pinned")) == "yes" }
+
+// Gives a waiting cow the bars in her row, and returns the ids that aren't this season's bulls.
+fn restore_bars(edit board: Board, cow: Size, row: Row, bulls: Map<Text, Size>) -> List<Text> {
+  var absent = List<Text>(), seen = Set<Text>()
+  for id in id_list.read(id_in(row, "barred bulls")) {
+    // A save writes a lone 007 as '007, and the mark is still there once someone adds an id to it.
+    key = unicode.name_key(id)
+    if (bulls.get(key) else bulls.get(csv.unescape_formula(key))) is some(bull) {
+      if not board.set_bar(cow, bull, true) { panic("no cow is pinned yet") }
+    } else if seen.add(key) {
+      absent.push(id)
+    }
+  }
+
+  board.set_absent_bars(cow, absent)
+  absent
+}
+
+table NoPlace | reason: Str {
+  gone        | "isn't one of this season's bulls"
+  barred      | "is barred from her"
+  full        | "has no room for her"
+}
+
+// Takes one of the bull's places for a cow who has these bars.
+fn take_place(edit room: [Size], found: Size?, bars: [Bool]) -> Size {
+  bull = found else fail NoPlace.gone
+  if bars[bull] { fail NoPlace.barred }
+  if room[bull] == 0 { fail NoPlace.full }
+  room[bull] -= 1
+  bull
 }
 
 // Whether a cell that isn't blank holds something of a person's own, which a save would wipe out.
 // A note in a name's column can't be told from a name that has changed.
 fn is_note(column: Str, cell: Str) -> Bool {
   match column {
-    "over limit" => unicode.name_key(cell)[..] is not "yes" | "no"
+    "over limit" | "pinned" => unicode.name_key(cell)[..] is not "yes" | "no"
     "calf inbreeding %" => not is_figure(cell)
     else => not headings.has(column)
   }

@@ -1,3 +1,4 @@
+import arrays
 import ./board { Lane }
 import ./boards { LaneNumber }
 import ./herd { Herd }
@@ -13,20 +14,20 @@ test "the lists are grouped by bull, and mark a calf that's over the limit" {
   plan = sample.empty_plan()
   board = plan.board.arranged([1, none, 0]) else panic("they fit")
   expect write(plan.season, board) == """
-    \u{feff}bull,bull name,cow,cow name,calf inbreeding %,over limit,limit %
-    1,Abe,5,Cat,0,,6.25
-    2,Ben,3,Ann,0,,6.25
-    ,,4,Bea,,,6.25
+    \u{feff}bull,bull name,cow,cow name,calf inbreeding %,over limit,limit %,pinned,barred bulls
+    1,Abe,5,Cat,0,,6.25,,
+    2,Ben,3,Ann,0,,6.25,,
+    ,,4,Bea,,,6.25,,
 
     """
   close = plan.board.arranged([none, 1, none]) else panic("she fits")
-  expect write(plan.season, close).contains("\n2,Ben,4,Bea,12.5,yes,6.25\n")
+  expect write(plan.season, close).contains("\n2,Ben,4,Bea,12.5,yes,6.25,,\n")
 }
 
 test "a calf that's exactly at the limit isn't marked in the lists" {
   season = sample.empty_plan().season
   board = season.empty_board(125_000_000).arranged([0, 1, none]) else panic("they fit")
-  expect write(season, board).contains("\n1,Abe,3,Ann,25,yes,12.5\n2,Ben,4,Bea,12.5,,12.5\n")
+  expect write(season, board).contains("\n1,Abe,3,Ann,25,yes,12.5,,\n2,Ben,4,Bea,12.5,,12.5,,\n")
 }
 
 test "rows that no longer fit the herd are reported" {
@@ -88,7 +89,7 @@ test "a column of someone's own is only allowed while it's empty" {
 
 test "a note isn't overlooked because its column has the same heading as another" {
   plan = sample.empty_plan()
-  heading = each("notes", "cow name", "over limit")
+  heading = each("notes", "cow name", "over limit", "pinned", "barred bulls")
   lists = "bull,cow,limit %,{heading},{heading}\n2,3,5,lame,\n"
   expect restore(lists, plan.season, plan.board) fails BadFile { .. }
 }
@@ -122,12 +123,12 @@ fn expect_refusal(fate: Fate, column: Str, typed: Str) {
   panic("a save would wipe out {typed}")
 }
 
-test "words in a column that a save works out are refused, on any row" (
+test "words in place of a figure or a yes are refused, on any row" (
   fate: Fate,
   start: Text,
   end: Text,
 ) {
-  column = each("over limit", "calf inbreeding %")
+  column = each("over limit", "calf inbreeding %", "pinned")
   word = each("lame", "NaN", "inf", "?", "хромая")
   expect_refusal(fate, column, "{start}{word}{end}")
 }
@@ -135,6 +136,7 @@ test "words in a column that a save works out are refused, on any row" (
 test "a note is refused even if it looks like what belongs there" {
   (column, notes): (Str, List<Text>) = each(
     ("over limit", ["yes?", "no bull", "not", "yes no", "y", "-", "0", "6.25"]),
+    ("pinned", ["yes?", "y", "*", "1", "true"]),
     (
       "calf inbreeding %",
       ["yes", "no", "3 May", "3.5.27", "3/5", "3-5", "1 2", "5%%", "%", "-", "e"],
@@ -219,4 +221,133 @@ test "any board is read back as it was saved" (
     name,
   ) else panic("the ids differ")
   expect_round_trip(season, lanes.map(lane => Size.of(lane - 1)), limit)
+}
+
+fn restored_with_decisions(rows: Str, season: Season) -> Restored {
+  restore("bull,cow,pinned,barred bulls,limit %\n{rows}", season, season.empty_board(0))
+}
+
+test "a pinned cow whose row can't be followed waits unpinned, and keeps her bars" {
+  found = restored_with_decisions(
+    "7,3,yes,1,\n2,5, Yes ,,\n2,4,yes,x;1;X;;1,\n",
+    sample.empty_plan().season,
+  )
+  expect found.board.places == [none, none, 1] and found.board.pins == [false, false, true]
+  expect found.board.bars.value == [[true, false], [true, false], [false, false]]
+  expect found.board.absent_bars.value == [[], ["x"], []]
+  expect found.notices == [
+    "3 is waiting and unpinned, since 7 isn't one of this season's bulls.",
+    "x isn't one of this season's bulls, but stays barred from 4.",
+    "4 is waiting and unpinned, since 2 has no room for her.",
+  ]
+}
+
+data DrawnRow { lane: LaneNumber, is_pinned: Bool, bars: [Bool; 2] }
+
+// In the sample herd, bull 1 takes two cows, bull 2 takes one, and there's no bull 3.
+test "a cow gets her row's bull just when he's here, unbarred and not filled by those ahead of her" (
+  rows: [DrawnRow; 3],
+) {
+  // The rows are in the reverse of the herd's order, so it's the file's order that counts.
+  var text = ""
+  for at, row in rows {
+    bull: Text = if row.lane == 0 { "" } else { "{row.lane}" }
+    barred = [1, 2].filter(id => row.bars[id - 1]).map(id => "{id}").join(";")
+    text.add("{bull},{5 - at},{yes_or_blank(row.is_pinned)},{barred},\n")
+  }
+
+  found = restored_with_decisions(text, sample.empty_plan().season)
+  var refused = 0
+  for at, row in rows {
+    rivals = [0, 1, 2].count(other => {
+      rival = rows[other]
+      is_ahead = if rival.is_pinned == row.is_pinned { other < at } else { rival.is_pinned }
+      is_ahead and rival.lane == row.lane and row.lane is 1 | 2 and not rival.bars[row.lane - 1]
+    })
+
+    is_followed = match row.lane {
+      0 => true
+      1 => not row.bars[0] and rivals < 2
+      2 => not row.bars[1] and rivals < 1
+      else => false
+    }
+
+    cow = 2 - at
+    expect found.board.places[cow] == if is_followed { Size.of(row.lane - 1) } else { none }
+    expect found.board.pins[cow] == (row.is_pinned and is_followed)
+    expect found.board.bars[cow] == row.bars[..]
+    if not is_followed { refused += 1 }
+  }
+
+  expect found.notices.size == refused
+}
+
+test "a bar outlasts a season without its bull" {
+  with_him = season_with(["A", "B;1", "C", "4", "5", "6"], "") else panic("they differ")
+  without_him = season_with(["A", "D", "C", "4", "5", "6"], "") else panic("they differ")
+  saved = write(without_him, restored_with_decisions(`,4,,b\;1;c,`, without_him).board)
+  expect saved.contains(`"C;b\;1"`)
+  found = restore(saved, with_him, with_him.empty_board(0))
+  expect found.board.bars[0] == [false, true, true] and found.notices.is_empty()
+}
+
+test "a bull is still barred if someone adds an id beside the mark that a save gave his" {
+  season = season_with(["007", "B2", "B3", "4", "5", "6"], "") else panic("they differ")
+  expect write(season, restored_with_decisions(",4,,007,", season).board).contains(`"'007"`)
+  found = restored_with_decisions(",4,,{each("'007;B2", "B2; '007")},", season)
+  expect found.board.bars[0] == [true, true, false] and found.notices.is_empty()
+}
+
+test "a barred id can't run as a formula, wherever a spreadsheet splits the row" {
+  season = season_with(["A", "B", "C", "4", "5", "6"], "") else panic("they differ")
+  formula = each("=1+1", "@x", "+x", "-x")
+  saved = write(season, restored_with_decisions(",4,,A;{formula},", season).board)
+  expect saved.contains("A;'{formula}")
+}
+
+// These mean something to a list of ids, to CSV or to a spreadsheet.
+const awkward_parts: List<Text> = [
+  "",
+  ";",
+  `\`,
+  "\"",
+  "'",
+  ",",
+  "=",
+  "-",
+  "+",
+  "@",
+  " ",
+  "\t",
+  "\n",
+  "0",
+  "7",
+  "é",
+  "E",
+]
+
+fn awkward_id(picks: [u8; 3], number: Int) -> Text {
+  parts = picks.map(pick => copy awkward_parts[pick % awkward_parts.size])
+  copy unicode.trim("{parts[0]}{parts[1]}{number}{parts[2]}")
+}
+
+test "places, pins and bars are read back as they were saved, whatever the ids" (
+  picks: [[u8; 3]; 6],
+  gone: [[u8; 3]; 2],
+  cows: [(LaneNumber, Bool, [Bool; 3], [Bool; 2]); 3],
+) {
+  season = season_with(arrays.map([0, 1, 2, 3, 4, 5], at => awkward_id(picks[at], at + 1)), "")
+    else panic("the ids differ")
+  var board = season.empty_board(62_500_000), notices = 0
+  for cow, (lane, is_pinned, bars, absent) in cows {
+    board = board.with_move(cow, Size.of(lane - 1)) else panic("each bull takes all three")
+    for bull, is_set in bars { expect board.set_bar(cow, bull, is_set) }
+    ids = [0, 1].filter(at => absent[at]).map(at => awkward_id(gone[at], at + 8))
+    board.set_absent_bars(cow, ids)
+    board.set_pin(cow, is_pinned)
+    notices += ids.size
+  }
+
+  found = restore(write(season, board), season, season.empty_board(0))
+  expect found.board == board and found.notices.size == notices
 }

@@ -15,6 +15,18 @@ pub const herd_file = """
   9,Max,,,,
   """
 
+// Amber's calf by Atlas and Bella's by Boris are 12.5%, and the other four are 0%.
+pub const half_siblings_file = """
+  id,name,sire,dam,role,capacity
+  B1,Atlas,S1,,bull,2
+  B2,Boris,S2,,bull,2
+  C1,Amber,S1,,cow,
+  C2,Bella,S2,,cow,
+  C3,Clover,,,cow,
+  S1,,,,,
+  S2,,,,,
+  """
+
 // The limit is 6.25%.
 pub fn empty_plan(file: Str = herd_file) -> Plan {
   season = Season.new(Herd.read(file))

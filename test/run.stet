@@ -60,7 +60,7 @@ fn plan_the_example() {
     ("f", "Placed 16 of 18"),
     ("s", "Saved"),
   ])
-  if not io.read_text("pastures.csv").contains("B23,Comet,C201,Amber,0,,6.25\n") {
+  if not io.read_text("pastures.csv").contains("B23,Comet,C201,Amber,0,,6.25,,\n") {
     panic("Amber isn't in Comet's list")
   }
 
