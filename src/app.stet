@@ -95,7 +95,21 @@ fn App.point_at(edit self, cow: Size) {
 }
 
 pub fn App.pick_up_or_put_down(edit self) {
-  if @carried is none { @carried = @cow_at_cursor() } else { @send_to(@column) }
+  if @carried is not none { return @send_to(@column) }
+  cow = @cow_at_cursor() else return
+  if not @refuses(cow, @lane()) { @carried = cow }
+}
+
+// Returns true, and gives the reason, if a pin or a bar keeps the cow from this lane.
+fn App.refuses(edit self, cow: Size, to: Lane) -> Bool {
+  obstacle = @plan.board.obstacle(cow, to) else return false
+  name = @plan.season.cow(cow).label()
+  match obstacle {
+    :pinned => @warn("{name} is pinned, so she stays in her lane.")
+    :barred(bull) => @warn("{@plan.season.bull(bull).label()} is barred from {name}.")
+  }
+
+  true
 }
 
 pub fn App.put_back(edit self) {
@@ -106,6 +120,7 @@ pub fn App.put_back(edit self) {
 pub fn App.send_to(edit self, column: Size) {
   cow = @selected_cow() else return
   if column >= @column_count() { return @warn("There's no lane {column}.") }
+  if @refuses(cow, lane_at(column)) { return }
   board = @plan.board.with_move(cow, lane_at(column)) else {
     bull = @plan.season.bull(column - 1).label()
     return @warn("{bull} has no room. To swap, carry her to a cow of his and press x.")
@@ -120,9 +135,25 @@ pub fn App.swap_with_cursor(edit self) {
   (some(cow), some(other)) = (@carried, @cow_at_cursor())
     else return @warn("To swap, pick up a cow with Space, select another and press x.")
 
-  @change_to(@plan.board.with_swap(cow, other) else return)
+  if @refuses(other, @plan.board.places[cow]) or @refuses(cow, @plan.board.places[other]) { return }
+  @change_to(@plan.board.with_swap(cow, other) else panic("neither cow has an obstacle"))
   @report_place_of(if @plan.board.is_over_limit(other) { other } else { cow })
   @put_back()
+}
+
+pub fn App.pin_or_unpin(edit self) {
+  @put_back()
+  cow = @cow_at_cursor() else return
+  var board = @plan.board
+  board.set_pin(cow, not board.pins[cow])
+  state: Text = match (board.pins[cow], board.places[cow]) {
+    (false, _) => "unpinned"
+    (true, none) => "pinned, and held back from breeding"
+    (true, some(bull)) => "pinned with {@plan.season.bull(bull).label()}"
+  }
+
+  @change_to(board)
+  @note("{@plan.season.cow(cow).label()} is {state}.")
 }
 
 // The cows went from the one plan to the other as a suggestion may take them.
@@ -139,16 +170,27 @@ pub fn App.place_waiting_cows(edit self) {
   filled = filling.fill(@plan.board)
   proof keeping_the_limit_is_enough(@plan.season.herd, @plan.board, filled)
   @change_to(filled)
-  placed = (@plan.board.placed_count() - before).with_noun("cow", "cows")
-  left = @plan.board.cows_in(none).size
-  if left == 0 { return @note("Placed {placed}, and none is waiting.") }
-  @warn("Placed {placed}. For the other {left}, no bull within the limit has room.")
+  @message = report_of_filling(@plan.board, @plan.board.placed_count() - before)
+}
+
+fn report_of_filling(board: Board, placed: Int) -> Message {
+  waiting = board.cows_in(none)
+  left = waiting.filter(cow => not board.pins[cow])
+  held = waiting.size - left.size
+  var text = "Placed {placed.with_noun("cow", "cows")}"
+  if waiting.is_empty() { return :note("{text}, and none is waiting.") }
+  if held > 0 { text.add(", and {held.with_noun("is", "are")} held back") }
+  if left.is_empty() { return :note("{text}.") }
+  bull = if left.any(cow => board.bars[cow].has(true)) { "unbarred bull" } else { "bull" }
+  :warning("{text}. For the other {left.size}, no {bull} within the limit has room.")
 }
 
 pub fn App.clear_lanes(edit self) {
   @put_back()
   @change_to(@plan.board.cleared())
-  @note("Every cow is waiting.")
+  kept = @plan.board.placed_count()
+  if kept == 0 { return @note("Every cow is waiting.") }
+  @note("Every cow is waiting, except for {kept.with_noun("that is", "that are")} pinned.")
 }
 
 pub fn App.list_exchanges(edit self) {

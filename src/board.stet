@@ -160,6 +160,10 @@ pub fn Board.obstacle(self, cow: Size, to: Lane) -> Obstacle? {
   none
 }
 
+pub fn Board.has_pins_or_bars(self) -> Bool {
+  @pins.has(true) or @bars.value.any(row => row.has(true))
+}
+
 fn head_count(places: [Lane], bull: Size) -> Size {
   places.count(place => place is some(with_bull) and with_bull == bull)
 }

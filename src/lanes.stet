@@ -53,7 +53,10 @@ fn show_lane(app: App, column: Size, width: Int) {
       ui.with_size((_, rows) => {
         room = if cows.size > rows { max(rows - 1, 1) } else { rows }
         (first, end) = page(if has_cursor { app.row } else { 0 }, cows.size, room)
-        for row in first..end { show_cow(app, cows[row], has_cursor and row == app.row) }
+        for row in first..end {
+          show_cow(app, cows[row], has_cursor and row == app.row, width)
+        }
+
         if end - first < cows.size {
           ui.label("↑ {first}  ↓ {cows.size - end}", style: look.muted, align: :center)
         }
@@ -90,15 +93,22 @@ fn preview_of(app: App, bull: Size) -> (Text, Style)? {
   ("▸ {look.marked_percent(calf, limit)}", look.calf_style(calf, limit))
 }
 
-fn show_cow(app: App, cow: Size, has_cursor: Bool) {
+fn show_cow(app: App, cow: Size, has_cursor: Bool, lane_width: Int) {
   (animal, board) = (app.plan.season.cow(cow), app.plan.board)
+  (is_pinned, has_unknown_parent) = (board.pins[cow], animal.parents().size < 2)
   ui.row(style: Style { reverse: has_cursor }, () => {
     if app.carried == cow { ui.label("» ", style: look.accent) }
     names.show(animal)
-    ui.label(if animal.parents().size < 2 { "?" } else { " " }, style: look.muted)
+    if is_pinned { ui.label("*", style: look.strong) }
+    if has_unknown_parent { ui.label("?", style: look.muted) }
+    if not is_pinned and not has_unknown_parent { ui.label(" ") }
     if board.calf_of(cow) is some(calf) {
       style = look.calf_style(calf, board.limit)
-      ui.label(look.marked_percent(calf, board.limit).pad_start(8), style: style)
+
+      // A second mark takes the blank before the figure, sooner than take room from the name.
+      is_tight = display_width(animal.label()) + beside_a_name >= lane_width
+      width = if is_pinned and has_unknown_parent and is_tight { 7 } else { 8 }
+      ui.label(look.marked_percent(calf, board.limit).pad_start(width), style: style)
     }
   })
 }

@@ -11,8 +11,10 @@ import ./plan { Plan }
 
 pub fn show_best(plan: Plan) {
   if plan.board.placed_count() == 0 { return ui.label("") }
-  best = plan.exchanges.first()
-    else return ui.label("No exchange within the limit lowers the average.", style: look.muted)
+  best = plan.exchanges.first() else {
+    given = if plan.board.has_pins_or_bars() { ", given the pins and bars" } else { "" }
+    return ui.label("No exchange within the limit lowers the average{given}.", style: look.muted)
+  }
 
   start = "Suggested (e), for an average of {look.percent_or_dash(best.average())}: "
   ui.with_size(:fill, :fixed(1), (columns, _) => {

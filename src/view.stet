@@ -150,6 +150,7 @@ fn handle_keys(edit app: App) {
   }
 
   if ui.is_pressed(:enter) and app.selected_cow() is not none { app.dialog = :pedigree }
+  if ui.is_pressed(:char('p')) { app.pin_or_unpin() }
   if ui.is_pressed(:char('f')) { app.place_waiting_cows() }
   if ui.is_pressed(:char('c')) { app.clear_lanes() }
   if ui.is_pressed(:char('e')) { app.list_exchanges() }

@@ -498,7 +498,7 @@ test "q asks about unsaved changes" {
 test "every kind of change after a save is unsaved, until it's undone" {
   var screen = Screen()
   _ = screen.press("1s")
-  keys = each("2", " " + right + " ", " " + right + "x", "f", "c", "e\r", "l5\r")
+  keys = each("2", " " + right + " ", " " + right + "x", "f", "c", "e\r", "l5\r", "p")
   expect screen.press(keys).contains("unsaved")
   expect not screen.press("u").contains("unsaved")
   expect screen.press("uq").contains("Save the pasture lists first?")
@@ -528,6 +528,66 @@ test "Esc keeps someone else's lists, and leaves yours unsaved" {
   _ = mine.press("2s")
   expect mine.press(escape).contains("unsaved") and Fs.files["lists.csv"] == saved
   expect mine.press("s").contains("Someone else has changed lists.csv")
+}
+
+fn half_siblings() -> Screen { Screen(sample.half_siblings_file) }
+
+test "f, c and the exchanges leave a pinned cow alone, even over the limit" {
+  var screen = half_siblings()
+  expect screen.press("1{right}p").contains("Amber is pinned with Atlas.")
+  filled = screen.press("f")
+  expect screen.app.plan.board.places == [0, 0, 1] and filled.contains("inbreeding 4.17%")
+  expect screen.selected() == "Amber *? 12.50%!"
+  expect filled.contains(
+    "No exchange within the limit lowers the average, given the pins and bars."
+  )
+  expect screen.press("p").contains("Suggested (e), for an average of 0.00%: Amber → Boris ")
+  expect screen.selected() == "Amber ? 12.50%!"
+  expect screen.press("uc").contains("Every cow is waiting, except for 1 that is pinned.")
+  expect screen.app.plan.board.places == [0, none, none]
+  expect screen.app.plan.board.pins == [true, false, false]
+}
+
+test "a pinned cow can't be sent, picked up or swapped, and a refusal is no step to undo" {
+  var screen = half_siblings()
+  _ = screen.press("1{right}p")
+  for keys in ["2", "0", "1", " ", "{left} {right}x"] {
+    expect screen.app.carried is none
+    expect screen.press(keys).contains("Amber is pinned, so she stays in her lane.")
+    expect screen.app.plan.board.places == [0, none, none]
+  }
+
+  _ = screen.press("u")
+  expect screen.app.plan.board.places == [0, none, none] and not screen.app.plan.board.pins[0]
+}
+
+test "p puts back a carried cow and pins her, and does nothing in an empty lane" {
+  var screen = Screen()
+  expect not screen.press(right + "p").contains("unsaved")
+  expect screen.press("2{left}2 {right}{right}p").contains("Bea is pinned, and held back")
+  expect screen.app.carried is none and screen.selected() == "Bea *"
+  expect screen.app.plan.board.pins == [false, true, false]
+}
+
+test "f counts the cows that are held back apart from those with no place" {
+  (keys, message) = each(
+    ("p{down}p", "Placed 1 cow, and 2 are held back."),
+    (
+      "{end}2{end}p",
+      "Placed 0 cows, and 1 is held back. For the other 1, no bull within the limit",
+    ),
+  )
+  var screen = Screen()
+  expect screen.press(keys + "f").contains(message)
+}
+
+test "a pin takes no room from an ear tag" {
+  var screen = Screen(
+    "id,sire,dam,role,capacity\nA,,,bull,2\nUK123456700001,,,cow,\nUK123456700002,,,cow,\n",
+    size: (50, 24),
+  )
+  _ = screen.press("1{right}p")
+  expect screen.selected() == "UK123456700001*? 0.00%"
 }
 
 test "? shows the whole help on a small screen, and keys don't reach the board through it" {
