@@ -13,7 +13,15 @@ import ./season { Pair, is_board_of, is_fit_to_suggest, keeping_the_limit_is_eno
 // What the last key did, or why it did nothing.
 pub type Message = note(Text) | warning(Text)
 
-pub type Dialog = pedigree | exchanges | limit | help | notices(List<Text>) | quit | conflict
+pub type Dialog =
+  | pedigree
+  | exchanges
+  | bars(cow: Size)
+  | limit
+  | help
+  | notices(List<Text>)
+  | quit
+  | conflict
 
 pub data App {
   plan: Plan,
@@ -32,6 +40,7 @@ pub data App {
   // These belong to the dialogs, and are set when each is opened.
   chosen_exchange: Size = 0,
   exchange_varieties: List<Chance?> = [],
+  chosen_bull: Size = 0,
   typed_limit: Text = "",
   // The selected cow with the bull of the cursor's lane. It's kept because it's slow to trace.
   pair: Frozen<Pair>? = none,
@@ -154,6 +163,39 @@ pub fn App.pin_or_unpin(edit self) {
 
   @change_to(board)
   @note("{@plan.season.cow(cow).label()} is {state}.")
+}
+
+pub fn App.list_bulls(edit self) {
+  @put_back()
+  cow = @cow_at_cursor() else return
+  (@dialog, @chosen_bull) = (:bars(cow), 0)
+}
+
+// Applies to the chosen bull. The cursor follows the cow if that sends her to wait.
+pub fn App.bar_or_lift(edit self, cow: Size) {
+  var board = @plan.board
+  if Size.of(@chosen_bull - board.capacities.size) is some(absent) {
+    return @lift_absent_bar(cow, absent)
+  }
+
+  (name, bull) = (@plan.season.cow(cow).label(), @plan.season.bull(@chosen_bull).label())
+  is_set = not board.bars[cow][@chosen_bull]
+  if not board.set_bar(cow, @chosen_bull, is_set) {
+    return @warn("{name} is pinned with {bull}. Unpin her before you bar him.")
+  }
+
+  outcome = if board.places[cow] == @plan.board.places[cow] { "" } else { ", so she's waiting" }
+  @change_to(board)
+  @point_at(cow)
+  @note("{bull} is {if is_set { "barred" } else { "no longer barred" }} from {name}{outcome}.")
+}
+
+fn App.lift_absent_bar(edit self, cow: Size, at: Size) {
+  var board = @plan.board, ids = copy @plan.board.absent_bars[cow]
+  id = ids.remove(at)
+  board.set_absent_bars(cow, ids)
+  @change_to(board)
+  @note("{id} is no longer barred from {@plan.season.cow(cow).label()}.")
 }
 
 // The cows went from the one plan to the other as a suggestion may take them.

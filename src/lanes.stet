@@ -86,9 +86,10 @@ fn show_heading(app: App, lane: Lane, cows: Size, columns: Int) {
   })
 }
 
-// Returns what the selected cow's calf would be in this lane.
+// Returns what the selected cow's calf would be in this lane, unless the bull is barred.
 fn preview_of(app: App, bull: Size) -> (Text, Style)? {
   cow = try app.selected_cow()
+  if app.plan.board.bars[cow][bull] { return ("▸ barred ", look.alarm) }
   (calf, limit) = (app.plan.board.calves[cow][bull], app.plan.board.limit)
   ("▸ {look.marked_percent(calf, limit)}", look.calf_style(calf, limit))
 }

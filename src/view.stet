@@ -1,6 +1,7 @@
 // The main screen, and what each key does.
 import extra/term_ui as ui
 import ./app { App }
+import ./bars
 import ./chance
 import ./help
 import ./lanes
@@ -30,6 +31,7 @@ pub fn show(edit app: App) {
   match app.dialog {
     some(:pedigree) => pairing.show_dialog(edit app, screen_columns)
     some(:exchanges) => suggestions.show_dialog(edit app)
+    some(:bars(cow)) => bars.show_dialog(edit app, cow, screen_columns)
     some(:limit) => show_limit_dialog(edit app)
     some(:notices(notices)) => if show_notices(notices) { app.dialog = none }
     some(:help) => if help.show() { app.dialog = none }
@@ -151,6 +153,7 @@ fn handle_keys(edit app: App) {
 
   if ui.is_pressed(:enter) and app.selected_cow() is not none { app.dialog = :pedigree }
   if ui.is_pressed(:char('p')) { app.pin_or_unpin() }
+  if ui.is_pressed(:char('b')) { app.list_bulls() }
   if ui.is_pressed(:char('f')) { app.place_waiting_cows() }
   if ui.is_pressed(:char('c')) { app.clear_lanes() }
   if ui.is_pressed(:char('e')) { app.list_exchanges() }

@@ -2,6 +2,8 @@
 import system { FakeDisk }
 import extra/tui { Frame }
 import ./kept_file { KeptFile }
+import ./pastures
+import ./plan { Plan }
 import ./sample
 
 with Fs, Disk, FileInfo, FileControl = FakeDisk.new()
@@ -108,7 +110,7 @@ test "the panel and the suggestion keep the ends of ear tags" {
 test "no id loses its end anywhere, however long it is" {
   var screen =
     Screen(tagged_herd("UK" + "9".repeat(each(9, 30, 100))), size: (each(60, 80, 101), 24))
-  text = screen.press(each("", " ", "12" + right, "12{right} ", "12{right}\r", "12e"))
+  text = screen.press(each("", " ", "12" + right, "12{right} ", "12{right}\r", "12e", "b"))
   ids = text.replace("│", " ").words().filter(word => word.contains("UK") or word.contains("99"))
   expect not ids.is_empty() and not ids.any(id => id.ends_with("…") and not id.ends_with(":…"))
 }
@@ -498,7 +500,7 @@ test "q asks about unsaved changes" {
 test "every kind of change after a save is unsaved, until it's undone" {
   var screen = Screen()
   _ = screen.press("1s")
-  keys = each("2", " " + right + " ", " " + right + "x", "f", "c", "e\r", "l5\r", "p")
+  keys = each("2", " " + right + " ", " " + right + "x", "f", "c", "e\r", "l5\r", "p", "b {escape}")
   expect screen.press(keys).contains("unsaved")
   expect not screen.press("u").contains("unsaved")
   expect screen.press("uq").contains("Save the pasture lists first?")
@@ -588,6 +590,93 @@ test "a pin takes no room from an ear tag" {
   )
   _ = screen.press("1{right}p")
   expect screen.selected() == "UK123456700001*? 0.00%"
+}
+
+test "b lists each bull with her calf, and marks the chosen one with a character" {
+  var screen = half_siblings()
+  listed = screen.press("b")
+  expect listed.contains("Bar bulls from Amber") and listed.contains("│ > 1 Atlas 12.50%! │")
+  expect listed.contains("│ 2 Boris 0.00% │")
+  barred = screen.press(down + " ")
+  expect barred.contains("│ > 2 Boris 0.00% barred │") and barred.count(">") == 1
+  expect barred.contains("Boris is barred from Amber.") and barred.contains("unsaved")
+  lifted = screen.press(" ")
+  expect lifted.contains("│ > 2 Boris 0.00% │") and not lifted.contains("unsaved")
+  expect screen.press(escape + "b").contains("> 1 Atlas")
+}
+
+test "b puts back a carried cow and lists her bulls, and does nothing in an empty lane" {
+  var screen = half_siblings()
+  expect not screen.press(right + "b").contains("Bar bulls")
+  expect screen.press("{left}{down} {right}b").contains("Bar bulls from Bella")
+  expect screen.app.carried is none
+}
+
+test "a pinned cow's own bull can't be barred, but another can" {
+  var screen = half_siblings()
+  expect screen.press("1{right}pb ").contains("Amber is pinned with Atlas. Unpin her before")
+  expect screen.press(down + " ").contains("Boris is barred from Amber.")
+  _ = screen.press(escape + "uu")
+  expect screen.app.plan.board.places == [0, none, none]
+  expect not screen.app.plan.board.has_pins_or_bars()
+}
+
+test "a bar binds f, the exchanges and moves by hand" {
+  var screen = half_siblings()
+  filled = screen.press("b{down} {escape}f")
+  expect screen.app.plan.board.places == [none, 0, 1]
+  expect filled.contains("Placed 2 cows. For the other 1, no unbarred bull within the limit")
+  expect filled.contains("│1/2 ▸ 12.50%!││1/2 ▸ barred │")
+  expect screen.press("2").contains("Boris is barred from Amber.")
+  expect screen.press(" {right}{right} ").contains("Boris is barred from Amber.")
+  expect screen.press(escape + "1").contains("No exchange")
+  expect screen.press(right).contains("│Amber ? 12.50%!│")
+  expect screen.press(" {right}x").contains("Boris is barred from Amber.")
+  expect not screen.press(escape + right).contains("barred")
+  expect screen.press(" {left}x").contains("Boris is barred from Amber.")
+  expect screen.app.plan.board.places == [0, 0, 1]
+  _ = screen.press("c")
+  expect screen.app.plan.board.bars[0] == [false, true]
+}
+
+test "barring a cow's own bull sends her to wait, in one step" {
+  var screen = half_siblings()
+  _ = screen.press("b{down} {escape}f1{right}")
+  expect screen.press("b ").contains("Atlas is barred from Amber, so she's waiting.")
+  _ = screen.press(escape)
+  expect screen.app.plan.board.places == [none, 0, 1] and screen.selected() == "Amber ?"
+  _ = screen.press("u")
+  expect screen.app.plan.board.places == [0, 0, 1]
+  expect screen.app.plan.board.bars[0] == [false, true]
+}
+
+// Opens the half siblings' board from lists.csv.
+fn reopened() -> Screen {
+  empty = sample.empty_plan(sample.half_siblings_file)
+  board = pastures.restore(Fs.files["lists.csv"], empty.season, empty.board).board
+  app = App.new(Plan.new(empty.season, board), KeptFile.open("lists.csv"))
+  Screen { app, session: ui.Session.new((80, 24)) }
+}
+
+test "a held-back cow and a bar are saved, and the next start has the same board" {
+  var screen = half_siblings()
+  text = screen.press("{down}p{down}b{down} {escape}f")
+  expect text.contains("Placed 2 cows, and 1 is held back.")
+  _ = screen.press("s")
+  expect Fs.files["lists.csv"].utf8_lossy().lines()[1..]
+    == ["B1,Atlas,C3,Clover,0,,6.25,,B2", "B2,Boris,C1,Amber,0,,6.25,,", ",,C2,Bella,,,6.25,yes,"]
+  next = reopened()
+  expect next.app.plan.board == screen.app.plan.board and not next.app.has_unsaved_changes()
+}
+
+test "b lists the bars on bulls who are gone, so that they can be lifted" {
+  Fs.files["lists.csv"] = copy "bull,cow,limit %,barred bulls\n,C1,5,B9;B8\n".bytes
+  var screen = reopened()
+  expect screen.press("sb" + end).contains("│ > B8 not here this season barred │")
+  lifted = screen.press(" ")
+  expect lifted.contains("B8 is no longer barred from Amber.") and lifted.contains("unsaved")
+  expect lifted.contains("│ > B9 not here") and screen.app.pasture_lists().contains(",B9\n")
+  expect not screen.press(escape + "u").contains("unsaved")
 }
 
 test "? shows the whole help on a small screen, and keys don't reach the board through it" {
