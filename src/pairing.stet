@@ -8,6 +8,7 @@ import ./look
 import ./names
 import ./pedigree { Animal }
 import ./season { Link, Season }
+import ./waiting
 
 const panel_rows = 5
 const relation_columns = 12
@@ -17,9 +18,13 @@ const dialog_percent = 90
 const chart_generations = 3
 
 pub fn show_panel(app: App, columns: Size) {
+  reason = reason_to_wait(app)
+
+  // The shared ancestors may need every row, so a reason beside them gets one more.
+  extra_rows = if reason is not none and app.lane() is not none { 1 } else { 0 }
   ui.panel(
     title(app, columns),
-    height: :fixed(panel_rows + 2),
+    height: :fixed(panel_rows + extra_rows + 2),
     padding: (1, 0),
     border_style: look.muted,
     () => {
@@ -33,8 +38,24 @@ pub fn show_panel(app: App, columns: Size) {
 
         ui.column(width: :fill, () => show_main_links(app))
       })
+
+      if reason is some(text) { ui.text(text, style: look.caution) }
     },
   )
+}
+
+fn reason_to_wait(app: App) -> Text? {
+  (cow, board) = (try app.selected_cow(), app.plan.board)
+  if board.places[cow] is not none { return none }
+  match try waiting.reason(board, cow) {
+    :held_back => "She's held back from breeding."
+    :all_barred => "Every bull is barred from her."
+    :all_over_limit(bull) => {
+      (name, calf) = (app.plan.season.bull(bull).label(), chance.percent(board.calves[cow][bull]))
+      "Every unbarred bull is over the limit. Lowest: {name}, at {calf}."
+    }
+    :all_full => "The unbarred bulls within the limit are full."
+  }
 }
 
 // The box is `width` columns wide.

@@ -650,6 +650,28 @@ test "barring a cow's own bull sends her to wait, in one step" {
   expect screen.app.plan.board.bars[0] == [false, true]
 }
 
+test "the panel says when a waiting cow's bulls are all over the limit or barred" {
+  var screen = half_siblings()
+  expect not screen.press("").contains("Every")
+  over = "│ Every unbarred bull is over the limit. Lowest: Atlas, at 12.50%. │"
+  expect screen.press("b{down} {escape}f").contains(over)
+  carried = screen.press(" " + right)
+  expect carried.contains(over) and carried.contains("S1 12.50% parent parent")
+  expect not screen.press(" ").contains("Every")
+  expect screen.press("b " + escape).contains("│ Every bull is barred from her. │")
+  held = screen.press("p")
+  expect held.contains("She's held back") and not held.contains("Every")
+}
+
+test "the panel says when the bulls that suit a waiting cow are full" {
+  var screen = half_siblings()
+  text = screen.press("1{down}1{right}p{down}pf{left}")
+  expect text.contains("╭ Bella ─") and screen.app.plan.board.places == [0, none, 0]
+  expect text.contains("│ The unbarred bulls within the limit are full. │")
+  _ = screen.press("{right}{down}pcf")
+  expect screen.app.plan.board.places == [0, 0, 1]
+}
+
 // Opens the half siblings' board from lists.csv.
 fn reopened() -> Screen {
   empty = sample.empty_plan(sample.half_siblings_file)
@@ -662,6 +684,7 @@ test "a held-back cow and a bar are saved, and the next start has the same board
   var screen = half_siblings()
   text = screen.press("{down}p{down}b{down} {escape}f")
   expect text.contains("Placed 2 cows, and 1 is held back.")
+  expect screen.selected() == "Bella *?" and text.contains("│ She's held back from breeding. │")
   _ = screen.press("s")
   expect Fs.files["lists.csv"].utf8_lossy().lines()[1..]
     == ["B1,Atlas,C3,Clover,0,,6.25,,B2", "B2,Boris,C1,Amber,0,,6.25,,", ",,C2,Bella,,,6.25,yes,"]
