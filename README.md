@@ -14,9 +14,9 @@ inbreeding limit is 6.25% until you choose another. The board is best on a termi
 more.
 
 Keep your notes elsewhere, since a save rewrites every cell. The lists are refused at the start if
-there's anything in an extra column, anything but `yes` or `no` under "over limit", or anything but
-a number under "calf inbreeding %". Blank cells are fine there. A note under "bull name" or
-"cow name" can't be told from a changed name, so a save overwrites it.
+there's anything in an extra column, anything but `yes` or `no` under "over limit" or "pinned", or
+anything but a number under "calf inbreeding %". Blank cells are fine there. A note under
+"bull name" or "cow name" can't be told from a changed name, so a save overwrites it.
 
 To try it, press `1` a few times to send cows to Atlas, `e` to see what could be better, and `f` to
 place the rest. At a limit of 6.25% there's no place for some of the cows, and at 12.5% they all fit.
@@ -27,12 +27,40 @@ place the rest. At a limit of 6.25% there's no place for some of the cows, and a
 | Space | Pick her up or put her down. While you carry her, `x` swaps her with the selected cow, and Esc puts her back |
 | `0` to `9` | Send her straight to that lane. Lane 0 is for waiting |
 | Enter | Show the pair's pedigrees and all of their shared ancestors |
+| `p` | Pin her in her lane, or unpin her |
+| `b` | List the bulls, with her calf by each. Space bars one from her or lifts the bar, and Esc closes the list |
 | `e` | List exchanges that lower the average, with the variety that each would leave |
-| `f`, `c` | Place the waiting cows, and clear the lanes. `c` and then `f` places the most cows with the least inbreeding |
+| `f`, `c` | Place the waiting cows, and clear the lanes. `c` and then `f` places the most cows with the least inbreeding, around the pins and bars |
 | `l`, `u` | Set the limit, and undo |
 | `s`, `q`, `?` | Save, quit and help |
 
-A `!` marks a calf that's over the limit, and a `?` marks a cow with an unknown parent.
+A `!` marks a calf that's over the limit, a `?` a cow with an unknown parent, and a `*` a pinned cow.
+
+## Pins and bars
+These record what the pedigree can't tell, and `f` and the exchanges find the best plan around them.
+Each change to one is a step for `u`.
+
+- **Pin** a cow with a bull to keep a planned mating, even one that's over the limit. Pin her in the
+  waiting lane to hold her back from breeding. Nothing moves her until she's unpinned.
+- **Bar** a bull from a cow to rule out that mating. Unlike the limit, a bar also refuses moves and
+  swaps by hand, and `c` keeps it. Barring her own bull sends her to wait, or is refused if she's
+  pinned.
+
+Select a waiting cow, and the panel says why if no bull can take her.
+
+Both are saved in the lists' last two columns, which you can edit in a spreadsheet. Case and
+surrounding spaces don't matter.
+
+    bull,bull name,cow,cow name,calf inbreeding %,over limit,limit %,pinned,barred bulls
+    B23,Comet,C201,Amber,0,,6.25,yes,B21;B22
+
+- "pinned" is `yes`, `no` or blank.
+- "barred bulls" has ids, separated by `;`. Write a `;` that's part of an id as `\;`, and a `\` as
+  `\\`. So `B1;UK\;7` bars the bulls `B1` and `UK;7`.
+- An id that isn't one of this season's bulls is pointed out at the start, and is kept in case he
+  returns. `b` lists it, so that you can lift it.
+- If a bull has too many cows, the pinned ones get his places first, in the file's order. A cow
+  whose bull is gone, full or barred waits unpinned, and keeps her bars.
 
 ## The herd file
 It's a CSV file in UTF-8, with a row for each animal, in any order.

@@ -8,9 +8,14 @@ const keys: List<(Text, Text)> = [
   ("x", "Swap the cow that you're carrying with the selected one."),
   ("0 to 9", "Send her straight to that lane."),
   ("Enter", "Show the pair's pedigrees and all of their shared ancestors."),
+  (
+    "p",
+    "Pin or unpin her. Nothing moves a pinned cow, and one who's pinned while she waits is held back from breeding.",
+  ),
+  ("b", "Bar bulls from her, or lift bars. A bar binds moves by hand too."),
   ("e", "List exchanges that lower the average."),
   ("f", "Fill: find the best lanes for the waiting cows."),
-  ("c", "Clear the lanes. Follow it with f for the best plan of all."),
+  ("c", "Clear the lanes, but keep pins and bars. Then f plans afresh."),
   ("l", "Set the inbreeding limit."),
   ("u", "Undo."),
   ("s, q", "Save the pasture lists, and quit."),
@@ -18,7 +23,7 @@ const keys: List<(Text, Text)> = [
 
 const terms: List<(Text, Text)> = [
   ("▸", "The selected cow's calf, if she went to this bull."),
-  ("! ?", "A calf over the limit, and a cow with an unknown parent."),
+  ("! ? *", "A calf over the limit, an unknown parent, and a pinned cow."),
   ("Inbreeding", "The chance that a calf gets the same gene copy through both parents."),
   (
     "Variety",

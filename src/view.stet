@@ -14,7 +14,7 @@ import ./suggestions
 const page_rows = 10
 
 // With fewer rows than this, the lanes need them all. Enter still shows the pair.
-const rows_for_pair_panel = 15
+const rows_for_pair_panel = 14
 
 // This runs again after every key, so it only changes the state inside a handler.
 pub fn show(edit app: App) {
@@ -78,12 +78,13 @@ fn show_footer(app: App) {
   }
 
   keys = if app.carried is none {
-    "Space pick up  0-9 send  Enter pedigree  f fill  s save  ? help  q quit"
+    "Space pick up  0-9 send  Enter pedigree  f fill  c clear  l limit"
   } else {
     "←→ choose a lane  Space put down  x swap with the selected cow  Esc put back"
   }
 
   ui.label(keys, style: look.muted)
+  ui.label("p pin  b bar  e exchanges  u undo  s save  ? help  q quit", style: look.muted)
 }
 
 fn show_limit_dialog(edit app: App) {

@@ -702,10 +702,23 @@ test "b lists the bars on bulls who are gone, so that they can be lifted" {
   expect not screen.press(escape + "u").contains("unsaved")
 }
 
+test "the footer names its keys in full, whether or not a cow is carried" {
+  var screen = Screen()
+  (keys, last) = each(("", "l limit"), (" ", "Esc put back"))
+  expect screen.press(keys).ends_with("{last} p pin b bar e exchanges u undo s save ? help q quit")
+}
+
+test "the pair's panel needs a screen of 20 rows" {
+  rows = each(19, 20)
+  var screen = Screen(size: (80, rows))
+  expect screen.press("").contains("Ann sire Abe") == (rows == 20)
+}
+
 test "? shows the whole help on a small screen, and keys don't reach the board through it" {
   var screen = Screen()
   text = screen.press("?1f")
   expect text.contains("Select a cow.") and text.contains("most of them.")
+  expect text.contains("p Pin or unpin her.") and text.contains("b Bar bulls from her")
   expect screen.press(escape).contains("Placed 0 of 3")
 }
 
