@@ -1,6 +1,7 @@
 // A Session runs the view with no terminal.
 import system { FakeDisk }
 import extra/tui { Frame }
+import ./board { Board }
 import ./kept_file { KeptFile }
 import ./pastures
 import ./plan { Plan }
@@ -748,6 +749,60 @@ test "whatever keys are pressed, on a screen of any size, no cow is lost and not
     expect screen.app.cow_at_cursor() is not none or board.cows_in(screen.app.lane()).is_empty()
     expect_nothing_stale(screen.app)
   }
+}
+
+// Most random keys only move the cursor, so these are whole actions.
+const actions: List<Text> = [
+  "b {escape}",
+  "b{down} {escape}",
+  "p",
+  "0",
+  "1",
+  "2",
+  "f",
+  "c",
+  "e\r{escape}",
+  "u",
+  "l13\r",
+  " {right}x",
+  " {left}x",
+  " {right} ",
+  left,
+  right,
+  down,
+  up,
+]
+
+test "whatever is done, pins and bars hold, u takes back one step, and the lists open as saved" (
+  choices: [u8; 20],
+) {
+  var screen = half_siblings(), earlier = List<Board>()
+  for choice in choices {
+    action = actions[choice % actions.size]
+    before = screen.app.plan.board
+    _ = screen.press(action)
+    (plan, board) = (screen.app.plan, screen.app.plan.board)
+    if action == "u" {
+      expect board == (earlier.pop() else before)
+      continue
+    }
+
+    if board != before { earlier.push(before) }
+    expect screen.app.has_unsaved_changes() == (board != half_siblings().app.plan.board)
+    expect action == "p" or board.pins == before.pins
+    expect action.starts_with("b") or board.bars == before.bars
+    for cow in 0..3 {
+      if before.pins[cow] { expect board.places[cow] == before.places[cow] }
+      for offered in plan.exchanges + [board] {
+        if board.pins[cow] { expect offered.places[cow] == board.places[cow] }
+        if offered.places[cow] is some(bull) { expect not board.bars[cow][bull] }
+      }
+    }
+  }
+
+  _ = screen.press("s")
+  next = reopened()
+  expect next.app.plan.board == screen.app.plan.board and not next.app.has_unsaved_changes()
 }
 
 // What the app keeps between keys has to be what it would work out now.

@@ -107,9 +107,12 @@ fn plan_a_large_herd() {
     ("f", "Placed 500 of 500"),
     ("\x1b[C", "Shared ancestor"),
     ("", "No exchange"),
+    ("b ", "so she's waiting"),
+    ("\x1bp", "held back from breeding"),
+    ("cf", "Placed 499 cows, and 1 is held back."),
     ("s", "Saved"),
   ])
-  play([("", "Placed 500 of 500")])
+  play([("", "Placed 499 of 500"), ("", "▸ barred"), ("", "She's held back")])
 }
 
 fn main() {
