@@ -95,9 +95,16 @@ always gives one, and doesn't stop with an error instead, is only tested.
 - The board has those figures and the herd's capacities, after any move, undo or restored save.
 - On every board, including the suggested ones, each cow is waiting or with one bull, and is listed
   in that lane alone. No bull has more cows than his capacity.
-- The board never refuses a move to a lane with room, a swap or a clearing. A move changes just one
-  cow's lane, a swap exchanges just two, and clearing leaves every cow waiting.
-- Undo brings back the board and the limit from before the last change, one change at a time.
+- On every board, including the suggested ones, no cow is with a bull who's barred from her.
+- No change but undo takes a pinned cow out of her lane, and no suggested exchange would.
+- The board refuses a move only for a pin, a bar or a lane with no room, and a swap only for a pin or
+  a bar. A move changes just one cow's lane, a swap exchanges just two, and clearing leaves every
+  unpinned cow waiting. None of them changes a pin or a bar, and nor does `f` or an exchange.
+- Barring one of this season's bulls changes just that bar. It sends the cow to wait just when she's
+  with him, and is refused just when she's pinned with him.
+- The reason that's found for a waiting cow is the first that applies, with the lowest bull if all
+  are over the limit. Its wording in the panel is only tested.
+- Undo brings back the places, pins, bars and limit from before the last change, one at a time.
 - The average is that of the placed cows' figures, rounded up to a billionth. A cow counts as over
   the limit just when her calf's exact inbreeding is, and a figure gets its `!` just when it's over.
 - The exchanges on offer and the calves' variety always belong to the present board and limit, and
@@ -121,13 +128,16 @@ always gives one, and doesn't stop with an error instead, is only tested.
   are compared with Wright's path method.
 - That an exchange is found whenever there is one worth making, that the list has the best nine, and
   that `f` finds the best placement. These are compared with trying every placement of five cows
-  with three or five bulls, and chains of up to 50 lanes are tried too.
+  with three or five bulls, with and without pins and bars. Chains of up to 50 lanes are tried too.
 - The screen and the keys, including that missing parents are shown as unknown, that no two cows in a
-  lane look alike, and that the shared ancestors on the screen are those of the selected pair.
-- That the saved lists read back as the same board, survive a power cut, and don't replace another
-  file or someone else's save unasked. Another herd's lists are only recognized if none of their ids
-  is that of one of this season's cows.
-- That lists with a note under "over limit" or "calf inbreeding %" are refused, on any row.
+  lane look alike, that a cut id keeps its end, that `p` and `b` act on the selected cow, and that
+  the shared ancestors on the screen are those of the selected pair.
+- That the saved lists read back with the same places, pins and bars, survive a power cut, and don't
+  replace another file or someone else's save unasked. Another herd's lists are only recognized if
+  none of their ids is that of one of this season's cows.
+- Reading lists that were edited by hand, including who gets a full bull's places, and keeping the
+  bars on bulls who are gone.
+- That lists with a note under "over limit", "pinned" or "calf inbreeding %" are refused, on any row.
 - That a missing folder for the lists is reported before the board opens.
 
 A herd of 300 cows with 10,000 animals in its pedigree opens in about a tenth of a second. One of
