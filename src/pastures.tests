@@ -305,6 +305,12 @@ test "a barred id can't run as a formula, wherever a spreadsheet splits the row"
   expect saved.contains("A;'{formula}")
 }
 
+test "ids that are harmless apart can't make a formula together" {
+  season = season_with(["-5", "B2", "C", "4", "5", "6"], "") else panic("they differ")
+  saved = write(season, restored_with_decisions(",4,,B2;-5,", season).board)
+  expect saved.contains("'-5;B2")
+}
+
 // These mean something to a list of ids, to CSV or to a spreadsheet.
 const awkward_parts: List<Text> = [
   "",
