@@ -1,4 +1,3 @@
-import arrays
 import ./board { Lane }
 import ./boards { LaneNumber }
 import ./herd { Herd }
@@ -342,8 +341,9 @@ test "places, pins and bars are read back as they were saved, whatever the ids" 
   gone: [[u8; 3]; 2],
   cows: [(LaneNumber, Bool, [Bool; 3], [Bool; 2]); 3],
 ) {
-  season = season_with(arrays.map([0, 1, 2, 3, 4, 5], at => awkward_id(picks[at], at + 1)), "")
-    else panic("the ids differ")
+  var herd_ids = [Text(); 6]
+  for at, drawn in picks { herd_ids[at] = awkward_id(drawn, at + 1) }
+  season = season_with(herd_ids, "") else panic("the ids differ")
   var board = season.empty_board(62_500_000), notices = 0
   for cow, (lane, is_pinned, bars, absent) in cows {
     board = board.with_move(cow, Size.of(lane - 1)) else panic("each bull takes all three")
