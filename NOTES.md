@@ -1,9 +1,7 @@
 # Notes
 
 ## Open questions about the spec
-- **Should a cow who sits out a season keep her bars?** A bar on a bull who's gone is kept, in case
-  he returns. The row of a cow who's gone is pointed out at the start, and the next save drops it as
-  before, so her bars go with it.
+None.
 
 ## Rules that must always hold
 1. A calf's inbreeding counts every line of descent in the pedigree, and the shares of the ancestors
@@ -20,6 +18,8 @@
 9. Saved lists always open again with the same places, pins and bars, for the same herd.
 10. No cow is ever with a bull who's barred from her, on any board or in any suggestion.
 11. No move, swap, fill, clearing or exchange takes a pinned cow out of her lane.
+12. A sheet that's just been written has every cow exactly once, in the same lane as the saved lists.
+13. Each group's count on the sheet is the number of cows listed under it.
 
 ## Other rules
 - The limit binds only suggestions. A student may place a cow over it by hand, and the pair is marked.
@@ -79,6 +79,15 @@
 - A note in the lists is refused with its line and its column, even on the row of a cow who is
   waiting or has left the herd. `yes` and `no` may be in any case. A figure may have a decimal comma,
   a `%` or an exponent, as in `6,25`, `6.25%` and `9.5E-05`, but not thousands separators.
+- Because of rule 7, a save only replaces a file of the sheet's name if it's empty or its first line
+  is the sheet's. That may have gained a byte-order mark or a CR in an editor. Any other file, such
+  as a herd file called spring.txt, is left alone, as a sheet that can't be written.
+- Nor is the sheet written if someone else has changed the lists in the instant since they were saved.
+- Lists called `spring` and `spring.csv` share one sheet, which is that of the later save.
+- On the sheet, CR LF is one line break. So is a lone CR or LF, a vertical tab, a form feed, and
+  Unicode's next line, line separator and paragraph separator.
+- If the last save wrote no sheet, the reason is printed again once the board has closed. That
+  doesn't change the exit code.
 - Quitting asks about unsaved changes. After Ctrl-C, a signal or a closed terminal, they're printed
   and not saved, and no recovery file is written.
 - The exit code is 0 after a quit, 1 for a file or a terminal that can't be used, 2 for a wrong
