@@ -10,7 +10,7 @@ pub data ChangedElsewhere {}
 pub data MissingFolder {}
 
 // The screen is frozen while a save waits for another to finish.
-const longest_wait = 5s
+pub const longest_wait = 5s
 
 // The file may be missing, but not its folder, since it could then never be saved.
 pub fn KeptFile.open(take path: Path) -> KeptFile {
@@ -47,6 +47,9 @@ pub fn KeptFile.save(edit self, bytes: [u8], overrides: Bool = false) {
 
   @contents = Frozen.of(copy bytes)
 }
+
+// Whether the file still holds what this program last read or wrote.
+pub fn KeptFile.is_unchanged(self) -> Bool { @is_expected(io.read(@path)) }
 
 fn KeptFile.is_expected(self, bytes: [u8]) -> Bool {
   @contents is some(known) and known.value == bytes

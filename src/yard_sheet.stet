@@ -35,6 +35,12 @@ pub fn write(season: Season, board: Board) -> Text {
   text
 }
 
+// A sheet is known by its first line. An editor may have added a byte-order mark or a CR.
+pub fn is_sheet(bytes: [u8]) -> Bool {
+  (first_line, _) = bytes.cut('\n')
+  first_line.utf8() is some(line) and line.trim_prefix("\u{feff}").trim_suffix("\r") == title
+}
+
 data Group { lane: Lane, cows: List<Size> }
 
 // The bulls come in lane order, and then the cows who are waiting.
