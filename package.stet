@@ -3,4 +3,7 @@ stet 55 sha384:26ddffcae810c9e652173bd82c143449b901fbec22662ef3d37be99e9c436ea6b
 // All that this program may access. If its code needs more, stet check says what to add.
 limits src/main.stet
   may read $1
-  may edit $2, pastures.csv
+  // It only edits the lists ($2 or pastures.csv) and the sheet beside them. The lists may be in any
+  // folder, and a limit has no way to name a file that's beside an argument.
+  may edit anything
+  only src/kept_file, src/yard_file, test/run may use files except files.read

@@ -9,6 +9,8 @@ import ./names
 import ./pastures
 import ./plan { Plan, every_exchange_is_fit_to_suggest }
 import ./season { Pair, is_board_of, is_fit_to_suggest, keeping_the_limit_is_enough }
+import ./yard_file
+import ./yard_sheet
 
 // What the last key did, or why it did nothing.
 pub type Message = note(Text) | warning(Text)
@@ -26,6 +28,7 @@ pub type Dialog =
 pub data App {
   plan: Plan,
   file: KeptFile,
+  sheet_path: Path,
   // The board as it was when it was opened or last saved, or none while the file is out of date.
   saved: Board?,
   // How much of each name the lanes have to show.
@@ -46,7 +49,12 @@ pub data App {
   pair: Frozen<Pair>? = none,
 }
 
-pub fn App.new(take plan: Plan, take file: KeptFile, take notices: List<Text> = []) -> App {
+pub fn App.new(
+  take plan: Plan,
+  take file: KeptFile,
+  take sheet_path: Path,
+  take notices: List<Text> = [],
+) -> App {
   // The file may be out of date, so it only counts as saved if it has this board's lists, or none.
   claim result.has_unsaved_changes()
     == (result.file.contents is some(bytes)
@@ -55,7 +63,7 @@ pub fn App.new(take plan: Plan, take file: KeptFile, take notices: List<Text> = 
 
   dialog: Dialog? = if notices.is_empty() { none } else { :notices(notices) }
   name_columns = names.columns_to_tell_apart(plan.season.cows_and_bulls())
-  var app = App { saved: plan.board, plan, file, name_columns, dialog }
+  var app = App { saved: plan.board, plan, file, sheet_path, name_columns, dialog }
   if app.file.contents is some(bytes)
       and not bytes.is_empty()
       and bytes.value != app.pasture_lists() {
@@ -280,14 +288,22 @@ pub fn App.has_unsaved_changes(self) -> Bool { @plan.board.differs_from(@saved e
 
 pub fn App.pasture_lists(self) -> Text { pastures.write(@plan.season, @plan.board) }
 
-// Closes any dialog, and returns whether the lists were saved.
+// Closes any dialog, and returns whether the lists were saved, with or without their sheet.
 pub fn App.save(edit self, overrides: Bool = false) -> Bool {
   // What's written is this board's lists, and it only counts as saved once that has worked.
   claim before KeptFile.save(_, bytes, overriding) {
     bytes == pastures.write((old @plan).season, (old @plan).board) and overriding == overrides
   }
 
-  claim never uses files except [KeptFile.save]
+  // The sheet is of the same board, and is tried just when the lists have been saved.
+  claim before yard_file.save(path, text, _) {
+    KeptFile.save returned _
+      and path == old @sheet_path
+      and text == yard_sheet.write((old @plan).season, (old @plan).board)
+  }
+
+  claim result == (yard_file.save called)
+  claim never uses files except [KeptFile.save, yard_file.save]
   claim result == (KeptFile.save returned _)
   claim @saved == if result { some(@plan.board) } else { old @saved }
   claim identical(@plan, old @plan)
@@ -303,8 +319,22 @@ pub fn App.save(edit self, overrides: Bool = false) -> Bool {
   }
 
   @saved = @plan.board
-  @note("Saved the pasture lists in {@file.name()}.")
+  @save_sheet()
   true
+}
+
+fn App.save_sheet(edit self) {
+  (saved, name) = ("Saved the pasture lists in {@file.name()}", @sheet_path.display())
+  yard_file.save(@sheet_path, yard_sheet.write(@plan.season, @plan.board), @file) catch e {
+    reason: Text = match e {
+      yard_file.Refusal(refusal) => "{name} {refusal.reason}."
+      io.Error(problem) => "{problem}"
+    }
+
+    return @warn("{saved}, but not the sheet: {reason}")
+  }
+
+  @note("{saved}, and the sheet in {name}.")
 }
 
 fn App.change_to(edit self, take board: Board) {

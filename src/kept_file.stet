@@ -15,8 +15,7 @@ pub const longest_wait = 5s
 // The file may be missing, but not its folder, since it could then never be saved.
 pub fn KeptFile.open(take path: Path) -> KeptFile {
   contents = io.read(path) catch io.Error { reason: :missing, .. } {
-    // A path that ends in a slash is itself the folder. For any other, `io.stat` on the folder
-    // would be denied, since the program's limits only name the file.
+    // A path that ends in a slash is itself the folder.
     if path.display().ends_with("/") or FileInfo.open_parent(path, :read) is :failed(:missing) {
       fail MissingFolder {}
     }

@@ -17,6 +17,7 @@ import ./pastures
 import ./plan { Plan }
 import ./season { Season }
 import ./view
+import ./yard_file
 
 // Places a herd's cows with its bulls. HERD is a CSV file with the columns id, name, sire, dam,
 // role (cow, bull or blank) and capacity. The pasture lists are saved in PASTURES (default
@@ -31,7 +32,7 @@ Options is cli.Cli {
   herd as "HERD", pastures as "PASTURES", limit as "--limit PERCENT"
 }
 
-// Saving the pasture lists is the only way in which any file is changed.
+// Saving the pasture lists and their sheet is the only way in which any file is changed.
 claim never uses files except [io.read, FileInfo.open_parent, App.save]
 
 // 6.25% is the calf of first cousins.
@@ -67,7 +68,13 @@ fn run_on_screen(edit app: App) -> ui.Ending {
 
 fn open_app(options: Options) -> App {
   season = load_season(options.herd.path())
-  path: Path = if options.pastures is some(chosen) { chosen.path() } else { "pastures.csv" }
+  lists: system.Setting = if options.pastures is some(chosen) {
+    chosen.setting()
+  } else {
+    "pastures.csv"
+  }
+
+  path: Path = "{lists}"
   file = KeptFile.open(path) catch e {
     match e {
       MissingFolder(_) => fail Failure {
@@ -91,7 +98,7 @@ fn open_app(options: Options) -> App {
 
   if options.limit is some(limit) { board.limit = limit.units }
   notices += season.notices()
-  App.new(Plan.new(Frozen.of(season), board), file, notices)
+  App.new(Plan.new(Frozen.of(season), board), file, yard_file.path_beside(lists), notices)
 }
 
 fn run(options: Options) -> ui.Ending {

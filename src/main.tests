@@ -322,6 +322,122 @@ test "lists from before pins and bars open as unsaved, and a save adds the colum
     """
 }
 
+fn start_with_half_siblings() {
+  run_as_written()
+  Fs.files["herd.csv"] = copy sample.half_siblings_file.bytes
+}
+
+fn type_and_quit(keys: Str) {
+  Stdin.after(1s, keys)
+  expect main() == 0
+}
+
+const sheet_title = "Breeding Group Lanes pasture sheet\n\n"
+
+// Sends Amber to Atlas, pins her, fills the lanes and saves.
+const plan_around_amber = "1\x1b[Cpfs"
+
+const planned_sheet = """
+  Breeding Group Lanes pasture sheet
+
+  B1 Atlas: 2 cows
+  [ ] C1 Amber (over the limit)
+  [ ] C2 Bella
+
+  B2 Boris: 1 cow
+  [ ] C3 Clover
+
+  """
+
+const cleared_sheet = """
+  Breeding Group Lanes pasture sheet
+
+  B1 Atlas: 1 cow
+  [ ] C1 Amber (over the limit)
+
+  Waiting: 2 cows
+  [ ] C2 Bella
+  [ ] C3 Clover
+
+  """
+
+test "a save writes the sheet too, and names both files" {
+  start_with_half_siblings()
+  Stdin.after(1s, plan_around_amber)
+  Stdin.after(2s, "q")
+  expect main() == 0 and Fs.files["pastures.txt"] == planned_sheet
+  expect Stdout.out.contains("pastures.csv") and Stdout.out.contains("pastures.txt")
+}
+
+test "the sheet shows that a cow is held back, but not a bar" {
+  start_with_half_siblings()
+  Stdin.after(1s, "\x1b[Bp\x1b[Bb\x1b[B \x1b")
+  Stdin.after(2s, "fsq")
+  expect main() == 0
+  expect Fs.files["pastures.txt"] == sheet_title + """
+    B1 Atlas: 1 cow
+    [ ] C3 Clover
+
+    B2 Boris: 1 cow
+    [ ] C1 Amber
+
+    Waiting: 1 cow
+    [ ] C2 Bella (held back)
+
+    """
+}
+
+test "the sheet goes beside the lists, under their name" {
+  start_with_half_siblings()
+  io.make_folders("2027")
+  (lists, sheet) = each(("2027/spring.CSV", "2027/spring.txt"), ("spring.v2", "spring.v2.txt"))
+  Env.arguments = ["herd.csv", lists]
+  type_and_quit("sq")
+  expect Fs.files[sheet]
+    == "{sheet_title}Waiting: 3 cows\n[ ] C1 Amber\n[ ] C2 Bella\n[ ] C3 Clover\n"
+}
+
+test "quitting only changes the sheet if it saves" {
+  start_with_half_siblings()
+  type_and_quit("{plan_around_amber}q")
+  (answer, sheet) = each(("y", cleared_sheet), ("n", planned_sheet))
+  type_and_quit("cq{answer}")
+  expect Fs.files["pastures.txt"] == sheet
+}
+
+test "a missing sheet doesn't make the board unsaved, and the next save brings it back" {
+  start_with_half_siblings()
+  type_and_quit("{plan_around_amber}q")
+  io.remove("pastures.txt")
+  Stdout.out.clear()
+  type_and_quit("q")
+  expect not Stdout.out.contains("unsaved") and not Fs.files.has("pastures.txt")
+  type_and_quit("sq")
+  expect Fs.files["pastures.txt"] == planned_sheet
+}
+
+test "a sheet for animals with no names has just their ids" {
+  run_as_written()
+  io.save(
+    "herd.csv",
+    "id,sire,dam,role,capacity\nB1,S1,,bull,2\nB2,S2,,bull,2\nC1,S1,,cow,\nC2,S2,,cow,\nC3,,,cow,\nS1,,,,\nS2,,,,\n",
+  )
+  Env.arguments = ["herd.csv", "--limit", "12.5"]
+  type_and_quit("1sq")
+  expect Fs.files["pastures.txt"]
+    == "{sheet_title}B1: 1 cow\n[ ] C1\n\nWaiting: 2 cows\n[ ] C2\n[ ] C3\n"
+}
+
+test "a herd file that has the sheet's name is left alone, and the lists are still saved" {
+  run_as_written()
+  io.save("spring.txt", sample.half_siblings_file)
+  Env.arguments = ["spring.txt", "spring.csv"]
+  Stdin.after(1s, "1s")
+  Stdin.after(2s, "q")
+  expect main() == 0 and Fs.files["spring.txt"] == sample.half_siblings_file
+  expect Fs.files["spring.csv"].contains("B1,Atlas,C1") and Stdout.out.contains("but not the sheet")
+}
+
 test "another herd's lists are left alone, though both herds use the usual file" {
   run_as_written()
   Stdin.after(1s, "fsq")

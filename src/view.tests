@@ -22,7 +22,7 @@ const end = "\x1b[F"
 type Screen { app: App, session: ui.Session }
 
 fn Screen.new(herd_file: Str = sample.herd_file, size: (Int, Int) = (80, 24)) -> Screen {
-  app = App.new(sample.empty_plan(herd_file), KeptFile.open("lists.csv"))
+  app = App.new(sample.empty_plan(herd_file), KeptFile.open("lists.csv"), "lists.txt")
   Screen { app, session: ui.Session.new(size) }
 }
 
@@ -483,7 +483,8 @@ test "s saves the lists, and then q needn't ask" {
   var screen = Screen()
   expect screen.press("2").contains("unsaved")
   text = screen.press("s")
-  expect text.contains("Saved the pasture lists in lists.csv.") and not text.contains("unsaved")
+  expect text.contains("Saved the pasture lists in lists.csv, and the sheet in lists.txt.")
+  expect not text.contains("unsaved")
   expect Fs.files["lists.csv"].contains("2,Ben,3,Ann,0,,6.25")
   _ = screen.press("q")
   expect screen.session.has_quit()
@@ -496,6 +497,7 @@ test "q asks about unsaved changes" {
   expect text.contains("Save the pasture lists first?") and text.contains("Esc stay")
   _ = screen.press(answer)
   expect screen.session.has_quit() == quits and Fs.files.has("lists.csv") == saves
+  expect Fs.files.has("lists.txt") == saves
 }
 
 test "every kind of change after a save is unsaved, until it's undone" {
@@ -512,6 +514,24 @@ test "a save that fails says why, and doesn't quit" {
   Fs.free_bytes = 0
   text = screen.press("2qy")
   expect text.contains("Not saved:") and text.contains("unsaved") and not screen.session.has_quit()
+}
+
+test "if the lists aren't saved, neither is the sheet" {
+  var screen = Screen()
+  Fs.denied = ["lists.csv"]
+  expect screen.press("2s").contains("Not saved:") and not Fs.files.has("lists.txt")
+}
+
+test "if only the sheet can't be written, the lists count as saved, and the message says why" {
+  var screen = Screen()
+  Fs.denied = ["lists.txt"]
+  text = screen.press("2s")
+  expect text.contains(
+    `Saved the pasture lists in lists.csv, but not the sheet: "lists.txt": access is denied`
+  )
+  expect not text.contains("unsaved") and Fs.files["lists.csv"].contains("2,Ben,3,Ann")
+  Fs.denied = []
+  expect screen.press("s").contains("and the sheet in lists.txt.")
 }
 
 test "lists that someone else has saved are only replaced after asking" {
@@ -677,7 +697,7 @@ test "the panel says when the bulls that suit a waiting cow are full" {
 fn reopened() -> Screen {
   empty = sample.empty_plan(sample.half_siblings_file)
   board = pastures.restore(Fs.files["lists.csv"], empty.season, empty.board).board
-  app = App.new(Plan.new(empty.season, board), KeptFile.open("lists.csv"))
+  app = App.new(Plan.new(empty.season, board), KeptFile.open("lists.csv"), "lists.txt")
   Screen { app, session: ui.Session.new((80, 24)) }
 }
 
@@ -691,6 +711,28 @@ test "a held-back cow and a bar are saved, and the next start has the same board
     == ["B1,Atlas,C3,Clover,0,,6.25,,B2", "B2,Boris,C1,Amber,0,,6.25,,", ",,C2,Bella,,,6.25,yes,"]
   next = reopened()
   expect next.app.plan.board == screen.app.plan.board and not next.app.has_unsaved_changes()
+}
+
+test "the sheet stays as it was until someone else's lists are replaced" {
+  var screen = half_siblings()
+  _ = screen.press("1{right}pfs")
+  sheet = Fs.files["lists.txt"]
+  Fs.files["lists.csv"] = Fs.files["lists.csv"].replace("Clover", "Daisy")
+  expect screen.press("cs").contains("Someone else has changed lists.csv")
+  _ = screen.press(escape)
+  expect Fs.files["lists.txt"] == sheet and sheet.contains("B2 Boris: 1 cow\n[ ] C3 Clover\n")
+  _ = screen.press("sr")
+  expect Fs.files["lists.txt"] == """
+    Breeding Group Lanes pasture sheet
+
+    B1 Atlas: 1 cow
+    [ ] C1 Amber (over the limit)
+
+    Waiting: 2 cows
+    [ ] C2 Bella
+    [ ] C3 Clover
+
+    """
 }
 
 test "b lists the bars on bulls who are gone, so that they can be lifted" {

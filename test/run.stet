@@ -19,7 +19,7 @@ fn wait_for(terminal: net.Conn, edit screen: tui.Pane, text: Str) {
 }
 
 // Opens herd.csv. For each step, it types the keys and waits for the text. Then it quits.
-fn play(steps: [(Str, Str)], uses_folder: Bool = false) {
+fn play(steps: [(Str, Str)], folder: Path? = none) {
   program = settings.program("PROGRAM") else panic("PROGRAM isn't set")
   options = exec.Start {
     input: :terminal,
@@ -29,8 +29,9 @@ fn play(steps: [(Str, Str)], uses_folder: Bool = false) {
     input_permit: exec.any_input(),
   }
 
-  command: exec.Command = if uses_folder {
-    "{program} herd.csv spring/lists.csv"
+  command: exec.Command = if folder is some(chosen) {
+    lists = "{chosen.display()}/lists.csv"
+    "{program} herd.csv {exec.any_argument(lists)}"
   } else {
     "{program} herd.csv"
   }
@@ -67,7 +68,7 @@ fn plan_the_example() {
   play([("", "Placed 16 of 18")])
 }
 
-// The program's limits name the lists but not their folder, and only the built program has limits.
+// Only the built program has limits, and they have to allow a folder outside the working one.
 fn keep_the_lists_in_a_folder() {
   program = settings.program("PROGRAM") else panic("PROGRAM isn't set")
   refused = exec.run("{program} herd.csv spring/lists.csv")
@@ -76,7 +77,15 @@ fn keep_the_lists_in_a_folder() {
   }
 
   io.make_folders("spring")
-  play([("", "Placed 0 of 18"), ("s", "Saved")], uses_folder: true)
+  save_in("spring")
+  io.with_temp_folder(folder => save_in(folder))
+}
+
+fn save_in(folder: Path) {
+  play([("", "Placed 0 of 18"), ("s", "Saved")], folder: folder)
+  if not io.read_text("{folder}/lists.txt").contains("Waiting: 18 cows\n[ ] C201 Amber\n") {
+    panic("the sheet isn't beside the lists")
+  }
 }
 
 // A closed herd of 15,750 animals in 30 generations, of which the last is breeding.
@@ -113,6 +122,10 @@ fn plan_a_large_herd() {
     ("s", "Saved"),
   ])
   play([("", "Placed 499 of 500"), ("", "▸ barred"), ("", "She's held back")])
+  sheet = io.read_text("pastures.txt")
+  if sheet.count("\n[ ] ") != 500 or not sheet.ends_with(" (held back)\n") {
+    panic("the sheet doesn't have every cow")
+  }
 }
 
 fn main() {
