@@ -31,6 +31,8 @@ pub data App {
   sheet_path: Path,
   // The board as it was when it was opened or last saved, or none while the file is out of date.
   saved: Board?,
+  // Why the lists that were last saved have no sheet, if they haven't.
+  sheet_problem: Text? = none,
   // How much of each name the lanes have to show.
   name_columns: Size,
   // The cursor. Column 0 is the waiting lane, and the bulls' lanes follow it.
@@ -303,6 +305,7 @@ pub fn App.save(edit self, overrides: Bool = false) -> Bool {
   }
 
   claim result == (yard_file.save called)
+  claim if result { (@sheet_problem is none) == (yard_file.save returned _) }
   claim never uses files except [KeptFile.save, yard_file.save]
   claim result == (KeptFile.save returned _)
   claim @saved == if result { some(@plan.board) } else { old @saved }
@@ -331,9 +334,11 @@ fn App.save_sheet(edit self) {
       io.Error(problem) => "{problem}"
     }
 
+    @sheet_problem = reason
     return @warn("{saved}, but not the sheet: {reason}")
   }
 
+  @sheet_problem = none
   @note("{saved}, and the sheet in {name}.")
 }
 

@@ -105,6 +105,13 @@ fn run(options: Options) -> ui.Ending {
   var app = open_app(options)
   ending = run_on_screen(edit app)
 
+  // A save on quitting leaves no time to read this on the screen.
+  if app.sheet_problem is some(problem) {
+    Log.line(
+      "lanes: the last save wrote the pasture lists, but not the sheet: {system.unquoted_line(problem)}"
+    )
+  }
+
   // The student hasn't said whether to keep these, so they're neither saved nor thrown away.
   if ending is :interrupted and app.has_unsaved_changes() {
     for line in app.pasture_lists().trim_prefix("\u{feff}").lines() {

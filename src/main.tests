@@ -2,6 +2,7 @@
 import file_details
 import sockets { FakeSignals }
 import system { FakeDisk, FakeEnv, FakeLog, FakeStdin, FakeStdout }
+import tasks
 import unix { FakeTerminal }
 import ./sample
 
@@ -436,6 +437,37 @@ test "a herd file that has the sheet's name is left alone, and the lists are sti
   Stdin.after(2s, "q")
   expect main() == 0 and Fs.files["spring.txt"] == sample.half_siblings_file
   expect Fs.files["spring.csv"].contains("B1,Atlas,C1") and Stdout.out.contains("but not the sheet")
+}
+
+test "if a save on quitting can't write the sheet, it still quits, and says why" {
+  start_with_half_siblings()
+  reason = each("access is denied", "it's a folder", "holds something else")
+  match reason {
+    "access is denied" => Fs.denied = ["pastures.txt"]
+    "it's a folder" => io.make_folders("pastures.txt")
+    else => io.save("pastures.txt", "buy hay")
+  }
+
+  type_and_quit(each("1qy", "1sq"))
+  expect Fs.files["pastures.csv"].contains("B1,Atlas,C1")
+  expect Log.lines.any(line => line.contains("pastures.txt") and line.contains(reason))
+}
+
+test "nothing is said of the sheet after quitting, if the last save wrote it" {
+  start_with_half_siblings()
+  io.save("pastures.txt", "buy hay")
+  Stdin.after(1s, "s")
+  Stdin.after(3s, "1qy")
+  _ = tasks.all(
+    () => { expect main() == 0 },
+    () => {
+      _ = tasks.sleep(2s)
+      io.rename("pastures.txt", "notes.txt")
+    },
+  )
+
+  expect Stdout.out.contains("alone") and Log.lines.is_empty()
+  expect Fs.files["pastures.txt"].contains("B1 Atlas: 1 cow")
 }
 
 test "another herd's lists are left alone, though both herds use the usual file" {
