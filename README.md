@@ -2,7 +2,7 @@
 
 A full-screen terminal board for placing a herd's cows with its bulls. It shows each possible calf's
 inbreeding and the shared ancestors responsible, and how much variety the calves keep. It suggests
-exchanges that lower the herd's average, and saves the pasture lists.
+exchanges that lower the herd's average, and saves the pasture lists with a sheet to take to the yard.
 
     stet build
     tmp/main examples/herd.csv
@@ -32,7 +32,7 @@ place the rest. At a limit of 6.25% there's no place for some of the cows, and a
 | `e` | List exchanges that lower the average, with the variety that each would leave |
 | `f`, `c` | Place the waiting cows, and clear the lanes. `c` and then `f` places the most cows with the least inbreeding, around the pins and bars |
 | `l`, `u` | Set the limit, and undo |
-| `s`, `q`, `?` | Save, quit and help |
+| `s`, `q`, `?` | Save the lists and the sheet, quit, and help |
 
 A `!` marks a calf that's over the limit, a `?` a cow with an unknown parent, and a `*` a pinned cow.
 
@@ -61,6 +61,29 @@ surrounding spaces don't matter.
   returns. `b` lists it, so that you can lift it.
 - If a bull has too many cows, the pinned ones get his places first, in the file's order. A cow
   whose bull is gone, full or barred waits unpinned, and keeps her bars.
+- A cow who's no longer one of this season's loses her bars with her row, at the next save. To keep
+  them while she sits out a season, leave her role as `cow` and hold her back.
+
+## The sheet for the yard
+Every save also writes a plain-text sheet, ready to print. It goes beside the lists, under their
+name, with `.txt` in place of a final `.csv`. Any other name has `.txt` added.
+
+    Breeding Group Lanes pasture sheet
+
+    B1 Atlas: 2 cows
+    [ ] C1 Amber (over the limit)
+    [ ] C2 Bella
+
+    Waiting: 1 cow
+    [ ] C3 Clover (held back)
+
+Empty lanes, bars and other pins are left out. Only the lists decide how the board opens and whether
+it's unsaved, so press `s` to get back a sheet that's been deleted.
+
+A save replaces the whole sheet, with anything that you've typed in it. But if a file of that name
+has something in it and doesn't begin with the sheet's first line, it's left alone. Whenever the
+sheet can't be written, the lists still count as saved and you're told why. Any older sheet is then
+out of date, so mend the cause and save again before you print.
 
 ## The herd file
 It's a CSV file in UTF-8, with a row for each animal, in any order.

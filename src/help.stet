@@ -18,7 +18,7 @@ const keys: List<(Text, Text)> = [
   ("c", "Clear the lanes, but keep pins and bars. Then f plans afresh."),
   ("l", "Set the inbreeding limit."),
   ("u", "Undo."),
-  ("s, q", "Save the pasture lists, and quit."),
+  ("s, q", "Save the pasture lists with a sheet to print (.txt), and quit."),
 ]
 
 const terms: List<(Text, Text)> = [

@@ -21,7 +21,8 @@ import ./yard_file
 
 // Places a herd's cows with its bulls. HERD is a CSV file with the columns id, name, sire, dam,
 // role (cow, bull or blank) and capacity. The pasture lists are saved in PASTURES (default
-// pastures.csv), and the board starts from them if they're there.
+// pastures.csv), and the board starts from them if they're there. Each save also writes a sheet to
+// print, under the same name with .txt in place of .csv.
 data Options {
   herd: cli.File,
   pastures: cli.File?,

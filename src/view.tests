@@ -762,6 +762,7 @@ test "? shows the whole help on a small screen, and keys don't reach the board t
   text = screen.press("?1f")
   expect text.contains("Select a cow.") and text.contains("most of them.")
   expect text.contains("p Pin or unpin her.") and text.contains("b Bar bulls from her")
+  expect text.contains("with a sheet to print")
   expect screen.press(escape).contains("Placed 0 of 3")
 }
 
