@@ -134,6 +134,10 @@ always gives one, and doesn't stop with an error instead, is only tested.
   the list of exchanges opens with each one's own variety. How variety is worked out is only tested.
 - The program changes no file except by a save. A save is given the present board's lists, and only
   marks them as saved if it worked. What those lists say, and that the file gets them, is only tested.
+- A save tries to write the same board's sheet just when the lists were saved, and whether that works
+  has no bearing on whether they count as saved.
+- The sheet's groups have every cow exactly once, in her own lane, and none is empty. Turning them
+  into text, with the head counts, is only tested.
 - The board opens as unsaved just when the pasture file holds something other than its lists. That
   each later change shows as unsaved is only tested.
 
@@ -158,6 +162,9 @@ always gives one, and doesn't stop with an error instead, is only tested.
 - That the saved lists read back with the same places, pins and bars, survive a power cut, and don't
   replace another file or someone else's save unasked. Another herd's lists are only recognized if
   none of their ids is that of one of this season's cows.
+- That the sheet, when it's read back, has each cow as the lists do, under a true head count. Also
+  its name, that it replaces no other file, that it's whole after a power cut, that it goes with the
+  lists after several saves at once, and that you're told if it can't be written.
 - Reading lists that were edited by hand, including who gets a full bull's places, and keeping the
   bars on bulls who are gone.
 - That lists with a note under "over limit", "pinned" or "calf inbreeding %" are refused, on any row.

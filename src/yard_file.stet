@@ -22,6 +22,10 @@ pub fn path_beside(lists: system.Setting) -> Path {
 // Replaces the sheet all at once, for lists that have just been saved. The student never chose this
 // file, so it may be something else of theirs, even the herd file.
 pub fn save(path: Path, text: Str, lists: KeptFile) {
+  claim never uses files except [io.update, io.read]
+  claim before io.update(updated) { updated == path }
+  claim if succeeds { io.update returned _ }
+
   io.update(path, wait: longest_wait, found => {
     if found is some(current) and not current.is_empty() and not yard_sheet.is_sheet(current) {
       fail Refusal.other_file

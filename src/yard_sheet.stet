@@ -43,10 +43,25 @@ pub fn is_sheet(bytes: [u8]) -> Bool {
 
 data Group { lane: Lane, cows: List<Size> }
 
+spec fn times_listed(among: [Group], cow: Int) -> Int {
+  among.sum(group => group.cows.count(listed => listed == cow))
+}
+
 // The bulls come in lane order, and then the cows who are waiting.
 fn groups(board: Board) -> List<Group> {
+  // Every cow is listed exactly once, in her own lane's group, and no group is empty.
+  claim every cow in 0..board.places.size { times_listed(result, cow) == 1 }
+  claim every group in result {
+    not group.cows.is_empty()
+      and every cow in group.cows { cow < board.places.size and board.places[cow] == group.lane }
+  }
+
   var found = List<Group>()
   for bull in 0..board.capacities.size {
+    invariant every cow, place in board.places {
+      times_listed(found, cow) == if place is some(sire) and sire < bull { 1 } else { 0 }
+    }
+
     cows = board.cows_in(bull)
     if not cows.is_empty() { found.push(Group { lane: bull, cows }) }
   }
