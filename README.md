@@ -104,11 +104,11 @@ It's a CSV file in UTF-8, with a row for each animal, in any order.
 - The `name` column is optional, and other columns are ignored.
 
 ## What's proved and what's tested
-The proofs start from the herd as it was read, and end at the figures and lists that are handed to
-the screen or the file. They say that an answer is right whenever there is one. That the program
-always gives one, and doesn't stop with an error instead, is only tested.
+The proofs cover the calculations and the board's rules. Reading the files, which cow and lane a key
+acts on, and the text on the screen and in the files are only tested. So is that the program always
+gives an answer, and doesn't stop with an error instead.
 
-**Proved:**
+**Proved about inbreeding:**
 - No animal is its own ancestor in a pedigree that's accepted.
 - Each calf's inbreeding counts every line of descent, however long. It's the exact chance that a
   gene copy from the cow and one from the bull trace back to the same copy, rounded up to a
@@ -116,35 +116,43 @@ always gives one, and doesn't stop with an error instead, is only tested.
 - That figure is above zero just when the pair has a recorded ancestor in common, or one descends
   from the other. So a parent that was read as missing never makes two animals related.
 - The board has those figures and the herd's capacities, after any move, undo or restored save.
-- On every board, including the suggested ones, each cow is waiting or with one bull, and is listed
-  in that lane alone. No bull has more cows than his capacity.
-- On every board, including the suggested ones, no cow is with a bull who's barred from her.
-- No change but undo takes a pinned cow out of her lane, and no suggested exchange would.
-- The board refuses a move only for a pin, a bar or a lane with no room, and a swap only for a pin or
-  a bar. A move changes just one cow's lane, a swap exchanges just two, and clearing leaves every
-  unpinned cow waiting. None of them changes a pin or a bar, and nor does `f` or an exchange.
-- Barring one of this season's bulls changes just that bar. It sends the cow to wait just when she's
-  with him, and is refused just when she's pinned with him.
-- The reason that's found for a waiting cow is the first that applies, with the lowest bull if all
-  are over the limit. Its wording in the panel is only tested.
-- Undo brings back the places, pins, bars and limit from before the last change, one at a time.
-- The average is that of the placed cows' figures, rounded up to a billionth. A cow counts as over
-  the limit just when her calf's exact inbreeding is, and a figure gets its `!` just when it's over.
-- The exchanges on offer and the calves' variety always belong to the present board and limit, and
-  the list of exchanges opens with each one's own variety. How variety is worked out is only tested.
-- The program changes no file except by a save. A save is given the present board's lists, and only
-  marks them as saved if it worked. What those lists say, and that the file gets them, is only tested.
-- A save tries to write the same board's sheet just when the lists were saved, and whether that works
-  has no bearing on whether they count as saved.
-- The sheet's groups have every cow exactly once, in her own lane, and none is empty. Turning them
-  into text, with the head counts, is only tested.
-- The board opens as unsaved just when the pasture file holds something other than its lists. That
-  each later change shows as unsaved is only tested.
+- The average is that of the placed cows' figures, rounded up to a billionth.
+- A cow counts as over the limit just when her calf's exact inbreeding is, and a figure gets its `!`
+  just when it's over.
 
-**Checked on every suggestion,** by checks that are proved to be enough:
-- Each cow that an exchange or `f` moves gets a calf whose exact inbreeding is within the limit.
-- An exchange keeps the same cows placed and lowers their calves' total inbreeding, and so their
-  average, though that may not show once it's rounded. `f` moves only waiting cows.
+**Proved about the board:**
+- Each cow is waiting or with one bull, and is listed in that lane alone.
+- No bull has more cows than his capacity, or a cow from whom he's barred.
+- Once the board has opened, nothing but undo takes a pinned cow out of her lane.
+- The board refuses a move only for a pin, a bar or a full lane, and a swap only for a pin or a bar.
+- A move changes just one cow's lane, a swap exchanges just two, and clearing leaves every unpinned
+  cow waiting. None of them changes a pin or a bar, and nor does `f` or an exchange.
+- Barring one of this season's bulls changes no other bar. If the cow is with him, she's sent to wait,
+  or the bar is refused if she's pinned. Otherwise it's accepted, and no cow moves.
+- The reason why a cow is waiting is the first of these that's true: she's held back, every bull is
+  barred, every unbarred bull is over the limit (the lowest is named), or those within it are full.
+  Counting a bull's free places for this is only tested.
+- Undo brings back the places, pins, bars and limit from before the last change, one at a time.
+- The exchanges on offer and the calves' variety are never left over from an earlier board or limit.
+  The list of exchanges opens with each one's own variety. How variety is worked out is only tested.
+
+**Proved about saving:**
+- The program changes no file except by a save.
+- A save is given the present board's lists, and only marks them as saved if it worked.
+- If the lists were saved, and only then, it tries to write the same board's sheet. They count as
+  saved even if that fails.
+- The sheet's groups have every cow exactly once, in her own lane, and none is empty. The head
+  counts are only tested.
+- The board opens as unsaved just when the pasture file has something in it that isn't exactly what
+  a save would write. That each later change shows as unsaved is only tested.
+
+**Checked on every suggestion.** The searches behind `f` and the exchanges aren't proved. Each of their
+answers is checked, and it's proved that one that breaks these rules gives an error and isn't used:
+- No bull gets more cows than his capacity, no cow goes to a barred bull, and no pinned cow moves.
+- Each cow that's moved gets a calf whose exact inbreeding is within the limit.
+- An exchange keeps the same cows placed and lowers their calves' total inbreeding. So it lowers the
+  average, though that may not show once it's rounded.
+- `f` moves only waiting cows.
 
 **Only tested:**
 - Reading the herd, including the marks for a missing parent, and accepting every pedigree that has
