@@ -53,3 +53,56 @@ All of it was on the built program, in a terminal.
   animals, and `f` and a save always took under a second.
 
 I didn't try a real spreadsheet, or files that the user may not write.
+
+## 2027-01-09, second review, at e641034
+One small bug. I saw no wrong figure or placement, and no panic. The code hasn't changed since the
+review above, so its bugs and gaps still stand.
+
+### Bugs
+**1. Two cows look alike if one's name has a no-break space,** as a name pasted from a web page may.
+- Input: a herd with the rows `B1,Atlas,S1,,bull,2`, `C1,Red Rose,S1,,cow,`, `C2,Red Rose,,,cow,`
+  and `S1,,,,,`, where the space in C2's name is U+00A0.
+- Right answer: `Red Rose (C1)` and `Red Rose (C2)`, as with two plain spaces. NOTES.md says that no
+  two cows or bulls look alike in the lanes, and README.md that no two cows in a lane do.
+- What it did: the waiting lane had two rows of `Red Rose`, with no id there or in the panel, so a
+  student could move or pin the wrong one. C1's calf by Atlas is 12.5%, and C2's is 0. A name with a
+  zero-width space at its end does the same.
+
+### For the owner to decide
+I saw each of these. None breaks a stated rule, but they could hurt a user.
+- **Ditto marks in a hand-typed herd file drop a cow without a notice.** Add a `notes` column, with
+  `bought in` for Amber and a lone `"` for each of Bella and Clover, on the next two rows. Clover is
+  missing from the board and the sheet, and `f` gives "Placed 2 of 2". That's how CSV reads two
+  quotes, but README.md says that other columns are ignored. Dittos under `name` lose a cow too.
+- **Names with a herd prefix can't be told apart in the panel,** since a name keeps its start. At 80
+  columns, the sires Glenmore Major and Glenmore Marshal are both `Glenmore Ma…`, and the dams
+  Glenmore Daisy 2nd and 3rd are both `Glenmore Da…`. So a pair at 6.25% look like full siblings. The
+  shared ancestors' two columns are both headed `to Glenmore…`, even at 200 columns. Enter's chart
+  does have the whole names.
+- **Figures can be cut at 80 columns.** With 150 cows, all over a limit of 3.125%, the top line has
+  `Placed 150 of 1…` and `unsav…`. For Glenmore Park Daisy 12th and Glenmore Park Atlas, Enter's
+  title ends in `calf inbreeding 18.…`, and that dialog has the total nowhere else.
+- **Holding an arrow key stalls the board on a very deep pedigree.** README.md gives the time to
+  trace one pair, and it's spent on every cow that the cursor passes. With 44,000 animals in 40
+  generations, after Down had repeated for 3 s in a bull's lane, Ctrl-C took another 19 s to act.
+  The same number of animals in 22 generations, with fewer sires, had no delay.
+- **Quitting doesn't notice that the lists have gone.** Press `f` and `s`, delete pastures.csv from
+  outside, and press `q`. It quits without asking, and only the sheet is left.
+
+### What I tried
+All of it was on the built program, in a terminal.
+- The screen's figures for 200 drawn pedigrees, against a separate model in exact fractions: the
+  average, both varieties, 600 pairs' shared ancestors with their shares and generations, and about
+  1,100 listed exchanges. Making a chosen exchange saved just the moves that were shown. A chain of
+  12 moves that ends in a free place was found too.
+- About 1,600 herds with control characters, invisible characters, full-width formula signs and emoji
+  in their ids and names. With pins and bars, each save opened again unchanged and with no notice.
+- Keys typed behind each dialog, pasting, function and keypad keys, odd limits, scrolling the chart
+  and the notices to their ends, lifting absent bulls' bars, Ctrl-Z, resizing, and four signals.
+- SIGKILL 60 times during a run of saves, which always left whole lists and a whole sheet. Saving
+  under a file size limit, into a folder that had gone, and through a dangling link was reported as
+  not saved. Also a hard link, a file name that isn't UTF-8, and a herd from a pipe.
+- Herd files that were cut short or doubled, or had bare CRs or a `sep=` line. Each was refused, or
+  had notices. Up to 200 bulls with 2,000 cows, where `f` took 0.2 s.
+
+I too didn't try a real spreadsheet, or files that the user may not write.
