@@ -72,6 +72,23 @@ test "a row of zeros can't be an id" {
   expect main() == 1 and Log.lines.any(line => line.contains("line 5: 000 means unknown"))
 }
 
+test "a herd is refused if ditto marks would hide a cow" {
+  run_as_written()
+  (bella, clover) = each((`Bella,,,cow,,"`, `Clover,,,cow,,"`), (`",,,cow,,`, `",,,cow,,`))
+  file = """
+    id,name,sire,dam,role,capacity,notes
+    B1,Atlas,,,bull,3,
+    C1,Amber,,,cow,,bought in
+    C2,{bella}
+    C3,{clover}
+
+    """
+  io.save("herd.csv", file.replace(",", each(",", ";")))
+  Stdin.after(1s, "fsq")
+  expect main() == 1 and io.list_names(".") == ["herd.csv"]
+  expect Log.lines.any(line => line.contains("line 4: ") and line.contains("stray quote"))
+}
+
 test "it says so if the herd file is missing" {
   _ = Fs.files.swap_remove("herd.csv")
   expect main() == 1 and Log.lines.any(line => line.contains("can't read the herd"))

@@ -271,6 +271,19 @@ test "parents that a database or a spreadsheet wrote as missing are unknown" {
   expect pair.count("sire unknown") == 2 and pair.count("dam unknown") == 2
 }
 
+test "a note in the herd file may have two lines, or many commas on one" {
+  var screen = Screen("""
+    id,name,sire,dam,role,capacity,notes
+    B1,Atlas,,,bull,3,
+    C1,Amber,,,cow,,bought in
+    C2,Bella,,,cow,,"bought in
+    at Perth, 2025"
+    C3,Clover,,,cow,,"red, horned, quiet, tall, sound, vaccinated, in milk"
+    """)
+  expect screen.app.plan.season.notices().is_empty()
+  expect screen.press("f").contains("Placed 3 of 3")
+}
+
 test "an id that only starts with zeros is an animal, and so is one whose name is Null" {
   var screen = Screen("""
     id,name,sire,dam,role,capacity
