@@ -63,6 +63,47 @@ test "whatever the other columns and the blank rows hold, the herd is the same" 
   expect Herd.read(file.take_text()) == plain
 }
 
+// Every line has all of its cells, and `marks` are the cells that hold a lone quote.
+fn expect_no_hidden_row(marks: [(Int, Int)], separator: Str, line_end: Str) {
+  var lines: List<List<Text>> = [
+    ["origin", "id", "name", "sire", "dam", "role", "capacity", "notes", "more"],
+    ["", "C1", "Amber", "", "", "cow", "", "", ""],
+    ["", "C2", "Bella", "", "", "cow", "", "", ""],
+    ["", "C3", "Clover", "", "", "cow", "", "", ""],
+    ["", "C4", "Daisy", "", "", "cow", "", "\"red{separator} horned\"", ""],
+    ["", "B1", "Atlas", "", "", "bull", "3", "", ""],
+  ]
+
+  for (line, column) in marks { lines[line][column] = "\"" }
+  file = lines.map(cells => cells.join(separator)).join(line_end)
+  herd = Herd.read(file) catch _ { return }
+  if herd.pedigree.animals.size - herd.unlisted.size != 5 { panic("a row is hidden in {file}") }
+}
+
+test "stray quotes never hide a row from a herd that's accepted" (
+  marks: List<(u8, u8)>,
+  separator: Punctuation,
+) {
+  cells = marks.first_items(6).map(((line, column)) => (Int(line % 6), Int(column % 9)))
+  expect_no_hidden_row(cells, "{Char(separators[separator])}", each("\n", "\r\n", "\n\n"))
+}
+
+// Drawn marks seldom pair up so as to leave a row with the right number of cells.
+test "no two or four stray quotes on neighboring lines hide a row" {
+  top = each(0..5)
+  for first in 0..18 {
+    for second in first + 1..18 {
+      expect_no_hidden_row([first, second].map(at => (top + at / 9, at % 9)), ",", "\n")
+      for third in second + 1..18 {
+        for fourth in third + 1..18 {
+          marks = [first, second, third, fourth].map(at => (top + at / 9, at % 9))
+          expect_no_hidden_row(marks, ",", "\n")
+        }
+      }
+    }
+  }
+}
+
 test "a mark for a missing parent isn't taken for an animal" {
   mark = each("", "0", "?", "-", ".", "NA", "n/a", "None", "UNK", "Unknown")
   herd = Herd.read("{heading}B,{mark},{mark},bull,2\nC,{mark},{mark},cow,\n")
