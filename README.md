@@ -102,6 +102,9 @@ It's a CSV file in UTF-8, with a row for each animal, in any order.
 - `role` is `cow` or `bull` for this season's animals, and blank for the others.
 - `capacity` is how many cows a bull can take.
 - The `name` column is optional, and other columns are ignored.
+- Don't use `"` as a ditto mark, since CSV reads all that's between two quotes as one cell. So that
+  this can't hide a row, the file is refused if a cell has both a line break and at least as many
+  separators as the heading row has. You're told the line where that cell begins.
 
 ## What's proved and what's tested
 The proofs cover the calculations and the board's rules. Reading the files, which cow and lane a key

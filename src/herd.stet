@@ -23,7 +23,7 @@ const unknown_marks: List<Text> = [
 fn means_unknown(key: Str) -> Bool { unknown_marks.has(key) or key.bytes.all(byte => byte == '0') }
 
 pub fn Herd.read(bytes: [u8]) -> Herd {
-  rows = sheet.rows(bytes, ["id", "sire", "dam", "role", "capacity"], optional: ["name"])
+  rows = sheet.rows(bytes, :typed, ["id", "sire", "dam", "role", "capacity"], optional: ["name"])
   animals = animals_in(rows)
   pedigree = Pedigree.new(animals) catch own { fail loop_problem(rows, animals, own.line) }
 

@@ -63,6 +63,26 @@ test "whatever the other columns and the blank rows hold, the herd is the same" 
   expect Herd.read(file.take_text()) == plain
 }
 
+fn is_stray_quote_on(line: Int, problem: Str) -> Bool {
+  problem.starts_with("line {line}: ") and problem.contains("stray quote")
+}
+
+test "a cell with a line break is refused once it has as many separators as the heading row" {
+  (count, line_break) = (each(0..=7), each("\n", "\r\n", "\r", ""))
+  note = "{line_break}{",".repeat(count)}{each("", ";;;;;;;")}"
+  file = "id,name,sire,dam,role,capacity,notes\nB,,,,bull,2,\nC,\"Red\nRose\",,,cow,,\"{note}\"\n"
+  if count >= 6 and not line_break.is_empty() {
+    expect is_stray_quote_on(4, problem_with(file))
+  } else {
+    expect problem_with(file) == "accepted"
+  }
+}
+
+test "a stray quote is blamed even in the heading row, or if the row's cells don't add up" {
+  expect is_stray_quote_on(2, problem_with("\nid,sire,dam,role,\"\nB,,,bull,\"\n"))
+  expect is_stray_quote_on(4, problem_with("{a_pair}X,\",,,\nY,,,,\"\n"))
+}
+
 // Every line has all of its cells, and `marks` are the cells that hold a lone quote.
 fn expect_no_hidden_row(marks: [(Int, Int)], separator: Str, line_end: Str) {
   var lines: List<List<Text>> = [

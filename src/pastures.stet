@@ -95,7 +95,7 @@ pub fn restore(bytes: [u8], season: Season, empty: Board) -> Restored {
 
   cows = numbers_by_id(season, season.herd.cows)
   bulls = numbers_by_id(season, season.herd.bulls)
-  rows = sheet.rows(bytes, ["bull", "cow", "limit %"], optional: headings)
+  rows = sheet.rows(bytes, :saved, ["bull", "cow", "limit %"], optional: headings)
   check_rows(rows, cows)
 
   var board = empty, places = empty.places, room = empty.capacities

@@ -190,6 +190,12 @@ test "semicolons in the names aren't taken for the separator" {
   expect_round_trip(season, [0, 1, none], 0)
 }
 
+test "lists open again even if a name in them looks like a row that stray quotes have hidden" {
+  name = "{",".repeat(9)}\n{",".repeat(9)}"
+  herd = Herd.read("id;name;sire;dam;role;capacity\nB;;;;bull;1\nC;\"{name}\";;;cow;\n")
+  expect_round_trip(Season.new(herd), [0], 0)
+}
+
 test "saved lists open again whatever their figures are" (
   calves: [[Chance; 3]; 3],
   lanes: [LaneNumber; 3],

@@ -17,18 +17,23 @@ pub fn Row.problem(self, message: Str) -> BadFile { BadFile { message: "line {@l
 
 const separators: List<csv.Separator> = [',', ';', '\t', '|']
 
+// A file that the program saved has to open again, whatever text its cells were given.
+pub type Origin = typed | saved
+
 // Returns the rows that aren't blank, after the first. That has the headings, in any case and any
 // order. It has to have each of `required` once, and may not repeat one of `optional`.
-pub fn rows(bytes: [u8], required: [Str], optional: [Text]) -> List<Row> {
+pub fn rows(bytes: [u8], origin: Origin, required: [Str], optional: [Text]) -> List<Row> {
   text = bytes.utf8() else fail BadFile { message: "it isn't UTF-8 text. Save it as CSV UTF-8" }
-  parse(text, required, optional) catch csv.ParseError(e) {
+  parse(text, origin, required, optional) catch csv.ParseError(e) {
     fail BadFile { message: "line {e.line}: {e.kind.message()}" }
   }
 }
 
-fn parse(text: Str, required: [Str], optional: [Text]) -> List<Row> {
-  var reader = csv.reader(text, separator_of(text, required)), found = List<Row>()
+fn parse(text: Str, origin: Origin, required: [Str], optional: [Text]) -> List<Row> {
+  separator = separator_of(text, required)
+  var reader = csv.reader(text, separator), found = List<Row>()
   headings = read_headings(edit reader)
+  if origin is :typed { check_quotes(reader, separator, headings.size - 1) }
   for column in required {
     if not headings.has(column) {
       fail BadFile { message: "the first row has no column called {column}" }
@@ -42,6 +47,7 @@ fn parse(text: Str, required: [Str], optional: [Text]) -> List<Row> {
   }
 
   while next_filled_row(edit reader) {
+    if origin is :typed { check_quotes(reader, separator, headings.size - 1) }
     if reader.row.size != headings.size {
       fail csv.ParseError { line: reader.line, kind: :wrong_cell_count }
     }
@@ -57,6 +63,21 @@ fn parse(text: Str, required: [Str], optional: [Text]) -> List<Row> {
 
   found
 }
+
+// Two stray quotes, such as ditto marks, make one cell of all that's between them. This fails if
+// the reader's row may have swallowed another, which would have `per_row` separators.
+fn check_quotes(reader: csv.Reader, separator: csv.Separator, per_row: Int) {
+  for at, cell in reader.row {
+    if has_line_break(cell) and cell.bytes.count(byte => byte == separator) >= per_row {
+      line = reader.line + reader.row[..at].sum(earlier => earlier.count("\n"))
+      fail BadFile {
+        message: "line {line}: a cell runs on past the end of the line, and may hide a row. A stray quote (\") may be the cause",
+      }
+    }
+  }
+}
+
+fn has_line_break(cell: Str) -> Bool { cell.has('\n') or cell.has('\r') }
 
 // Only the required headings decide, since any other cell may be full of punctuation.
 fn separator_of(text: Str, required: [Str]) -> csv.Separator {
