@@ -1,7 +1,9 @@
 # Notes
 
 ## Open questions about the spec
-None.
+- The owner's rule for stray quotes looks at one cell, and isn't enough for rule 14: dittos under
+  sire, dam and notes on two lines still hide a cow. So a herd is also refused if quotes join two
+  lines that each have a whole row's separators. Is that second rule wanted?
 
 ## Rules that must always hold
 1. A calf's inbreeding counts every line of descent in the pedigree, and the shares of the ancestors
@@ -20,6 +22,7 @@ None.
 11. No move, swap, fill, clearing or exchange takes a pinned cow out of her lane.
 12. A sheet that's just been written has every cow exactly once, in the same lane as the saved lists.
 13. Each group's count on the sheet is the number of cows listed under it.
+14. Stray quotes never hide a row from a herd that's accepted, if every line has all of its cells.
 
 ## Other rules
 - The limit binds only suggestions. A student may place a cow over it by hand, and the pair is marked.
@@ -64,6 +67,8 @@ None.
   may be a typing slip.
 - A herd file is refused if an id has two rows, if an animal is male in one place and female in
   another, or if it has no cow or no bull.
+- For the rule on stray quotes, a lone CR is a line break too, and the heading row counts as having
+  no more separators than the file's fullest line. Because of rule 9, the lists aren't held to it.
 - The saved lists include the waiting cows and the limit. `--limit` overrides the saved one.
 - If the herd has changed since the lists were saved, a row that no longer fits is pointed out at
   the start, and its cow waits if she's still breeding. The file only changes at the next save.

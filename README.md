@@ -104,7 +104,8 @@ It's a CSV file in UTF-8, with a row for each animal, in any order.
 - The `name` column is optional, and other columns are ignored.
 - Don't use `"` as a ditto mark, since CSV reads all that's between two quotes as one cell. So that
   this can't hide a row, the file is refused if a cell has both a line break and at least as many
-  separators as the heading row has. You're told the line where that cell begins.
+  separators as the heading row has. It's also refused if quotes join two lines that each have that
+  many, as dittos in several columns can. You're told the line where the cell begins.
 
 ## What's proved and what's tested
 The proofs cover the calculations and the board's rules. Reading the files, which cow and lane a key
@@ -162,6 +163,7 @@ answers is checked, and it's proved that one that breaks these rules gives an er
   no loop. Drawn herd files are followed to the board's figures, which are compared with trying
   every way in which genes can be passed on.
 - Variety, in the same way.
+- That stray quotes hide no row of a herd that's accepted, if every line has all of its cells.
 - Which ancestors are listed as shared, and that their shares add up to the calf's inbreeding. They
   are compared with Wright's path method.
 - That an exchange is found whenever there is one worth making, that the list has the best nine, and

@@ -83,8 +83,40 @@ test "a stray quote is blamed even in the heading row, or if the row's cells don
   expect is_stray_quote_on(4, problem_with("{a_pair}X,\",,,\nY,,,,\"\n"))
 }
 
+test "dittos in several columns are refused, though no one cell has a row's separators" {
+  expect is_stray_quote_on(4, problem_with("""
+    id,name,sire,dam,role,capacity,notes
+    B1,Atlas,,,bull,3,
+    C1,Amber,S1,D1,cow,,bought in
+    C2,Bella,",",cow,,"
+    C3,Clover,",",cow,,"
+    """))
+}
+
+test "stray quotes hide no row even if they give every row the same extra cells" {
+  expect is_stray_quote_on(1, problem_with("""
+    id,sire,dam,role,capacity,"
+    C1,",,cow,,
+    B1,,,bull,2,"
+    C2,",,cow,,
+    C3,,,cow,,"
+    C4,",,cow,,
+    """))
+}
+
+test "a heading may have two lines, and so may a note that's beside a cell full of commas" {
+  expect problem_with("""
+    id,sire,dam,role,capacity,"birth
+    weight",a,b,c,d,e
+    B,,,bull,2,40,,,,,
+    C,,,cow,,38,",,,,,,,,,,,,","bought in
+    at Perth, 2025",,,
+    """)
+    == "accepted"
+}
+
 // Every line has all of its cells, and `marks` are the cells that hold a lone quote.
-fn expect_no_hidden_row(marks: [(Int, Int)], separator: Str, line_end: Str) {
+fn is_row_hidden(marks: [(Int, Int)], separator: Str, line_end: Str) -> Bool {
   var lines: List<List<Text>> = [
     ["origin", "id", "name", "sire", "dam", "role", "capacity", "notes", "more"],
     ["", "C1", "Amber", "", "", "cow", "", "", ""],
@@ -96,8 +128,12 @@ fn expect_no_hidden_row(marks: [(Int, Int)], separator: Str, line_end: Str) {
 
   for (line, column) in marks { lines[line][column] = "\"" }
   file = lines.map(cells => cells.join(separator)).join(line_end)
-  herd = Herd.read(file) catch _ { return }
-  if herd.pedigree.animals.size - herd.unlisted.size != 5 { panic("a row is hidden in {file}") }
+  herd = Herd.read(file) catch _ {
+    expect not marks.is_empty()
+    return false
+  }
+
+  herd.pedigree.animals.size - herd.unlisted.size != lines.size - 1
 }
 
 test "stray quotes never hide a row from a herd that's accepted" (
@@ -105,7 +141,7 @@ test "stray quotes never hide a row from a herd that's accepted" (
   separator: Punctuation,
 ) {
   cells = marks.first_items(6).map(((line, column)) => (Int(line % 6), Int(column % 9)))
-  expect_no_hidden_row(cells, "{Char(separators[separator])}", each("\n", "\r\n", "\n\n"))
+  expect not is_row_hidden(cells, "{Char(separators[separator])}", each("\n", "\r\n", "\n\n"))
 }
 
 // Drawn marks seldom pair up so as to leave a row with the right number of cells.
@@ -113,11 +149,11 @@ test "no two or four stray quotes on neighboring lines hide a row" {
   top = each(0..5)
   for first in 0..18 {
     for second in first + 1..18 {
-      expect_no_hidden_row([first, second].map(at => (top + at / 9, at % 9)), ",", "\n")
+      expect not is_row_hidden([first, second].map(at => (top + at / 9, at % 9)), ",", "\n")
       for third in second + 1..18 {
         for fourth in third + 1..18 {
           marks = [first, second, third, fourth].map(at => (top + at / 9, at % 9))
-          expect_no_hidden_row(marks, ",", "\n")
+          expect not is_row_hidden(marks, ",", "\n")
         }
       }
     }

@@ -33,7 +33,8 @@ fn parse(text: Str, origin: Origin, required: [Str], optional: [Text]) -> List<R
   separator = separator_of(text, required)
   var reader = csv.reader(text, separator), found = List<Row>()
   headings = read_headings(edit reader)
-  if origin is :typed { check_quotes(reader, separator, headings.size - 1) }
+  per_row = separators_per_row(text, separator, headings)
+  if origin is :typed { check_quotes(reader, separator, per_row) }
   for column in required {
     if not headings.has(column) {
       fail BadFile { message: "the first row has no column called {column}" }
@@ -47,7 +48,7 @@ fn parse(text: Str, origin: Origin, required: [Str], optional: [Text]) -> List<R
   }
 
   while next_filled_row(edit reader) {
-    if origin is :typed { check_quotes(reader, separator, headings.size - 1) }
+    if origin is :typed { check_quotes(reader, separator, per_row) }
     if reader.row.size != headings.size {
       fail csv.ParseError { line: reader.line, kind: :wrong_cell_count }
     }
@@ -64,20 +65,38 @@ fn parse(text: Str, origin: Origin, required: [Str], optional: [Text]) -> List<R
   found
 }
 
+// Stray quotes in the heading row can add to its cells, but not to the separators on any one line.
+fn separators_per_row(text: Str, separator: csv.Separator, headings: [Text]) -> Int {
+  min(headings.size - 1, text.lines().map(line => count_in(line, separator)).max() else 0)
+}
+
 // Two stray quotes, such as ditto marks, make one cell of all that's between them. This fails if
-// the reader's row may have swallowed another, which would have `per_row` separators.
+// the reader's row may have swallowed another.
 fn check_quotes(reader: csv.Reader, separator: csv.Separator, per_row: Int) {
+  first_broken = reader.row.find_where(has_line_break) else return
   for at, cell in reader.row {
-    if has_line_break(cell) and cell.bytes.count(byte => byte == separator) >= per_row {
-      line = reader.line + reader.row[..at].sum(earlier => earlier.count("\n"))
-      fail BadFile {
-        message: "line {line}: a cell runs on past the end of the line, and may hide a row. A stray quote (\") may be the cause",
-      }
-    }
+    if has_line_break(cell) and count_in(cell, separator) >= per_row { fail run_on(reader, at) }
+  }
+
+  // More quotes can share out the hidden row's separators among several cells.
+  joined = reader.row.join("{Char(separator)}").replace("\r", "\n")
+  if joined.lines().count(line => count_in(line, separator) >= per_row) > 1 {
+    fail run_on(reader, first_broken)
   }
 }
 
+fn count_in(text: Str, separator: csv.Separator) -> Int {
+  text.bytes.count(byte => byte == separator)
+}
+
 fn has_line_break(cell: Str) -> Bool { cell.has('\n') or cell.has('\r') }
+
+fn run_on(reader: csv.Reader, column: Size) -> BadFile {
+  line = reader.line + reader.row[..column].sum(cell => cell.count("\n"))
+  BadFile {
+    message: "line {line}: a cell runs on past the end of the line, and may hide a row. A stray quote (\") may be the cause",
+  }
+}
 
 // Only the required headings decide, since any other cell may be full of punctuation.
 fn separator_of(text: Str, required: [Str]) -> csv.Separator {
