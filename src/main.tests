@@ -257,6 +257,34 @@ test "a file that has pasture lists and more is left alone, since a save would l
   expect code == 1 and Log.lines.any(line => line.contains("a save would lose"))
 }
 
+// Saves the small herd's lists, and adds a tenth column with `note` on this line.
+fn save_with_extra_column(line: Int, note: Str) {
+  run_as_written()
+  io.save("herd.csv", small_herd)
+  type_and_quit("fsq")
+  var edited = ""
+  for at, row in io.read_text("pastures.csv").lines() {
+    edited.add("{row},{if at + 1 == line { note } else { "" }}\n")
+  }
+
+  io.save("pastures.csv", edited)
+}
+
+test "lists with a note in an extra column are left alone, even if it's on the first line" {
+  line = each(1, 2)
+  save_with_extra_column(line, "Vet says keep Amber in until 1 May")
+  (lists, sheet) = (io.read("pastures.csv"), io.read("pastures.txt"))
+  Stdin.after(1s, "csq")
+  expect main() == 1 and Fs.files["pastures.csv"] == lists and Fs.files["pastures.txt"] == sheet
+  expect Log.lines.any(logged => logged.contains("line {line}: ") and logged.contains("column 10"))
+}
+
+test "a wholly blank column in the lists is fine" {
+  save_with_extra_column(1, "")
+  type_and_quit("sq")
+  expect Fs.files["pastures.txt"].contains("B1 Atlas: 2 cows")
+}
+
 test "lists with a note in place of a figure or a yes are left alone" {
   run_as_written()
   (rows, line, column) = each(
