@@ -93,6 +93,58 @@ test "a note isn't overlooked because its column has the same heading as another
   expect restore(lists, plan.season, plan.board) fails BadFile { .. }
 }
 
+type ListLine = Size where it < 4
+type ListColumn = Size where it < 10
+
+// The sample herd's lists as a save writes them: the headings, and then three waiting cows.
+fn saved_cells() -> List<List<Text>> {
+  plan = sample.empty_plan()
+  csv.rows(write(plan.season, plan.board), ',') catch _ { panic("a save writes CSV") }
+}
+
+fn problem_with(cells: [List<Text>]) -> Text? {
+  plan = sample.empty_plan()
+  text = cells.map(row => row.join(",")).join("\n")
+  _ = restore(text, plan.season, plan.board) catch e { return e.message }
+  none
+}
+
+test "lists with extra columns are refused just when there's something in one, on any line" (
+  first: ListColumn,
+  typed: List<(ListLine, Bool)>,
+  blanks: [Bool; 4],
+) {
+  var cells = saved_cells()
+  for line, is_space in blanks {
+    for _ in 0..2 {
+      cells[line].insert(first, if is_space { " " } else { "" })
+    }
+  }
+
+  notes =
+    typed.first_items(3).map(((line, is_second)) => (line, first + if is_second { 1 } else { 0 }))
+  for (line, column) in notes { cells[line][column] = "note {Char(u8('a' + column))}" }
+  problem = problem_with(cells)
+  expect (problem is none) == notes.is_empty()
+  if problem is some(message) {
+    expect notes.any(((line, column)) => {
+      heading = cells[0][column].trim()
+      message.starts_with("line {line + 1}: ")
+        and message.contains(if heading.is_empty() { "column {column + 1}" } else { heading })
+    })
+  }
+}
+
+test "stray quotes can't hide what's in an extra column" {
+  var cells = saved_cells()
+  for edit row in cells { row.push("") }
+  cells[each(0..4)][9] = "lame"
+  (top, column) = (each(0..3), each(0..9))
+  cells[top][column] = "\""
+  cells[each(top + 1..4)][column] = "\""
+  expect problem_with(cells) is not none
+}
+
 // What may become of a row, in lists whose first row has filled Ben's lane.
 table Fate  | bull: Str | cow: Str {
   placed    | "1"       | "4"
