@@ -23,6 +23,8 @@
 12. A sheet that's just been written has every cow exactly once, in the same lane as the saved lists.
 13. Each group's count on the sheet is the number of cows listed under it.
 14. Stray quotes never hide a row from a herd that's accepted, if every line has all of its cells.
+15. A save never wipes out anything that was typed in an extra column before the program started, on
+    any line.
 
 ## Other rules
 - The limit binds only suggestions. A student may place a cow over it by hand, and the pair is marked.
@@ -68,7 +70,8 @@
 - A herd file is refused if an id has two rows, if an animal is male in one place and female in
   another, or if it has no cow or no bull.
 - For the rule on stray quotes, a lone CR is a line break too, and the heading row counts as having
-  no more separators than the file's fullest line. Because of rule 9, the lists aren't held to it.
+  no more separators than the file's fullest line. Because of rules 9 and 15, the lists are held to
+  it only if they have an extra column.
 - The saved lists include the waiting cows and the limit. `--limit` overrides the saved one.
 - If the herd has changed since the lists were saved, a row that no longer fits is pointed out at
   the start, and its cow waits if she's still breeding. The file only changes at the next save.
@@ -84,6 +87,8 @@
 - A note in the lists is refused with its line and its column, even on the row of a cow who is
   waiting or has left the herd. `yes` and `no` may be in any case. A figure may have a decimal comma,
   a `%` or an exponent, as in `6,25`, `6.25%` and `9.5E-05`, but not thousands separators.
+- An extra column with no heading is named by its number. Its heading is only given as the reason to
+  refuse the lists if there's nothing under it.
 - Because of rule 7, a save only replaces a file of the sheet's name if it's empty or its first line
   is the sheet's. That may have gained a byte-order mark or a CR in an editor. Any other file, such
   as a herd file called spring.txt, is left alone, as a sheet that can't be written.

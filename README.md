@@ -14,9 +14,9 @@ inbreeding limit is 6.25% until you choose another. The board is best on a termi
 more.
 
 Keep your notes elsewhere, since a save rewrites every cell. The lists are refused at the start if
-there's anything in an extra column, anything but `yes` or `no` under "over limit" or "pinned", or
-anything but a number under "calf inbreeding %". Blank cells are fine there. A note under
-"bull name" or "cow name" can't be told from a changed name, so a save overwrites it.
+there's anything in an extra column, even a heading, anything but `yes` or `no` under "over limit" or
+"pinned", or anything but a number under "calf inbreeding %". Blank cells are fine there. A note
+under "bull name" or "cow name" can't be told from a changed name, so a save overwrites it.
 
 To try it, press `1` a few times to send cows to Atlas, `e` to see what could be better, and `f` to
 place the rest. At a limit of 6.25% there's no place for some of the cows, and at 12.5% they all fit.
@@ -180,7 +180,8 @@ answers is checked, and it's proved that one that breaks these rules gives an er
   lists after several saves at once, and that you're told if it can't be written.
 - Reading lists that were edited by hand, including who gets a full bull's places, and keeping the
   bars on bulls who are gone.
-- That lists with a note under "over limit", "pinned" or "calf inbreeding %" are refused, on any row.
+- That lists with a note under "over limit", "pinned" or "calf inbreeding %" are refused, on any row,
+  and so are those with anything on any line of an extra column.
 - That a missing folder for the lists is reported before the board opens.
 
 A herd of 300 cows with 10,000 animals in its pedigree opens in about a tenth of a second. One of

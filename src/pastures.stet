@@ -7,7 +7,7 @@ import ./id_list
 import ./season { Season }
 import ./sheet { BadFile, Row }
 
-const headings: List<Text> = [
+pub const headings: List<Text> = [
   "bull", "bull name", "cow", "cow name", "calf inbreeding %", "over limit", "limit %", "pinned",
   "barred bulls",
 ]
@@ -146,9 +146,7 @@ fn check_rows(rows: [Row], cows: Map<Text, Size>) {
   var listed = Set<Text>()
   for row in rows {
     for column in row.filled_columns() {
-      if is_note(column, row.cell(column)) {
-        fail row.problem("a save would lose what's in the column \"{column}\"")
-      }
+      if is_note(column, row.cell(column)) { fail sheet.lost_cell(row.line, column) }
     }
 
     cow_id = id_in(row, "cow")
@@ -203,7 +201,7 @@ fn is_note(column: Str, cell: Str) -> Bool {
   match column {
     "over limit" | "pinned" => unicode.name_key(cell)[..] is not "yes" | "no"
     "calf inbreeding %" => not is_figure(cell)
-    else => not headings.has(column)
+    else => false
   }
 }
 

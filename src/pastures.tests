@@ -77,10 +77,13 @@ test "the limit may have a decimal comma, on some rows or all" (limit: Chance) {
   expect restored("1,3,{with_point}\n1,4,\"{with_comma}\"\n").board.limit == limit
 }
 
-test "a column of someone's own is only allowed while it's empty" {
+test "a column of someone's own is refused, for a note in it or else for its heading" {
   plan = sample.empty_plan()
   start = "bull,cow,limit %,Notes\n2,3,5, \n"
-  expect restore(start, plan.season, plan.board).board.places == [1, none, none]
+  expect restore(start, plan.season, plan.board) fails BadFile {
+    message: "line 1: a save would lose the heading of column 4, \"Notes\"",
+  }
+
   expect restore("{start}1,5,5,lame\n", plan.season, plan.board) fails BadFile {
     message: "line 3: a save would lose what's in the column \"notes\"",
   }

@@ -17,11 +17,13 @@ pub fn Row.problem(self, message: Str) -> BadFile { BadFile { message: "line {@l
 
 const separators: List<csv.Separator> = [',', ';', '\t', '|']
 
-// A file that the program saved has to open again, whatever text its cells were given.
+// A file that the program saved has to open again, whatever text its cells were given. The next
+// save replaces it, so it may have nothing in an extra column, not even a heading.
 pub type Origin = typed | saved
 
 // Returns the rows that aren't blank, after the first. That has the headings, in any case and any
-// order. It has to have each of `required` once, and may not repeat one of `optional`.
+// order. It has to have each of `required` once, and may not repeat one of `optional`. Any other
+// column is extra.
 pub fn rows(bytes: [u8], origin: Origin, required: [Str], optional: [Text]) -> List<Row> {
   text = bytes.utf8() else fail BadFile { message: "it isn't UTF-8 text. Save it as CSV UTF-8" }
   parse(text, origin, required, optional) catch csv.ParseError(e) {
@@ -33,8 +35,12 @@ fn parse(text: Str, origin: Origin, required: [Str], optional: [Text]) -> List<R
   separator = separator_of(text, required)
   var reader = csv.reader(text, separator), found = List<Row>()
   headings = read_headings(edit reader)
+  is_extra = headings.map(heading => not required.has(heading) and not optional.has(heading))
   per_row = separators_per_row(text, separator, headings)
-  if origin is :typed { check_quotes(reader, separator, per_row) }
+
+  // A save writes no stray quote and no extra column, so a file that has one may have the other.
+  doubts_quotes = origin is :typed or is_extra.has(true)
+  if doubts_quotes { check_quotes(reader, separator, per_row) }
   for column in required {
     if not headings.has(column) {
       fail BadFile { message: "the first row has no column called {column}" }
@@ -42,15 +48,24 @@ fn parse(text: Str, origin: Origin, required: [Str], optional: [Text]) -> List<R
   }
 
   for at, heading in headings {
-    if (required.has(heading) or optional.has(heading)) and headings[..at].has(heading) {
+    if not is_extra[at] and headings[..at].has(heading) {
       fail BadFile { message: "line {reader.line}: two columns are called {heading}" }
     }
   }
 
+  extra_heading = first_extra_cell(reader, is_extra).map(at => {
+    loss(reader.line, "the heading of column {at + 1}, \"{unicode.trim(reader.row[at])}\"")
+  })
+
   while next_filled_row(edit reader) {
-    if origin is :typed { check_quotes(reader, separator, per_row) }
+    if doubts_quotes { check_quotes(reader, separator, per_row) }
     if reader.row.size != headings.size {
       fail csv.ParseError { line: reader.line, kind: :wrong_cell_count }
+    }
+
+    if origin is :saved and first_extra_cell(reader, is_extra) is some(at) {
+      if headings[at].is_empty() { fail loss(reader.line, "what's in column {at + 1}") }
+      fail lost_cell(reader.line, headings[at])
     }
 
     var cells = Map<Text, Text>()
@@ -62,7 +77,25 @@ fn parse(text: Str, origin: Origin, required: [Str], optional: [Text]) -> List<R
     found.push(Row { line: reader.line, cells })
   }
 
+  // This comes last, since a note under the heading is more worth pointing out.
+  if origin is :saved and extra_heading is some(problem) { fail problem }
   found
+}
+
+fn first_extra_cell(reader: csv.Reader, is_extra: [Bool]) -> Size? {
+  for at, is_so in is_extra {
+    if is_so and not unicode.trim(reader.row[at]).is_empty() { return at }
+  }
+
+  none
+}
+
+pub fn lost_cell(line: Size, column: Str) -> BadFile {
+  loss(line, "what's in the column \"{column}\"")
+}
+
+fn loss(line: Size, what: Str) -> BadFile {
+  BadFile { message: "line {line}: a save would lose {what}" }
 }
 
 // Stray quotes in the heading row can add to its cells, but not to the separators on any one line.

@@ -109,13 +109,13 @@ test "the sheet has each cow once, as the lists have her, under a true head coun
   decisions: Decisions,
 ) {
   (season, board) = (Season.new(Herd.read(five_cows)), decisions.applied_to(sketch.board()))
-  in_lists = sheet.rows(pastures.write(season, board), :saved, ["bull", "cow"], optional: [])
-    .map(row => {
-      (bull, cow) = (row.cell("bull"), row.cell("cow"))
-      held = if bull.is_empty() and row.cell("pinned") == "yes" { " (held back)" } else { "" }
-      over = if row.cell("over limit") == "yes" { " (over the limit)" } else { "" }
-      ("{if bull.is_empty() { "Waiting" } else { bull }}", "{cow}{over}{held}")
-    })
+  lists = pastures.write(season, board)
+  in_lists = sheet.rows(lists, :saved, ["bull", "cow"], optional: pastures.headings).map(row => {
+    (bull, cow) = (row.cell("bull"), row.cell("cow"))
+    held = if bull.is_empty() and row.cell("pinned") == "yes" { " (held back)" } else { "" }
+    over = if row.cell("over limit") == "yes" { " (over the limit)" } else { "" }
+    ("{if bull.is_empty() { "Waiting" } else { bull }}", "{cow}{over}{held}")
+  })
 
   listed = read_back(write(season, board))
   expect listed == in_lists
