@@ -146,6 +146,26 @@ test "animals that have the same name are shown with their ids" {
   expect text.contains("Daisy (C2) → B") and text.contains("dam Daisy (C1)")
 }
 
+fn herd_with_red_rose_and(name: Str) -> Text {
+  "id,name,sire,dam,role,capacity\nB1,Atlas,S1,,bull,2\nC1,Red Rose,S1,,cow,\nC2,{name},,,cow,\nS1,,,,,\n"
+}
+
+test "cows whose names differ only in spaces or invisible characters are shown with their ids" {
+  name = each("Red\u{a0}Rose", "Red Rose\u{200b}", "Red  Rose")
+  var screen = Screen(herd_with_red_rose_and(name))
+  expect screen.press("").contains("▸ 12.50%") and screen.selected() == "Red Rose (C1) ?"
+  expect screen.press(down).contains("▸ 0.00%")
+  expect screen.selected().replace("\u{a0}", " ").replace("\u{200b}", "") == "Red Rose (C2) ?"
+  _ = screen.press("s")
+  expect Fs.files["lists.csv"].contains(",C2,{name},")
+}
+
+test "cows whose names differ by a letter have no ids" {
+  var screen = Screen(herd_with_red_rose_and("Red Rosie"))
+  text = screen.press("")
+  expect text.contains("│Red Rose ?│") and text.contains("│Red Rosie ?│")
+}
+
 type NamePart = nothing | prefix | tag | wide | one | two
 
 table text_of(part: NamePart) -> Str {
