@@ -181,6 +181,57 @@ test "a parent with no row still links its calves" {
   expect herd.pedigree.animals.map(animal => animal.sire) == [2, 2, none] and herd.unlisted == [2]
 }
 
+// Nothing, spaces of several kinds, and characters that can't be seen.
+const fillers: List<Text> = [
+  "",
+  " ",
+  "  ",
+  "\t",
+  "\u{a0}",
+  "\u{2009}",
+  "\u{202f}",
+  "\u{3000}",
+  "\u{2800}",
+  "\u{ad}",
+  "\u{200b}",
+  "\u{200d}",
+  "\u{200e}",
+  "\u{2060}",
+  "\u{3164}",
+  "\u{fe0f}",
+  "\u{feff}",
+  "\u{fff9}",
+  "\x01",
+]
+
+data Letter { is_accented: Bool, is_capital: Bool, filler: u8 }
+
+fn spelled(letters: [Letter]) -> Text {
+  letters
+    .map(letter => {
+      plain = if letter.is_accented { "é" } else { "e" }
+      shaped: Text = if letter.is_capital { unicode.upper(plain) } else { plain }
+      shaped + fillers[letter.filler % fillers.size]
+    })
+    .join("")
+}
+
+test "an animal has its id just when another's name has the same letters" (
+  names: [[Letter; 2]; 4],
+) {
+  var file = "id,name,sire,dam,role,capacity\n"
+  for at, role in ["bull", "cow", "cow", ""] { file.add("A{at},{spelled(names[at])},,,{role},1\n") }
+  letters = names.map(name => name.map(letter => letter.is_accented))
+  for at, animal in Herd.read(file).pedigree.animals {
+    expect animal.label().ends_with("(A{at})") == (letters.count(other => other == letters[at]) > 1)
+  }
+}
+
+test "an animal whose name can't be seen has its id" {
+  herd = Herd.read("id,name,sire,dam,role,capacity\nB,Ben,,,bull,1\nC,{each(fillers)},,,cow,\n")
+  expect herd.pedigree.animals[1].label().contains("C")
+}
+
 test "an animal that's its own ancestor is rejected, even if it isn't breeding" {
   expect problem_with("{a_pair}X,x,,,\n")
     == "line 4: X is recorded as its own ancestor: X, a calf of X"

@@ -195,6 +195,37 @@ test "whatever the animals are called, no two cows in a lane look alike" (
   }
 }
 
+table Space | written: Str {
+  plain     | " "
+  no_break  | "\u{a0}"
+  double    | "  "
+  joined    | "\u{2060} \u{200b}"
+}
+
+test "however their spaces were typed, no two cows in a lane look alike once they're cut" (
+  cows: [(Space, Bool); 3],
+) {
+  is_named = each(true, false)
+  var file = "id,name,sire,dam,role,capacity\nA,,,,bull,3\nB,,,,bull,3\nC,,,,bull,3\n"
+  for at, (space, is_first) in cows {
+    words = "Red{space.written}Rose of the{space.written}Glen"
+    if is_named {
+      file.add("C{at},{words} {if is_first { "1st" } else { "2nd" }},,,cow,\n")
+    } else {
+      file.add("{at} {words},,,,cow,\n")
+    }
+  }
+
+  var screen = Screen(file), rows = Set<Text>()
+  _ = screen.press("111" + right)
+  for _ in cows {
+    var letters = screen.selected()
+    for unseen in [" ", "\u{a0}", "\u{2060}", "\u{200b}"] { letters = letters.replace(unseen, "") }
+    expect rows.add(letters)
+    _ = screen.press(down)
+  }
+}
+
 test "a short screen leaves out the pair's panel, to keep the cows in view" {
   var screen = Screen(size: (50, 14))
   text = screen.press("")
