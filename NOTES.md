@@ -60,8 +60,9 @@
   there's no room for it.
 - Ids and headings ignore case and the spaces around them. Semicolons, tabs or bars may separate
   the cells in place of commas. Blank rows are skipped, even above the headings.
-- An animal is shown by its name, with its id if another in the pedigree has that name. The lanes
-  widen, and fewer fit on the screen, until no two cows or bulls look alike.
+- An animal is shown by its name, with its id if another in the pedigree has that name, or if none
+  of it can be seen. `RedRose` is the same name as `Red Rose`, and control characters count as
+  invisible. The lanes widen, and fewer fit on the screen, until no two cows or bulls look alike.
 - Where there's too little room, a name keeps its start and an id keeps its end. An animal that's
   shown with both loses its name first. The footer's suggestion leaves out whole moves.
 - The marks for a missing parent don't apply to names, so an animal may have the name Null.

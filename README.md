@@ -102,6 +102,9 @@ It's a CSV file in UTF-8, with a row for each animal, in any order.
 - `role` is `cow` or `bull` for this season's animals, and blank for the others.
 - `capacity` is how many cows a bull can take.
 - The `name` column is optional, and other columns are ignored.
+- Animals that have the same name are shown with their ids. Names count as the same if they differ
+  only in case, in spaces of any kind or in invisible characters. Other look-alike letters, such as
+  a Latin and a Cyrillic `o`, aren't caught, and nor are ids that look alike.
 - Don't use `"` as a ditto mark, since CSV reads all that's between two quotes as one cell. So that
   this can't hide a row, the file is refused if a cell has both a line break and at least as many
   separators as the heading row has. It's also refused if quotes join two lines that each have that

@@ -1,5 +1,6 @@
 // The herd file: the pedigree, and which cows and bulls are breeding this season.
 import unicode
+import ./likeness
 import ./pedigree { Animal, Pedigree }
 import ./sheet { BadFile, Row }
 
@@ -63,11 +64,12 @@ fn animals_in(rows: [Row]) -> List<Animal> {
   animals
 }
 
+// A name that can't be seen at all needs its id too.
 fn mark_namesakes(edit animals: [Animal]) {
-  keys = animals.map(animal => unicode.name_key(animal.label()))
+  keys = animals.map(animal => likeness.key(animal.label()))
   var counts = Map<Text, Int>()
   for key in keys { counts.increment(key) }
-  for at, key in keys { animals[at].has_namesake = counts[key] > 1 }
+  for at, key in keys { animals[at].has_namesake = counts[key] > 1 or key.is_empty() }
 }
 
 fn find_parent(edit animals: List<Animal>, edit positions: Map<Text, Size>, id: Str) -> Size? {

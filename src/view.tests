@@ -1,4 +1,5 @@
 // A Session runs the view with no terminal.
+import csv
 import system { FakeDisk }
 import extra/tui { Frame }
 import ./board { Board }
@@ -157,7 +158,7 @@ test "cows whose names differ only in spaces or invisible characters are shown w
   expect screen.press(down).contains("▸ 0.00%")
   expect screen.selected().replace("\u{a0}", " ").replace("\u{200b}", "") == "Red Rose (C2) ?"
   _ = screen.press("s")
-  expect Fs.files["lists.csv"].contains(",C2,{name},")
+  expect csv.rows(Fs.files["lists.csv"].utf8_lossy(), ',')[2][3] == name
 }
 
 test "cows whose names differ by a letter have no ids" {
