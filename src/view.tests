@@ -437,6 +437,61 @@ test "Enter lists the shared ancestors, largest first, and charts three generati
     """
 }
 
+const glenmore_herd = """
+  id,name,sire,dam,role,capacity
+  B1,Glenmore Park Atlas,B15,C151,bull,2
+  C1,Glenmore Park Daisy 12th,B16,C152,cow,
+  B15,Glenmore Major,B10,,,
+  B16,Glenmore Marshal,B10,,,
+  C151,Glenmore Daisy 2nd,B11,,,
+  C152,Glenmore Daisy 3rd,B11,,,
+  B10,Glenmore King,,,,
+  B11,Glenmore Knight,,,,
+  """
+
+// Returns what the panel calls the cow, her sire and her dam, and then the bull and his parents.
+fn Screen.family(edit self) -> List<Text> {
+  text = @frame().text()
+  var labels = List<Text>()
+  for line in text.lines() {
+    // Two spaces part a parent from the shared ancestors.
+    if line.cut_text(" sire ") is (child, some(rest)) {
+      labels.push(child.trim_prefix("│").trim())
+      labels.push(rest.cut_text("  ").0)
+    } else if line.cut_text(" dam  ") is (_, some(rest)) {
+      labels.push(rest.cut_text("  ").0)
+    }
+  }
+
+  labels
+}
+
+test "names with a herd prefix can be told apart in the panel" {
+  var screen = Screen(glenmore_herd, size: (each(80, 120, 200), 24))
+  text = screen.press("1" + right)
+  expect text.contains("Glenmore King 3.13%") and text.contains("Glenmore Knight 3.13%")
+  expect text.contains("calf inbreeding 6.25%")
+  labels = screen.family()
+  expect Set.of(labels).size == 6
+  for at, (id, part) in [
+    ("C1", "Park D"),
+    ("B16", "Mar"),
+    ("C152", "3rd"),
+    ("B1", "Park A"),
+    ("B15", "Maj"),
+    ("C151", "2nd"),
+  ] {
+    expect labels[at].ends_with("({id})") or labels[at].contains(part)
+  }
+}
+
+test "the columns of generations say whose they are, though the names start alike" {
+  var screen = Screen(glenmore_herd, size: (each(80, 120, 200), 24))
+  expect screen.press("1" + right).contains("adds to the cow to the bull")
+  _ = screen.press("\r")
+  expect screen.frame().text().lines()[..5].join(" ").contains("to the cow   to the bull")
+}
+
 test "a cow is marked if either parent is unknown" {
   (parents, shown) = each(("S,D", "C"), (",D", "C ?"), ("S,", "C ?"), (",", "C ?"))
   var screen = Screen("id,sire,dam,role,capacity\nB,,,bull,1\nC,{parents},cow,\n")
