@@ -5,6 +5,7 @@ import extra/tui { Frame }
 import ./board { Board }
 import ./kept_file { KeptFile }
 import ./pastures
+import ./pedigree { Animal }
 import ./plan { Plan }
 import ./sample
 
@@ -490,6 +491,115 @@ test "the columns of generations say whose they are, though the names start alik
   expect screen.press("1" + right).contains("adds to the cow to the bull")
   _ = screen.press("\r")
   expect screen.frame().text().lines()[..5].join(" ").contains("to the cow   to the bull")
+}
+
+// Whether a reader could take `label`, in which … stands for anything, for this animal.
+fn could_mean(label: Str, animal: Animal) -> Bool {
+  pieces = label.replace("\u{a0}", " ").split_text("…").map(piece => copy piece.trim())
+  [animal.id, animal.name, "{animal.name} ({animal.id})"].any(typed => {
+    whole = typed.replace("\u{a0}", " ")
+    if pieces.size == 1 { return whole == pieces[0] }
+    whole.starts_with(pieces[0])
+      and whole.ends_with(pieces[pieces.size - 1])
+      and pieces.all(piece => whole.contains(piece))
+  })
+}
+
+table Word | written: Str {
+  nothing  | ""
+  prefix   | "Glenmore "
+  pasted   | "Glenmore\u{a0}"
+  long     | "Netherton Park Lady Mary of the Isles "
+  major    | "Major "
+  marshal  | "Marshal "
+  wide     | "牛牛 "
+}
+
+// The ear tags come in pairs that differ only at the start, or only in the middle.
+table id_of(style: IdStyle, is_odd: Bool, number: Int) -> Text {
+  :short   | true  | _ => "A{number}"
+  :short   | false | _ => "Z123{number}"
+  :country | true  | _ => "UK12345670000{number}"
+  :country | false | _ => "IE12345670000{number}"
+  :mark    | true  | _ => "UK12345670000{number}"
+  :mark    | false | _ => "UK12345970000{number}"
+}
+
+type IdStyle = short | country | mark
+type WideColumns = Int where 80 <= it <= 200
+
+// The cow and the bull are double cousins. The animals are in the order of `family`, and then come
+// the two shared ancestors.
+fn cousins(names: [[Word; 3]; 8], style: IdStyle, first: u8) -> Text {
+  ids = List.filled_by(8, at => id_of(style, (at + first) % 2 == 1, (at + first) % 8 / 2))
+  var file = "id,name,sire,dam,role,capacity\n"
+  for at, rest in [
+    "{ids[1]},{ids[2]},cow,",
+    "{ids[6]},,,",
+    "{ids[7]},,,",
+    "{ids[4]},{ids[5]},bull,1",
+    "{ids[6]},,,",
+    "{ids[7]},,,",
+    ",,,",
+    ",,,",
+  ] {
+    file.add("{ids[at]},{names[at].map(word => "{word.written}").join("")},{rest}\n")
+  }
+
+  file
+}
+
+fn Screen.shared_ancestors(edit self) -> List<Text> {
+  text = @frame().text()
+  text.lines().filter_map(line => {
+    (start, some(_)) = line.cut_text(" 3.13% ") else return none
+    copy (try start.replace("│", " ").trim().split_text("  ").last())
+  })
+}
+
+// Returns what the title calls the cow and the bull.
+fn Screen.titled_pair(edit self) -> List<Text> {
+  text = @frame().text()
+  line = text.lines().first_where(found => found.contains(" × ")) else panic("there's a title")
+  (start, _) = line.cut(':')
+  start.split_text("╭ ").last().map(title => title.split_text(" × ").map(part => copy part)) else []
+}
+
+// Returns the ids of the animals that each label could mean.
+fn meanings(labels: [Text], among: [Animal]) -> List<Text> {
+  labels.map(label => {
+    among.filter(animal => could_mean(label, animal)).map(animal => copy animal.id).join(" or ")
+  })
+}
+
+test "whatever they're called, no animal in the panel can be taken for another that's there" (
+  names: [[Word; 3]; 8],
+  style: IdStyle,
+  first: u8,
+  wider: WideColumns,
+) {
+  var screen = Screen(cousins(names, style, first % 8), size: (each(80, wider), 24))
+  animals = screen.app.plan.season.herd.pedigree.animals
+  ids = animals.map(animal => copy animal.id)
+  expect meanings(screen.family(), animals[..3]) == ids[..3]
+
+  text = screen.press("1" + right)
+  expect meanings(screen.family(), animals) == ids[..6]
+  links = screen.app.pair?.links else panic("she's with the bull")
+  expect meanings(screen.shared_ancestors(), animals) == links.map(link => copy ids[link.ancestor])
+  expect meanings(screen.titled_pair(), animals) == [ids[0], ids[3]]
+
+  (_, some(rest)) = text.cut_text(" adds to ") else panic("there are headings")
+  headings = rest.cut_text(" │").0.split_text(" to ").map(heading => copy heading)
+  expect headings == ["the cow", "the bull"] or meanings(headings, animals) == [ids[0], ids[3]]
+}
+
+test "shared ancestors whose long names start alike can be told apart after Enter" {
+  name = "Netherton Park Lord of the Western Isles"
+  var screen = Screen(glenmore_herd.replace("Glenmore K", "{name} K"))
+  _ = screen.press("1{right}\r")
+  listed = screen.shared_ancestors()
+  expect listed.size == 2 and listed[0] != listed[1]
 }
 
 test "a cow is marked if either parent is unknown" {
