@@ -65,6 +65,9 @@
   invisible. The lanes widen, and fewer fit on the screen, until no two cows or bulls look alike.
 - Where there's too little room, a name keeps its start and an id keeps its end. An animal that's
   shown with both loses its name first. The footer's suggestion leaves out whole moves.
+- In the pair's panel, a cut that could mean another animal there gives way to the first of these
+  that couldn't: the name's end with the whole id, the name's end, the id's end, and the id's end
+  with where it first differs. In Enter's list of shared ancestors, any name that's cut has its id.
 - The marks for a missing parent don't apply to names, so an animal may have the name Null.
 - A parent with no row of its own still links its calves. It's pointed out at the start, since it
   may be a typing slip.

@@ -36,6 +36,13 @@ place the rest. At a limit of 6.25% there's no place for some of the cows, and a
 
 A `!` marks a calf that's over the limit, a `?` a cow with an unknown parent, and a `*` a pinned cow.
 
+If a cut name in the pair's panel could be taken for another animal there, you see its end or its id
+instead, as in `…Major (B15)`. The columns of generations are then headed `to the cow` and
+`to the bull`, if their names wouldn't be clear. At 80 columns or more, that tells apart any animals
+whose ids have up to 6 characters. A longer id may be cut too, down to its end and one place where it
+differs. So animals with such ids may still look alike, if neither end of a name sets it apart from
+the rest. Enter's chart has more room for them.
+
 ## Pins and bars
 These record what the pedigree can't tell, and `f` and the exchanges find the best plan around them.
 Each change to one is a step for `u`.
@@ -173,8 +180,8 @@ answers is checked, and it's proved that one that breaks these rules gives an er
   that `f` finds the best placement. These are compared with trying every placement of five cows
   with three or five bulls, with and without pins and bars. Chains of up to 50 lanes are tried too.
 - The screen and the keys, including that missing parents are shown as unknown, that no two cows in a
-  lane look alike, that a cut id keeps its end, that `p` and `b` act on the selected cow, and that
-  the shared ancestors on the screen are those of the selected pair.
+  lane or animals in the panel look alike, that a cut id keeps its end, that `p` and `b` act on the
+  selected cow, and that the shared ancestors on the screen are those of the selected pair.
 - That the saved lists read back with the same places, pins and bars, survive a power cut, and don't
   replace another file or someone else's save unasked. Another herd's lists are only recognized if
   none of their ids is that of one of this season's cows.

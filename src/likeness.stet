@@ -14,6 +14,19 @@ pub fn key(text: Str) -> Text {
   unicode.name_key(seen)
 }
 
+// Whether `shown`, in which each ellipsis stands for what was cut, could be read as `whole`.
+pub fn could_be(shown: Str, whole: Str) -> Bool {
+  (pieces, whole_key) = (shown.split_text("…").map(piece => key(piece)), key(whole))
+  if pieces.size == 1 { return pieces[0] == whole_key }
+  var rest = whole_key.strip_prefix(pieces[0]) else return false
+  for piece in pieces[1..pieces.size - 1] {
+    if piece.is_empty() { continue }
+    rest = rest.cut_text(piece).1 else return false
+  }
+
+  rest.ends_with(pieces[pieces.size - 1])
+}
+
 fn is_seen(char: Char) -> Bool {
   not char.is_space()
     and char != blank_braille

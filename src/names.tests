@@ -39,3 +39,27 @@ test "in the columns that tell them apart, or more, no two animals look alike" (
   shown = animals.map(animal => fit(animal, columns))
   expect Set.of(shown).size == animals.size and shown.all(text => display_width(text) <= columns)
 }
+
+const major = Animal { id: "B15", name: "Glenmore Major" }
+const marshal = Animal { id: "UK123456700016", name: "Glenmore Marshal" }
+
+expect fit(major, 12, [major, named]) == "Glenmore Ma…"
+expect fit(major, 12, [marshal]) == "…Major (B15)" and fit(marshal, 12, [major]) == "…ore Marshal"
+expect fit(tagged, 7, [Animal { id: "IE123456700010" }]) == "U…00010"
+expect fit(tagged, 7, [Animal { id: "uk123459700010" }]) == "…56…010"
+
+// The panel gives the cow and the bull six columns, on a screen of 80.
+test "in six columns, ids of up to six tell any animals apart" (drawn: [([Part; 3], u8); 6]) {
+  var animals = List<Animal>()
+  for at, (name, zeros) in drawn {
+    animals.push(Animal { id: "{"0".repeat(zeros % 6)}{at + 3}", name: "Glenmore {joined(name)}" })
+  }
+
+  names = animals.map(animal => copy animal.name)
+  for at, name in names {
+    animals[at].has_namesake = names.count(other => other == name) > 1
+  }
+
+  shown = animals.map(animal => fit(animal, 6, animals))
+  expect Set.of(shown).size == animals.size and shown.all(text => display_width(text) <= 6)
+}

@@ -18,12 +18,12 @@ const dialog_percent = 90
 const chart_generations = 3
 
 pub fn show_panel(app: App, columns: Size) {
-  reason = reason_to_wait(app)
+  (reason, among) = (reason_to_wait(app), animals_in_panel(app))
 
   // The shared ancestors may need every row, so a reason beside them gets one more.
   extra_rows = if reason is not none and app.lane() is not none { 1 } else { 0 }
   ui.panel(
-    title(app, columns),
+    title(app, columns, among),
     height: :fixed(panel_rows + extra_rows + 2),
     padding: (1, 0),
     border_style: look.muted,
@@ -32,16 +32,36 @@ pub fn show_panel(app: App, columns: Size) {
       season = app.plan.season
       ui.row(height: :fill, gap: 2, () => {
         ui.column(width: :percent(33), () => {
-          show_parents(season, season.cow(cow))
-          if app.lane() is some(bull) { show_parents(season, season.bull(bull)) }
+          show_parents(season, season.cow(cow), among)
+          if app.lane() is some(bull) { show_parents(season, season.bull(bull), among) }
         })
 
-        ui.column(width: :fill, () => show_main_links(app))
+        ui.column(width: :fill, () => show_main_links(app, among))
       })
 
       if reason is some(text) { ui.text(text, style: look.caution) }
     },
   )
+}
+
+// None of these may be cut so that it could be taken for another.
+fn animals_in_panel(app: App) -> List<Animal> {
+  season = app.plan.season
+  var positions = List<Size>()
+  if app.selected_cow() is some(cow) { positions.push(season.herd.cows[cow]) }
+  if app.lane() is some(bull) { positions.push(season.herd.bulls[bull]) }
+  positions += positions.flat_map(child => season.animal(child).parents())
+  if app.pair is some(pair) {
+    positions += main_links(pair.links).map(link => link.ancestor)
+  }
+
+  positions.map(position => copy season.animal(position))
+}
+
+// The panel has a row for the headings, and needs another if it leaves out any links.
+fn main_links(links: [Link]) -> [Link] {
+  room = panel_rows - 1
+  if links.size > room { links[..room - 1] } else { links }
 }
 
 fn reason_to_wait(app: App) -> Text? {
@@ -59,64 +79,73 @@ fn reason_to_wait(app: App) -> Text? {
 }
 
 // The box is `width` columns wide.
-fn title(app: App, width: Int) -> Text {
+fn title(app: App, width: Int, among: [Animal]) -> Text {
   cow = app.selected_cow() else return ""
   (season, board) = (app.plan.season, app.plan.board)
   columns = width - look.beside_a_title
-  bull = app.lane() else return names.fit(season.cow(cow), columns)
+  bull = app.lane() else return names.fit(season.cow(cow), columns, among)
   calf = board.calves[cow][bull]
 
   // The box cuts a title that's too long, which mustn't take the end of the bull's id.
-  pair = names.fit_both(season.cow(cow), " × ", season.bull(bull), columns - display_width(":…"))
+  room = columns - display_width(":…")
+  pair = names.fit_both(season.cow(cow), " × ", season.bull(bull), room, among)
   "{pair}: calf inbreeding {chance.percent(calf)}"
     + if calf > board.limit { ", over the limit" } else { "" }
 }
 
-fn show_parents(season: Season, animal: Animal) {
+fn show_parents(season: Season, animal: Animal, among: [Animal]) {
   ui.row(height: :fixed(2), gap: 1, () => {
-    names.show(animal, style: look.strong, width: :percent(30))
+    names.show(animal, style: look.strong, width: :percent(30), among: among)
     ui.column(width: :fill, () => {
       for (side, parent) in [("sire", animal.sire), ("dam ", animal.dam)] {
         ui.row(gap: 1, () => {
           ui.label(side, style: look.muted)
-          if parent is some(known) { names.show(season.animal(known)) } else { ui.label("unknown") }
+          known = parent else return ui.label("unknown")
+          names.show(season.animal(known), among: among)
         })
       }
     })
   })
 }
 
-fn show_main_links(app: App) {
+fn show_main_links(app: App, among: [Animal]) {
   pair = app.pair else return ui.text(
     "▸ is her calf's inbreeding in each lane. Press Space and carry her to one with → to see why.",
     style: look.muted,
   )
-  show_link_heading(app)
-  room = panel_rows - 1
-  shown = if pair.links.size > room { room - 1 } else { pair.links.size }
-  for link in pair.links[..shown] { show_link(app.plan.season, link) }
-  if shown < pair.links.size {
-    ui.label("and {pair.links.size - shown} more. Enter lists them all.", style: look.muted)
+  show_link_heading(app, among)
+  shown = main_links(pair.links)
+  for link in shown {
+    show_link(link, () => names.show(app.plan.season.animal(link.ancestor), among: among))
+  }
+
+  if shown.size < pair.links.size {
+    ui.label("and {pair.links.size - shown.size} more. Enter lists them all.", style: look.muted)
   }
 }
 
-fn show_link_heading(app: App) {
+fn show_link_heading(app: App, among: [Animal]) {
   pair = app.pair else return
   if pair.links.is_empty() { return ui.label("They share no recorded ancestor.") }
   season = app.plan.season
   room = relation_columns - display_width("to ")
-  (cow, bull) = (names.fit(season.cow(pair.cow), room), names.fit(season.bull(pair.bull), room))
+  (dam, sire) = (season.cow(pair.cow), season.bull(pair.bull))
+  var cow = names.fit(dam, room), bull = names.fit(sire, room)
+  if not names.is_clear(cow, dam, among) or not names.is_clear(bull, sire, among) {
+    (cow, bull) = ("the cow", "the bull")
+  }
+
   ui.column(style: look.muted, () => {
     link_row("adds", "to {cow}", "to {bull}", () => ui.label("Shared ancestor", width: :fill))
   })
 }
 
-fn show_link(season: Season, link: Link) {
+fn show_link(link: Link, show_ancestor: fn()) {
   link_row(
     chance.percent(link.adds),
     relation(link.back_from_cow, "herself"),
     relation(link.back_from_bull, "himself"),
-    () => names.show(season.animal(link.ancestor)),
+    show_ancestor,
   )
 }
 
@@ -139,7 +168,7 @@ fn relation(generations_back: Size, itself: Str) -> Text {
 }
 
 pub fn show_dialog(edit app: App, screen_columns: Size) {
-  heading = title(app, screen_columns * dialog_percent / 100)
+  heading = title(app, screen_columns * dialog_percent / 100, animals_in_panel(app))
   ui.dialog("pedigree", heading, width: :percent(dialog_percent), height: :percent(90), () => {
     show_details(app)
     ui.label("Unknown parents count as unrelated, so it may really be higher.", style: look.muted)
@@ -159,9 +188,12 @@ fn show_details(app: App) {
 
   ui.scroll_list("details", 1 + links.size + chart.size, row => {
     if row == 0 {
-      show_link_heading(app)
+      show_link_heading(app, animals_in_panel(app))
     } else if row <= links.size {
-      show_link(season, links[row - 1])
+      link = links[row - 1]
+      show_link(link, () => ui.with_size(:fill, :fixed(1), (columns, _) => {
+        ui.label(names.whole_or_with_id(season.animal(link.ancestor), columns))
+      }))
     } else {
       show_chart_line(season, chart[row - 1 - links.size], shared)
     }

@@ -474,16 +474,8 @@ test "names with a herd prefix can be told apart in the panel" {
   expect text.contains("calf inbreeding 6.25%")
   labels = screen.family()
   expect Set.of(labels).size == 6
-  for at, (id, part) in [
-    ("C1", "Park D"),
-    ("B16", "Mar"),
-    ("C152", "3rd"),
-    ("B1", "Park A"),
-    ("B15", "Maj"),
-    ("C151", "2nd"),
-  ] {
-    expect labels[at].ends_with("({id})") or labels[at].contains(part)
-  }
+  expect meanings(labels, screen.app.plan.season.herd.pedigree.animals)
+    == ["C1", "B16", "C152", "B1", "B15", "C151"]
 }
 
 test "the columns of generations say whose they are, though the names start alike" {
