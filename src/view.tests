@@ -665,6 +665,42 @@ test "the list of exchanges opens at the best, wherever it was left" {
   expect screen.press("e\r").contains("The average went from 18.75% to 0.00%.")
 }
 
+// The only exchange moves each cow on to the next bull. Any name is `name` and then the id.
+fn chain_of(cows: Int, size: (Int, Int) = (80, 24), name: Str = "") -> Screen {
+  var file = "id,name,sire,dam,role,capacity\nS1,,,,,\n", lists = "bull,cow,limit %,barred bulls\n"
+  for n in 1..=cows {
+    for (id, role) in [("B{n}", "bull"), ("C{n}", "cow")] {
+      called: Text = if name.is_empty() { "" } else { name + id }
+      file.add("{id},{called},{if n == 1 { "S1" } else { "" }},,{role},1\n")
+    }
+
+    barred = List.filled_by(cows - 2, at => "B{(n + 1 + at) % cows + 1}")
+    lists.add("B{n},C{n},6.25,{barred.join(";")}\n")
+  }
+
+  Fs.files["lists.csv"] = copy lists.bytes
+  reopened(file, size)
+}
+
+test "the arrows bring each move of a long exchange into view, and Enter makes them all" {
+  var screen = chain_of(20)
+  before = screen.app.plan.board
+  (first, last) = ("C1: from B1 (12.50%) to B2 (0.00%)", "C20: from B20 (0.00%) to B1 (0.00%)")
+  opened = screen.press("e")
+  expect opened.contains("Now: average 0.63%") and opened.count("average 0.00%") == 1
+  expect opened.contains(first) and opened.contains("↑↓")
+  at_end = screen.press(down.repeat(20))
+  expect at_end.contains(last) and at_end.contains("> average 0.00%")
+  expect screen.press(up.repeat(20)).contains(first)
+  _ = screen.press(down.repeat(20) + escape)
+  expect screen.app.plan.board == before
+  expect screen.press("e").contains(first)
+  _ = screen.press(down.repeat(20) + "\r")
+  expect screen.app.plan.board.places == List.filled_by(20, cow => Size.of((cow + 1) % 20))
+  _ = screen.press("u")
+  expect screen.app.plan.board == before
+}
+
 test "the variety of the cows leaves out the bulls, and doesn't follow the board" {
   // Each cow's kinship is 1/2 with herself and 1/8 with each half sister, so the mean is 1/4.
   var screen = Screen()
@@ -915,12 +951,12 @@ test "the panel says when the bulls that suit a waiting cow are full" {
   expect screen.app.plan.board.places == [0, 0, 1]
 }
 
-// Opens the half siblings' board from lists.csv.
-fn reopened() -> Screen {
-  empty = sample.empty_plan(sample.half_siblings_file)
+// Opens the herd's board from lists.csv.
+fn reopened(herd_file: Str = sample.half_siblings_file, size: (Int, Int) = (80, 24)) -> Screen {
+  empty = sample.empty_plan(herd_file)
   board = pastures.restore(Fs.files["lists.csv"], empty.season, empty.board).board
   app = App.new(Plan.new(empty.season, board), KeptFile.open("lists.csv"), "lists.txt")
-  Screen { app, session: ui.Session.new((80, 24)) }
+  Screen { app, session: ui.Session.new(size) }
 }
 
 test "a held-back cow and a bar are saved, and the next start has the same board" {
