@@ -701,6 +701,69 @@ test "the arrows bring each move of a long exchange into view, and Enter makes t
   expect screen.app.plan.board == before
 }
 
+// Returns what's in the list of exchanges after these keys. It has no spaces, since rows may wrap.
+fn Screen.read_exchanges(edit self, keys: Str) -> Text {
+  _ = @press(keys)
+  text = @frame().text()
+  top = text.lines().first_where(line => line.contains("╭ Exchanges")) else panic("it's open")
+  first = top.cut_text("╭ Exchanges").0.char_count()
+  last = top.char_list().find_last_where(char => char == '╮') else panic("it has a corner")
+  var inside = ""
+  for line in text.lines() {
+    for at, char in line.char_list() {
+      if first < at < last and char is '!'..='~' { inside.push_char(char) }
+    }
+  }
+
+  inside
+}
+
+type ChainLength = Int where 2 <= it <= 40
+type TallRows = Int where 24 <= it <= 40
+type NameWords = Int where 0 <= it <= 12
+
+test "on a screen of 80 by 24 or more, every move of an exchange can be read, down and up again" (
+  cows: ChainLength,
+  size: (WideColumns, TallRows),
+  words: NameWords,
+) {
+  name = "Glen ".repeat(words)
+  var screen = chain_of(cows, size, name), shown = screen.read_exchanges("e")
+  moves = List.filled_by(cows, at => {
+    (n, before) = (at + 1, if at == 0 { "12.50" } else { "0.00" })
+    "{name}C{n}: from {name}B{n} ({before}%) to {name}B{n % cows + 1} (0.00%)".replace(" ", "")
+  })
+
+  for key in [down, up] {
+    var unread = copy moves
+    loop {
+      expect shown.count(">") == 1 and shown.contains(">average0.00%")
+      unread.retain(move => not shown.contains(move))
+      next = screen.read_exchanges(key)
+      if next == shown { break }
+      shown = next
+    }
+
+    expect unread.is_empty()
+  }
+}
+
+test "if several exchanges are each too long for the screen, Enter makes the one that's being read" {
+  words = List.filled_by(300, at => "w{at}.")
+  var screen = Screen(sample.herd_file.replace("Bea", words.join(each(" ", ""))))
+  var shown = screen.read_exchanges("12e"), unread = copy words
+  (average, places): (Str, List<Size?>) = each(("0.00%", [1, 0, none]), ("12.50%", [0, 0, none]))
+  for _ in 0..100 {
+    if shown.contains(">average{average}") { unread.retain(word => not shown.contains(word)) }
+    if unread.is_empty() { break }
+    shown = screen.read_exchanges(down)
+  }
+
+  expect unread.is_empty() and shown.count(">") == 1
+  _ = screen.press("\r")
+  expect screen.app.plan.board.places == places
+}
+
 test "the variety of the cows leaves out the bulls, and doesn't follow the board" {
   // Each cow's kinship is 1/2 with herself and 1/8 with each half sister, so the mean is 1/4.
   var screen = Screen()
