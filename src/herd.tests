@@ -59,8 +59,17 @@ test "whatever the other columns and the blank rows hold, the herd is the same" 
     file.write_row(row + if at == 0 { extra } else { extra.map(_ => cell) })
   }
 
-  plain = Herd.read(rows.map(row => row.join(",")).join("\n"))
-  expect Herd.read(file.take_text()) == plain
+  // README.md's rule on stray quotes is the only exception.
+  (mark, per_row) = ("{Char(separators[separator])}", 5 + extra.size)
+  cow_row = (rows[2] + extra.map(_ => cell)).join(mark).replace("\r", "\n")
+  is_one_cell = (cell.has('\n') or cell.has('\r')) and cell.count(mark) >= per_row
+  is_two_lines = cow_row.lines().count(line => line.count(mark) >= per_row) >= 2
+  if not extra.is_empty() and (is_one_cell or is_two_lines) {
+    expect problem_with(file.take_text()).contains("stray quote")
+  } else {
+    plain = Herd.read(rows.map(row => row.join(",")).join("\n"))
+    expect Herd.read(file.take_text()) == plain
+  }
 }
 
 fn is_stray_quote_on(line: Int, problem: Str) -> Bool {

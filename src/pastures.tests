@@ -219,10 +219,14 @@ test "a figure in any spreadsheet's form, or a yes or no, changes nothing" (
 
 // Returns none if the herd file refuses these ids.
 fn season_with(ids: [Text; 6], name: Str) -> Season? {
+  // With this many more columns, no id or name can be taken for the work of a stray quote.
+  blanks = List<Text>.filled(ids.sum(id => id.count(",")) + name.count(",") + 1, "")
   var file = csv.Writer.for_programs(',')
-  file.write_row(["id", "name", "sire", "dam", "role", "capacity"])
+  headings_of_herd: List<Text> = ["id", "name", "sire", "dam", "role", "capacity"]
+  file.write_row(headings_of_herd + blanks)
   for at, id in ids {
-    file.write_row([id, name, "", "", if at < 3 { "bull" } else { "cow" }, "3"])
+    cells: List<Text> = [id, name, "", "", if at < 3 { "bull" } else { "cow" }, "3"]
+    file.write_row(cells + blanks)
   }
 
   Season.new(Herd.read(file.take_text())) catch _ { return none }
@@ -247,8 +251,8 @@ test "semicolons in the names aren't taken for the separator" {
 
 test "lists open again even if a name in them looks like a row that stray quotes have hidden" {
   name = "{",".repeat(9)}\n{",".repeat(9)}"
-  herd = Herd.read("id;name;sire;dam;role;capacity\nB;;;;bull;1\nC;\"{name}\";;;cow;\n")
-  expect_round_trip(Season.new(herd), [0], 0)
+  season = season_with(["1", "2", "3", "4", ",,,,,\r5", "6"], name) else panic("the herd is valid")
+  expect_round_trip(season, [0, 1, none], 0)
 }
 
 test "saved lists open again whatever their figures are" (
