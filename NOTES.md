@@ -25,6 +25,7 @@
 14. Stray quotes never hide a row from a herd that's accepted, if every line has all of its cells.
 15. A save never wipes out anything that was typed in an extra column before the program started, on
     any line.
+16. Every move of an exchange can be read before it's made, on a terminal of 80 by 24 or more.
 
 ## Other rules
 - The limit binds only suggestions. A student may place a cow over it by hand, and the pair is marked.
@@ -44,6 +45,9 @@
 - An exchange has to save more than 0.001% of one calf's inbreeding for each cow that it moves.
 - The list has up to nine exchanges, from the best move and the best swap for each pair of lanes. A
   longer chain is offered only when none of those helps.
+- An exchange that's too long for the dialog scrolls under its heading, and counts the rows that are
+  out of view. Up, Down, Page Up, Page Down, Home and End only go on to another exchange once it can
+  scroll no further. Enter makes it whether or not it's been read to the end.
 - A suggestion may leave alone a pair that's already over the limit. It stays marked, on the screen
   and in the saved lists.
 - `f` breaks ties by spreading the cows among the bulls, but otherwise doesn't aim for variety. For

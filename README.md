@@ -29,7 +29,7 @@ place the rest. At a limit of 6.25% there's no place for some of the cows, and a
 | Enter | Show the pair's pedigrees and all of their shared ancestors |
 | `p` | Pin her in her lane, or unpin her |
 | `b` | List the bulls, with her calf by each. Space bars one from her or lifts the bar, and Esc closes the list |
-| `e` | List exchanges that lower the average, with the variety that each would leave |
+| `e` | List exchanges that lower the average, with the variety that each would leave. Up and Down choose one, and scroll through its moves if they don't all fit |
 | `f`, `c` | Place the waiting cows, and clear the lanes. `c` and then `f` places the most cows with the least inbreeding, around the pins and bars |
 | `l`, `u` | Set the limit, and undo |
 | `s`, `q`, `?` | Save the lists and the sheet, quit, and help |
@@ -182,6 +182,7 @@ answers is checked, and it's proved that one that breaks these rules gives an er
 - The screen and the keys, including that missing parents are shown as unknown, that no two cows in a
   lane or animals in the panel look alike, that a cut id keeps its end, that `p` and `b` act on the
   selected cow, and that the shared ancestors on the screen are those of the selected pair.
+- That every move of an exchange can be brought into view, on a terminal of 80 by 24 or more.
 - That the saved lists read back with the same places, pins and bars, survive a power cut, and don't
   replace another file or someone else's save unasked. Another herd's lists are only recognized if
   none of their ids is that of one of this season's cows.

@@ -44,6 +44,7 @@ pub data App {
   dialog: Dialog? = none,
   // These belong to the dialogs, and are set when each is opened.
   chosen_exchange: Size = 0,
+  first_move_row: Size = 0,
   exchange_varieties: List<Chance?> = [],
   chosen_bull: Size = 0,
   typed_limit: Text = "",
@@ -253,7 +254,7 @@ pub fn App.list_exchanges(edit self) {
   if @plan.exchanges.is_empty() { return @note("There's no exchange to suggest.") }
   @put_back()
   @exchange_varieties = @plan.exchanges.map(after => @plan.season.variety(after))
-  (@dialog, @chosen_exchange) = (:exchanges, 0)
+  (@dialog, @chosen_exchange, @first_move_row) = (:exchanges, 0, 0)
 }
 
 pub fn App.make_exchange(edit self) {

@@ -1,6 +1,7 @@
 // Shows the suggested exchanges.
+import unicode
 import extra/term_ui as ui
-import extra/tui { display_width }
+import extra/tui { Run, display_width, wrap }
 import ./app { App }
 import ./board { Board }
 import ./chance
@@ -8,6 +9,9 @@ import ./look
 import ./names
 import ./pedigree { Animal }
 import ./plan { Plan }
+
+const indent = "    "
+const scroll_bar_columns = 1
 
 pub fn show_best(plan: Plan) {
   if plan.board.placed_count() == 0 { return ui.label("") }
@@ -67,25 +71,77 @@ pub fn show_dialog(edit app: App) {
     width: :percent(90),
     height: :percent(90),
     () => {
-      plan = app.plan
-      ui.label("Now: {figures(plan.board, plan.variety)}")
+      ui.label("Now: {figures(app.plan.board, app.plan.variety)}")
       ui.separator()
-      chosen = ui.list("exchanges", plan.exchanges.size, app.chosen_exchange, at => {
-        heading = figures(plan.exchanges[at], app.exchange_varieties[at])
-        ui.label(look.pointer(at == app.chosen_exchange) + heading, style: look.strong)
-        for move in moves_to(plan, plan.exchanges[at]) {
-          (cow, from, to) = (move.cow.label(), move.from.label(), move.to.label())
-          ui.text("    {cow}: from {from} ({move.before}) to {to} ({move.after})")
-        }
-      })
-
-      app.chosen_exchange = chosen
-
-      ui.label("↑↓ choose  Enter make the exchange  Esc close", style: look.muted)
+      ui.with_size((columns, rows) => show_list(edit app, columns, rows))
+      ui.label("↑↓ choose or scroll  Enter make the exchange  Esc close", style: look.muted)
       if ui.is_pressed(:enter) { app.make_exchange() }
       if ui.is_pressed(:escape) { app.dialog = none }
     },
   )
+}
+
+// No exchange takes more rows than the list has, so the chosen one's heading is always in view.
+fn show_list(edit app: App, columns: Size, rows: Size) {
+  scroll_moves(edit app, move_rows(app.plan, app.chosen_exchange, columns).size, rows)
+  chosen = ui.list("exchanges", app.plan.exchanges.size, app.chosen_exchange, at => {
+    is_chosen = at == app.chosen_exchange
+    heading = figures(app.plan.exchanges[at], app.exchange_varieties[at])
+    ui.label(look.pointer(is_chosen) + heading, style: look.strong)
+    show_moves(
+      move_rows(app.plan, at, columns),
+      if is_chosen { app.first_move_row } else { 0 },
+      rows,
+    )
+  })
+
+  if chosen != app.chosen_exchange { (app.chosen_exchange, app.first_move_row) = (chosen, 0) }
+}
+
+fn move_rows(plan: Plan, exchange: Size, columns: Size) -> List<Text> {
+  room = max(columns - indent.size - scroll_bar_columns, 1)
+  moves_to(plan, plan.exchanges[exchange]).flat_map(move => {
+    (cow, from, to) = (move.cow.label(), move.from.label(), move.to.label())
+    text = "{cow}: from {from} ({move.before}) to {to} ({move.after})"
+    wrap([Run { text }], room)
+      .map(row => indent + unicode.trim(row.map(run => copy run.text).join("")))
+  })
+}
+
+// Returns how many of an exchange's rows are in view. The heading takes one of the list's, and so
+// does the count of those that aren't.
+fn rows_in_view(count: Size, list_rows: Size) -> Size {
+  if count < list_rows { count } else { min(max(list_rows - 2, 1), count) }
+}
+
+fn show_moves(rows: [Text], scrolled: Size, list_rows: Size) {
+  shown = rows_in_view(rows.size, list_rows)
+  first = min(scrolled, rows.size - shown)
+  for row in rows[first..first + shown] { ui.label(row) }
+  if shown < rows.size {
+    below = (rows.size - first - shown).with_noun("more row", "more rows")
+    ui.label("{indent}↑ {first}  ↓ {below}", style: look.caution)
+  }
+}
+
+// A key scrolls the chosen exchange's moves, and only reaches the list once they can go no further.
+fn scroll_moves(edit app: App, count: Size, list_rows: Size) {
+  shown = rows_in_view(count, list_rows)
+  ui.intercept_keys(event => {
+    step = match event {
+      :key(:up, _) => -1
+      :key(:down, _) => 1
+      :key(:page_up, _) => -shown
+      :key(:page_down, _) => shown
+      :key(:home, _) => -count
+      :key(:end, _) => count
+      else => return false
+    }
+
+    first = min(app.first_move_row, count - shown)
+    app.first_move_row = (first + step).clamp(0, count - shown)
+    app.first_move_row != first
+  })
 }
 
 fn figures(board: Board, variety: chance.Chance?) -> Text {

@@ -701,13 +701,24 @@ test "the arrows bring each move of a long exchange into view, and Enter makes t
   expect screen.app.plan.board == before
 }
 
+test "a long exchange says how much is out of view, and scrolls by pages and to its ends too" {
+  var screen = chain_of(40)
+  expect screen.press("e").contains("↑ 0 ↓ 26 more rows")
+  expect screen.press(page_down).contains("↑ 14 ↓ 12 more rows")
+  expect screen.press(end).contains("↑ 26 ↓ 0 more rows")
+  screen.session.resize((80, 34))
+  expect screen.press("").contains("↑ 17 ↓ 0 more rows")
+  expect screen.press(up).contains("↑ 16 ↓ 1 more row")
+  expect screen.press(home + down + page_up).contains("↑ 0 ↓ 17 more rows")
+}
+
 // Returns what's in the list of exchanges after these keys. It has no spaces, since rows may wrap.
 fn Screen.read_exchanges(edit self, keys: Str) -> Text {
   _ = @press(keys)
   text = @frame().text()
   top = text.lines().first_where(line => line.contains("╭ Exchanges")) else panic("it's open")
   first = top.cut_text("╭ Exchanges").0.char_count()
-  last = top.char_list().find_last_where(char => char == '╮') else panic("it has a corner")
+  last = first + (top.char_list()[first..].find('╮') else panic("it has a corner"))
   var inside = ""
   for line in text.lines() {
     for at, char in line.char_list() {
