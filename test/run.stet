@@ -128,8 +128,31 @@ fn plan_a_large_herd() {
   }
 }
 
+// Each cow is barred from all but her own bull and the next, so the only exchange moves them all.
+fn read_a_long_exchange() {
+  cows = 200
+  var herd = "id,sire,dam,role,capacity\nS1,,,,\n", lists = "bull,cow,limit %,barred bulls\n"
+  for n in 1..=cows {
+    sire = if n == 1 { "S1" } else { "" }
+    herd.add("B{n},{sire},,bull,1\nC{n},{sire},,cow,\n")
+    barred = List.filled_by(cows - 2, at => "B{(n + 1 + at) % cows + 1}")
+    lists.add("B{n},C{n},6.25,{barred.join(";")}\n")
+  }
+
+  io.save("herd.csv", herd)
+  io.save("pastures.csv", lists)
+  play([
+    ("", "Placed 200 of 200"),
+    ("e", "C1: from B1 (12.50%) to B2 (0.00%)"),
+    ("\x1b[B".repeat(cows), "C200: from B200 (0.00%) to B1 (0.00%)"),
+    ("\r", "The average went from 0.06% to 0.00%."),
+    ("s", "Saved"),
+  ])
+}
+
 fn main() {
   plan_the_example()
   keep_the_lists_in_a_folder()
   plan_a_large_herd()
+  read_a_long_exchange()
 }
