@@ -26,6 +26,8 @@
 15. A save never wipes out anything that was typed in an extra column before the program started, on
     any line.
 16. Every move of an exchange can be read before it's made, on a terminal of 80 by 24 or more.
+17. Only a save changes a file. The owner allows the wide permission to write in package.stet, since
+    the lists may be in any folder, only so long as the claim of that in src/main.stet stays.
 
 ## Other rules
 - The limit binds only suggestions. A student may place a cow over it by hand, and the pair is marked.
