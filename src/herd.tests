@@ -43,9 +43,10 @@ const separators: List<csv.Separator> = [',', ';', '\t', '|']
 test "whatever the other columns and the blank rows hold, the herd is the same" (
   separator: Punctuation,
   others: List<(Punctuation, u8)>,
-  cell: Text,
+  drawn: Text,
   blanks: [u8; 3],
 ) {
+  cell = each(drawn, "{drawn};;;\n;;;")
   extra = others.map(((mark, count)) => "x{Char(separators[mark])}".repeat(count % 9))
   rows: List<List<Text>> = [
     ["id", "name", "sire", "dam", "role", "capacity"],
@@ -111,6 +112,11 @@ test "stray quotes hide no row even if they give every row the same extra cells"
     C3,,,cow,,"
     C4,",,cow,,
     """))
+}
+
+test "a row of nothing but dittos isn't taken for a blank one, even between tabs" {
+  file = "{a_pair}\",,,\",\n".replace(",", each(",", "\t"))
+  expect problem_with(file) == "line 4: a row has a different number of cells than the header"
 }
 
 test "a heading may have two lines, and so may a note that's beside a cell full of commas" {

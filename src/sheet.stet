@@ -34,7 +34,7 @@ pub fn rows(bytes: [u8], origin: Origin, required: [Str], optional: [Text]) -> L
 fn parse(text: Str, origin: Origin, required: [Str], optional: [Text]) -> List<Row> {
   separator = separator_of(text, required)
   var reader = csv.reader(text, separator), found = List<Row>()
-  headings = read_headings(edit reader)
+  headings = read_headings(edit reader, separator)
   is_extra = headings.map(heading => not required.has(heading) and not optional.has(heading))
   per_row = separators_per_row(text, separator, headings)
 
@@ -57,7 +57,7 @@ fn parse(text: Str, origin: Origin, required: [Str], optional: [Text]) -> List<R
     loss(reader.line, "the heading of column {at + 1}, \"{unicode.trim(reader.row[at])}\"")
   })
 
-  while next_filled_row(edit reader) {
+  while next_filled_row(edit reader, separator) {
     if doubts_quotes { check_quotes(reader, separator, per_row) }
     if reader.row.size != headings.size {
       fail csv.ParseError { line: reader.line, kind: :wrong_cell_count }
@@ -135,18 +135,25 @@ fn run_on(reader: csv.Reader, column: Size) -> BadFile {
 fn separator_of(text: Str, required: [Str]) -> csv.Separator {
   separators.min_by(separator => {
     var reader = csv.reader(text, separator)
-    headings = read_headings(edit reader) catch _ { [] }
+    headings = read_headings(edit reader, separator) catch _ { [] }
     required.count(column => not headings.has(column))
   }) else panic("there's a separator to choose")
 }
 
-fn read_headings(edit reader: csv.Reader) -> List<Text> {
-  if next_filled_row(edit reader) { reader.row.map(cell => unicode.name_key(cell)) } else { [] }
+fn read_headings(edit reader: csv.Reader, separator: csv.Separator) -> List<Text> {
+  if next_filled_row(edit reader, separator) {
+    reader.row.map(cell => unicode.name_key(cell))
+  } else {
+    []
+  }
 }
 
-fn next_filled_row(edit reader: csv.Reader) -> Bool {
+// Stray quotes can enclose nothing but separators, which would pass for blanks if they're tabs.
+fn next_filled_row(edit reader: csv.Reader, separator: csv.Separator) -> Bool {
   while reader.next() {
-    if reader.row.any(cell => not unicode.trim(cell).is_empty()) { return true }
+    if reader.row.any(cell => not unicode.trim(cell).is_empty() or cell.has(separator)) {
+      return true
+    }
   }
 
   false
