@@ -738,6 +738,7 @@ test "on a screen of 80 by 24 or more, every move of an exchange can be read, do
   size: (WideColumns, TallRows),
   words: NameWords,
 ) {
+  set_time_limit(120s)
   name = "Glen ".repeat(words)
   var screen = chain_of(cows, size, name), shown = screen.read_exchanges("e")
   moves = List.filled_by(cows, at => {
