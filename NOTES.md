@@ -1,10 +1,5 @@
 # Notes
 
-## Open questions about the spec
-- The owner's rule for stray quotes looks at one cell, and isn't enough for rule 14: dittos under
-  sire, dam and notes on two lines still hide a cow. So a herd is also refused if quotes join two
-  lines that each have a whole row's separators. Is that second rule wanted?
-
 ## Rules that must always hold
 1. A calf's inbreeding counts every line of descent in the pedigree, and the shares of the ancestors
    responsible add up to it.
@@ -16,13 +11,15 @@
 6. A suggested exchange lowers the herd's average, and never by leaving a cow without a bull.
 7. The saved pasture lists are what the board showed, and saving never destroys another file.
 8. A save never wipes out words that were typed in the "over limit", "calf inbreeding %" or "pinned"
-   column before the program started.
+   column before the program started, unless dittos hide them, as below.
 9. Saved lists always open again with the same places, pins and bars, for the same herd.
 10. No cow is ever with a bull who's barred from her, on any board or in any suggestion.
 11. No move, swap, fill, clearing or exchange takes a pinned cow out of her lane.
 12. A sheet that's just been written has every cow exactly once, in the same lane as the saved lists.
 13. Each group's count on the sheet is the number of cows listed under it.
 14. Stray quotes never hide a row from a herd that's accepted, if every line has all of its cells.
+    The exception is a herd in which they join all of the lines in pairs, the heading row included,
+    and which also has a real quoted separator.
 15. A save never wipes out anything that was typed in an extra column before the program started, on
     any line.
 16. Every move of an exchange can be read before it's made, on a terminal of 80 by 24 or more.
@@ -81,7 +78,8 @@
   another, or if it has no cow or no bull.
 - For the rule on stray quotes, a lone CR is a line break too, and the heading row counts as having
   no more separators than the file's fullest line. Because of rules 9 and 15, the lists are held to
-  it only if they have an extra column.
+  it only if they have an extra column. In other lists two dittos can hide a row, and that cow then
+  waits without her pin or bars.
 - The saved lists include the waiting cows and the limit. `--limit` overrides the saved one.
 - If the herd has changed since the lists were saved, a row that no longer fits is pointed out at
   the start, and its cow waits if she's still breeding. The file only changes at the next save.
