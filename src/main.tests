@@ -378,6 +378,32 @@ fn type_and_quit(keys: Str) {
   expect main() == 0
 }
 
+test "lists with their own separator, order and capitals open as unsaved, with no notice" {
+  start_with_lists("Cow;LIMIT %;Barred Bulls;Bull;Pinned\nc2;12,5;;b2;Yes\nC1;;b1;;\n")
+  type_and_quit("sq")
+  expect Stdout.out.contains("unsaved") and Stdout.out.contains("12.5%")
+  expect not Stdout.out.contains("Please")
+  expect Fs.files["pastures.csv"] == "\u{feff}{list_headings}" + """
+    B2,Boris,C2,Bella,12.5,,12.5,yes,
+    ,,C1,Amber,,,12.5,,B1
+    ,,C3,Clover,,,12.5,,
+
+    """
+}
+
+test "a note in an extra column is pointed out first, then its heading, and then any other note" {
+  (heading, note, refusal) = each(
+    ("Vet", "lame", `line 3: a save would lose what's in the column "vet"`),
+    ("Vet", "", `line 1: a save would lose the heading of column 5, "Vet"`),
+    ("", "", `line 2: a save would lose what's in the column "pinned"`),
+  )
+  start_with_lists("bull,cow,limit %,pinned,{heading}\nB1,C1,6.25,maybe,\nB2,C2,6.25,,{note}\n")
+  files = Fs.files
+  Stdin.after(1s, "sq")
+  expect main() == 1 and Fs.files == files
+  expect Log.lines.any(line => line.ends_with(refusal))
+}
+
 const sheet_title = "Breeding Group Lanes pasture sheet\n\n"
 
 // Sends Amber to Atlas, pins her, fills the lanes and saves.
