@@ -1,8 +1,8 @@
 // The herd file: the pedigree, and which cows and bulls are breeding this season.
 import unicode
+import ./csv_file { BadFile, Row }
 import ./likeness
 import ./pedigree { Animal, Pedigree }
-import ./sheet { BadFile, Row }
 
 // `cows`, `bulls` and `unlisted` are positions in the pedigree, in the order of the file.
 pub data Herd {
@@ -24,7 +24,7 @@ const unknown_marks: List<Text> = [
 fn means_unknown(key: Str) -> Bool { unknown_marks.has(key) or key.bytes.all(byte => byte == '0') }
 
 pub fn Herd.read(bytes: [u8]) -> Herd {
-  rows = sheet.rows(bytes, :typed, ["id", "sire", "dam", "role", "capacity"], optional: ["name"])
+  rows = csv_file.rows(bytes, :typed, ["id", "sire", "dam", "role", "capacity"], optional: ["name"])
   animals = animals_in(rows)
   pedigree = Pedigree.new(animals) catch own { fail loop_problem(rows, animals, own.line) }
 

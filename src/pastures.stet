@@ -3,9 +3,9 @@ import csv
 import unicode
 import ./board { Board }
 import ./chance { Chance }
+import ./csv_file { BadFile, Row }
 import ./id_list
 import ./season { Season }
-import ./sheet { BadFile, Row }
 
 pub const headings: List<Text> = [
   "bull", "bull name", "cow", "cow name", "calf inbreeding %", "over limit", "limit %", "pinned",
@@ -95,7 +95,7 @@ pub fn restore(bytes: [u8], season: Season, empty: Board) -> Restored {
 
   cows = numbers_by_id(season, season.herd.cows)
   bulls = numbers_by_id(season, season.herd.bulls)
-  rows = sheet.rows(bytes, :saved, ["bull", "cow", "limit %"], optional: headings)
+  rows = csv_file.rows(bytes, :saved, ["bull", "cow", "limit %"], optional: headings)
   check_rows(rows, cows)
 
   var board = empty, places = empty.places, room = empty.capacities
@@ -146,7 +146,7 @@ fn check_rows(rows: [Row], cows: Map<Text, Size>) {
   var listed = Set<Text>()
   for row in rows {
     for column in row.filled_columns() {
-      if is_note(column, row.cell(column)) { fail sheet.lost_cell(row.line, column) }
+      if is_note(column, row.cell(column)) { fail csv_file.lost_cell(row.line, column) }
     }
 
     cow_id = id_in(row, "cow")

@@ -1,9 +1,9 @@
 import csv
 import ./boards { Decisions, Sketch }
+import ./csv_file
 import ./herd { Herd }
 import ./pastures
 import ./sample
-import ./sheet
 
 fn sheet_for(herd_file: Str, places: List<Lane>, pinned: [Size] = []) -> Text {
   plan = sample.empty_plan(herd_file)
@@ -110,7 +110,7 @@ test "the sheet has each cow once, as the lists have her, under a true head coun
 ) {
   (season, board) = (Season.new(Herd.read(five_cows)), decisions.applied_to(sketch.board()))
   lists = pastures.write(season, board)
-  in_lists = sheet.rows(lists, :saved, ["bull", "cow"], optional: pastures.headings).map(row => {
+  in_lists = csv_file.rows(lists, :saved, ["bull", "cow"], optional: pastures.headings).map(row => {
     (bull, cow) = (row.cell("bull"), row.cell("cow"))
     held = if bull.is_empty() and row.cell("pinned") == "yes" { " (held back)" } else { "" }
     over = if row.cell("over limit") == "yes" { " (over the limit)" } else { "" }
