@@ -1,6 +1,7 @@
 // Reads a CSV file as a spreadsheet saves it, or as a person types it.
 import csv
 import unicode
+import ./stray_quotes { Detector }
 
 // Why a file is refused, in words for whoever has to mend it.
 pub data BadFile { message: Text }
@@ -36,11 +37,11 @@ fn parse(text: Str, origin: Origin, required: [Str], optional: [Text]) -> List<R
   var reader = csv.reader(text, separator), found = List<Row>()
   headings = read_headings(edit reader, separator)
   is_extra = headings.map(heading => not required.has(heading) and not optional.has(heading))
-  per_row = separators_per_row(text, separator, headings)
+  detector = Detector.new(text, separator, headings.size)
 
   // A save writes no stray quote and no extra column, so a file that has one may have the other.
   doubts_quotes = origin is :typed or is_extra.has(true)
-  if doubts_quotes { check_quotes(reader, separator, per_row) }
+  if doubts_quotes { check_quotes(reader, detector) }
   for column in required {
     if not headings.has(column) {
       fail BadFile { message: "the first row has no column called {column}" }
@@ -58,7 +59,7 @@ fn parse(text: Str, origin: Origin, required: [Str], optional: [Text]) -> List<R
   })
 
   while next_filled_row(edit reader, separator) {
-    if doubts_quotes { check_quotes(reader, separator, per_row) }
+    if doubts_quotes { check_quotes(reader, detector) }
     if reader.row.size != headings.size {
       fail csv.ParseError { line: reader.line, kind: :wrong_cell_count }
     }
@@ -98,35 +99,9 @@ fn loss(line: Size, what: Str) -> BadFile {
   BadFile { message: "line {line}: a save would lose {what}" }
 }
 
-// Stray quotes in the heading row can add to its cells, but not to the separators on any one line.
-fn separators_per_row(text: Str, separator: csv.Separator, headings: [Text]) -> Int {
-  min(headings.size - 1, text.lines().map(line => count_in(line, separator)).max() else 0)
-}
-
-// Two stray quotes, such as ditto marks, make one cell of all that's between them. This fails if
-// the reader's row may have swallowed another.
-fn check_quotes(reader: csv.Reader, separator: csv.Separator, per_row: Int) {
-  first_broken = reader.row.find_where(has_line_break) else return
-  for at, cell in reader.row {
-    if has_line_break(cell) and count_in(cell, separator) >= per_row { fail run_on(reader, at) }
-  }
-
-  // More quotes can share out the hidden row's separators among several cells.
-  joined = reader.row.join("{Char(separator)}").replace("\r", "\n")
-  if joined.lines().count(line => count_in(line, separator) >= per_row) > 1 {
-    fail run_on(reader, first_broken)
-  }
-}
-
-fn count_in(text: Str, separator: csv.Separator) -> Int {
-  text.bytes.count(byte => byte == separator)
-}
-
-fn has_line_break(cell: Str) -> Bool { cell.has('\n') or cell.has('\r') }
-
-fn run_on(reader: csv.Reader, column: Size) -> BadFile {
-  line = reader.line + reader.row[..column].sum(cell => cell.count("\n"))
-  BadFile {
+fn check_quotes(reader: csv.Reader, detector: Detector) {
+  line = detector.suspect_line(reader) else return
+  fail BadFile {
     message: "line {line}: a cell runs on past the end of the line, and may hide a row. A stray quote (\") may be the cause",
   }
 }
