@@ -1,6 +1,6 @@
 // The herd file: the pedigree, and which cows and bulls are breeding this season.
 import unicode
-import ./csv_file { BadFile, Row }
+import ./csv_file { BadFile, Reader, Row }
 import ./likeness
 import ./pedigree { Animal, Pedigree }
 
@@ -24,7 +24,8 @@ const unknown_marks: List<Text> = [
 fn means_unknown(key: Str) -> Bool { unknown_marks.has(key) or key.bytes.all(byte => byte == '0') }
 
 pub fn Herd.read(bytes: [u8]) -> Herd {
-  rows = csv_file.rows(bytes, :typed, ["id", "sire", "dam", "role", "capacity"], optional: ["name"])
+  var file = Reader.open(bytes, ["id", "sire", "dam", "role", "capacity"], ["name"], :in_any_file)
+  rows = file.remaining_rows()
   animals = animals_in(rows)
   pedigree = Pedigree.new(animals) catch own { fail loop_problem(rows, animals, own.line) }
 

@@ -3,8 +3,9 @@ import csv
 import unicode
 import ./board { Board }
 import ./chance { Chance }
-import ./csv_file { BadFile, Row }
+import ./csv_file { BadFile, Reader, Row }
 import ./id_list
+import ./losses
 import ./season { Season }
 
 pub const headings: List<Text> = [
@@ -95,8 +96,7 @@ pub fn restore(bytes: [u8], season: Season, empty: Board) -> Restored {
 
   cows = numbers_by_id(season, season.herd.cows)
   bulls = numbers_by_id(season, season.herd.bulls)
-  rows = csv_file.rows(bytes, :saved, ["bull", "cow", "limit %"], optional: headings)
-  check_rows(rows, cows)
+  rows = read_rows(bytes, cows)
 
   var board = empty, places = empty.places, room = empty.capacities
   var pinned = List<Size>(), notices = List<(Size, Text)>()
@@ -142,13 +142,14 @@ pub fn restore(bytes: [u8], season: Season, empty: Board) -> Restored {
 }
 
 // Fails unless these are this herd's lists, with nothing in them that a save would lose.
-fn check_rows(rows: [Row], cows: Map<Text, Size>) {
+fn read_rows(bytes: [u8], cows: Map<Text, Size>) -> List<Row> {
+  // Saved lists have to open again, whatever text their cells were given. A save writes no stray
+  // quote and no extra column, so a file that has one may have the other.
+  file = Reader.open(bytes, ["bull", "cow", "limit %"], headings, :if_it_has_an_extra_column)
+  rows = losses.rows_with_nothing_extra(file)
   var listed = Set<Text>()
   for row in rows {
-    for column in row.filled_columns() {
-      if is_note(column, row.cell(column)) { fail csv_file.lost_cell(row.line, column) }
-    }
-
+    losses.check_for_notes(row)
     cow_id = id_in(row, "cow")
     if cow_id.is_empty() { fail row.problem("the cow is missing") }
     if not listed.add(unicode.name_key(cow_id)) { fail row.problem("{cow_id} is listed twice") }
@@ -159,6 +160,8 @@ fn check_rows(rows: [Row], cows: Map<Text, Size>) {
       message: "it has none of this season's cows, so it may be another herd's. Name another file after the herd file",
     }
   }
+
+  rows
 }
 
 fn is_pinned(row: Row) -> Bool { unicode.name_key(row.cell("pinned")) == "yes" }
@@ -193,21 +196,6 @@ fn take_place(edit room: [Size], found: Size?, bars: [Bool]) -> Size {
   if room[bull] == 0 { fail NoPlace.full }
   room[bull] -= 1
   bull
-}
-
-// Whether a cell that isn't blank holds something of a person's own, which a save would wipe out.
-// A note in a name's column can't be told from a name that has changed.
-fn is_note(column: Str, cell: Str) -> Bool {
-  match column {
-    "over limit" | "pinned" => unicode.name_key(cell)[..] is not "yes" | "no"
-    "calf inbreeding %" => not is_figure(cell)
-    else => false
-  }
-}
-
-// A spreadsheet may have rewritten a figure, as in 6,25 or 6.25% or 9.5E-05.
-fn is_figure(cell: Str) -> Bool {
-  unicode.trim(cell.trim_suffix("%")).replace(",", ".").to_float() is not none
 }
 
 fn id_in(row: Row, column: Str) -> Text { csv.unescape_formula(row.cell(column)) }

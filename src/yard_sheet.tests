@@ -1,7 +1,8 @@
 import csv
 import ./boards { Decisions, Sketch }
-import ./csv_file
+import ./csv_file { Reader }
 import ./herd { Herd }
+import ./losses
 import ./pastures
 import ./sample
 
@@ -110,7 +111,8 @@ test "the sheet has each cow once, as the lists have her, under a true head coun
 ) {
   (season, board) = (Season.new(Herd.read(five_cows)), decisions.applied_to(sketch.board()))
   lists = pastures.write(season, board)
-  in_lists = csv_file.rows(lists, :saved, ["bull", "cow"], optional: pastures.headings).map(row => {
+  file = Reader.open(lists, ["bull", "cow"], pastures.headings, :if_it_has_an_extra_column)
+  in_lists = losses.rows_with_nothing_extra(file).map(row => {
     (bull, cow) = (row.cell("bull"), row.cell("cow"))
     held = if bull.is_empty() and row.cell("pinned") == "yes" { " (held back)" } else { "" }
     over = if row.cell("over limit") == "yes" { " (over the limit)" } else { "" }
