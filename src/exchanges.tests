@@ -1,6 +1,6 @@
 import ./board { Lane }
 import ./chance
-import ./boards { Decisions, Sketch, allowed_placements, board_of, fine_board, total_for }
+import ./sample_boards { Decisions, Sketch, allowed_placements, board_of, fine_board, total_for }
 
 fn suggested(board: Board) -> List<List<Lane>> { suggest(board).map(after => after.places) }
 

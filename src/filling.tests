@@ -1,7 +1,7 @@
 import ./board { Lane }
-import ./boards { Decisions, Sketch, allowed_placements, board_of, fine_board, total_for }
 import ./chance
 import ./exchanges
+import ./sample_boards { Decisions, Sketch, allowed_placements, board_of, fine_board, total_for }
 
 test "a cow takes her second-best bull, if another cow can only go to her best" {
   expect fill(board_of([[0, 6], [5, 7]], [1, 1], [none, none], 6)).places == [1, 0]

@@ -1,8 +1,8 @@
 import ./board { Lane }
-import ./boards { LaneNumber }
 import ./csv_file { BadFile }
 import ./herd { Herd }
 import ./sample
+import ./sample_boards { LaneNumber }
 
 fn restored(rows: Str) -> Restored {
   plan = sample.empty_plan()

@@ -1,5 +1,5 @@
-import ./boards { Decisions, Sketch, board_of }
 import ./filling
+import ./sample_boards { Decisions, Sketch, board_of }
 
 test "the lowest unbarred bull is named, and the first lane wins a tie" {
   var board = board_of([[7, 9, 8, 8]], [1, 1, 0, 1], [none], 6)

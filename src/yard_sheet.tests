@@ -1,10 +1,10 @@
 import csv
-import ./boards { Decisions, Sketch }
 import ./csv_file { Reader }
 import ./herd { Herd }
 import ./losses
 import ./pastures
 import ./sample
+import ./sample_boards { Decisions, Sketch }
 
 fn sheet_for(herd_file: Str, places: List<Lane>, pinned: [Size] = []) -> Text {
   plan = sample.empty_plan(herd_file)
