@@ -1,45 +1,13 @@
-// A Session runs the view with no terminal.
 import csv
 import system { FakeDisk }
-import extra/tui { Frame }
 import ./board { Board }
-import ./kept_file { KeptFile }
-import ./pastures
+import ./fake_screen {
+  Screen, down, end, escape, half_siblings, home, left, page_down, page_up, right, up,
+}
 import ./pedigree { Animal }
-import ./plan { Plan }
 import ./sample
 
 with Fs, Disk, FileInfo, FileControl = FakeDisk.new()
-
-const up = "\x1b[A"
-const down = "\x1b[B"
-const right = "\x1b[C"
-const left = "\x1b[D"
-const escape = "\x1b"
-const page_up = "\x1b[5~"
-const page_down = "\x1b[6~"
-const home = "\x1b[H"
-const end = "\x1b[F"
-
-type Screen { app: App, session: ui.Session }
-
-fn Screen.new(herd_file: Str = sample.herd_file, size: (Int, Int) = (80, 24)) -> Screen {
-  app = App.new(sample.empty_plan(herd_file), KeptFile.open("lists.csv"), "lists.txt")
-  Screen { app, session: ui.Session.new(size) }
-}
-
-fn Screen.frame(edit self) -> Frame {
-  edit app = @app
-  @session.render((edit provider) => with ui.View = edit provider { show(edit app) })
-}
-
-// Returns the text on the screen after these keys, with each run of spaces as one.
-fn Screen.press(edit self, keys: Str) -> Text {
-  @session.send_keys(keys, uses_alt: false)
-  @frame().text().words().list().join(" ")
-}
-
-fn Screen.selected(edit self) -> Text { ui.highlighted_text(@frame()).words().list().join(" ") }
 
 test "each lane shows the calf that the selected cow would have there" {
   var screen = Screen()
@@ -679,7 +647,7 @@ fn chain_of(cows: Int, size: (Int, Int) = (80, 24), name: Str = "") -> Screen {
   }
 
   Fs.files["lists.csv"] = copy lists.bytes
-  reopened(file, size)
+  Screen(file, size)
 }
 
 test "the arrows bring each move of a long exchange into view, and Enter makes them all" {
@@ -886,8 +854,6 @@ test "Esc keeps someone else's lists, and leaves yours unsaved" {
   expect mine.press("s").contains("Someone else has changed lists.csv")
 }
 
-fn half_siblings() -> Screen { Screen(sample.half_siblings_file) }
-
 test "f, c and the exchanges leave a pinned cow alone, even over the limit" {
   var screen = half_siblings()
   expect screen.press("1{right}p").contains("Amber is pinned with Atlas.")
@@ -1026,14 +992,6 @@ test "the panel says when the bulls that suit a waiting cow are full" {
   expect screen.app.plan.board.places == [0, 0, 1]
 }
 
-// Opens the herd's board from lists.csv.
-fn reopened(herd_file: Str = sample.half_siblings_file, size: (Int, Int) = (80, 24)) -> Screen {
-  empty = sample.empty_plan(herd_file)
-  board = pastures.restore(Fs.files["lists.csv"], empty.season, empty.board).board
-  app = App.new(Plan.new(empty.season, board), KeptFile.open("lists.csv"), "lists.txt")
-  Screen { app, session: ui.Session.new(size) }
-}
-
 test "a held-back cow and a bar are saved, and the next start has the same board" {
   var screen = half_siblings()
   text = screen.press("{down}p{down}b{down} {escape}f")
@@ -1042,7 +1000,7 @@ test "a held-back cow and a bar are saved, and the next start has the same board
   _ = screen.press("s")
   expect Fs.files["lists.csv"].utf8_lossy().lines()[1..]
     == ["B1,Atlas,C3,Clover,0,,6.25,,B2", "B2,Boris,C1,Amber,0,,6.25,,", ",,C2,Bella,,,6.25,yes,"]
-  next = reopened()
+  next = half_siblings()
   expect next.app.plan.board == screen.app.plan.board and not next.app.has_unsaved_changes()
 }
 
@@ -1070,8 +1028,8 @@ test "the sheet stays as it was until someone else's lists are replaced" {
 
 test "b lists the bars on bulls who are gone, so that they can be lifted" {
   Fs.files["lists.csv"] = copy "bull,cow,limit %,barred bulls\n,C1,5,B9;B8\n".bytes
-  var screen = reopened()
-  expect screen.press("sb" + end).contains("│ > B8 not here this season barred │")
+  var screen = half_siblings()
+  expect screen.press("\rsb" + end).contains("│ > B8 not here this season barred │")
   lifted = screen.press(" ")
   expect lifted.contains("B8 is no longer barred from Amber.") and lifted.contains("unsaved")
   expect lifted.contains("│ > B9 not here") and screen.app.pasture_lists().contains(",B9\n")
@@ -1113,7 +1071,8 @@ test "whatever keys are pressed, on a screen of any size, no cow is lost and not
   }
 
   var screen = Screen(size: (columns, rows))
-  _ = screen.frame()
+  _ = screen.press(if has_old_lists { "\r" } else { "" })  // Enter closes the notice.
+  expect screen.app.dialog is none
   for choice in choices {
     events = screen.session.active_events()
     screen.session.send_event(events[choice % events.size])
@@ -1177,7 +1136,7 @@ test "whatever is done, pins and bars hold, u takes back one step, and the lists
   }
 
   _ = screen.press("s")
-  next = reopened()
+  next = half_siblings()
   expect next.app.plan.board == screen.app.plan.board and not next.app.has_unsaved_changes()
 }
 
