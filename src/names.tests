@@ -1,3 +1,5 @@
+import ./sample { NamePart, joined }
+
 const tagged = Animal { id: "UK123456700010" }
 const named = Animal { id: "UK123456700010", name: "Buttercup" }
 const namesake = Animal { id: "C201", name: "Buttercup", has_namesake: true }
@@ -10,18 +12,8 @@ expect fit_both(tagged, " × ", named, 26) == "UK123456700010 × Buttercup"
 expect fit_both(tagged, " × ", named, 23) == "…3456700010 × Buttercup"
 expect fit_both(tagged, " × ", tagged, 15) == "…00010 × …00010"
 
-table Part | written: Str {
-  nothing  | ""
-  herd     | "UK123456"
-  wide     | "牛"
-  one      | "1"
-  two      | "2"
-}
-
-fn joined(parts: [Part]) -> Text { parts.map(part => "{part.written}").join("") }
-
 test "in the columns that tell them apart, or more, no two animals look alike" (
-  drawn: [([Part; 3], [Part; 2]); 4],
+  drawn: [([NamePart; 3], [NamePart; 2]); 4],
   spare: u8,
 ) {
   var animals = List<Animal>()
@@ -49,7 +41,7 @@ expect fit(tagged, 7, [Animal { id: "IE123456700010" }]) == "U…00010"
 expect fit(tagged, 7, [Animal { id: "uk123459700010" }]) == "…56…010"
 
 // The panel gives the cow and the bull six columns, on a screen of 80.
-test "in six columns, ids of up to six tell any animals apart" (drawn: [([Part; 3], u8); 6]) {
+test "in six columns, ids of up to six tell any animals apart" (drawn: [([NamePart; 3], u8); 6]) {
   var animals = List<Animal>()
   for at, (name, zeros) in drawn {
     animals.push(Animal { id: "{"0".repeat(zeros % 6)}{at + 3}", name: "Glenmore {joined(name)}" })

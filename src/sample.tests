@@ -1,4 +1,4 @@
-// A small herd for the tests of the screen and the files.
+// Small herds, and parts to make names from, for the tests of the screen and the files.
 import ./herd { Herd }
 import ./plan { Plan }
 import ./season { Season }
@@ -33,3 +33,15 @@ pub fn empty_plan(file: Str = herd_file) -> Plan {
   board = season.empty_board(62_500_000)
   Plan.new(Frozen.of(season), board)
 }
+
+// Names and ids that are made of these often start alike or end alike.
+pub table NamePart | written: Str {
+  nothing          | ""
+  prefix           | "Netherton "
+  tag              | "UK123456"
+  wide             | "牛"
+  one              | "1"
+  two              | "2"
+}
+
+pub fn joined(parts: [NamePart]) -> Text { parts.map(part => "{part.written}").join("") }

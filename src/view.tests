@@ -5,7 +5,7 @@ import ./fake_screen {
   Screen, down, end, escape, half_siblings, home, left, page_down, page_up, right, up,
 }
 import ./pedigree { Animal }
-import ./sample
+import ./sample { NamePart, joined }
 
 with Fs, Disk, FileInfo, FileControl = FakeDisk.new()
 
@@ -136,24 +136,13 @@ test "cows whose names differ by a letter have no ids" {
   expect text.contains("│Red Rose ?│") and text.contains("│Red Rosie ?│")
 }
 
-type NamePart = nothing | prefix | tag | wide | one | two
-
-table text_of(part: NamePart) -> Str {
-  :nothing => ""
-  :prefix  => "Netherton "
-  :tag     => "UK123456"
-  :wide    => "牛"
-  :one     => "1"
-  :two     => "2"
-}
-
 test "whatever the animals are called, no two cows in a lane look alike" (
   start: [NamePart; 2],
   endings: [[NamePart; 2]; 3],
 ) {
   var file = "id,name,sire,dam,role,capacity\nA,,,,bull,3\nB,,,,bull,3\nC,,,,bull,3\n"
   for at, ending in endings {
-    name = [start[0], start[1], ending[0], ending[1]].map(part => text_of(part)).join("")
+    name = joined(start) + joined(ending)
     file.add("C{at},{name},,,cow,\n")
   }
 
