@@ -18,6 +18,8 @@ pub const page_down = "\x1b[6~"
 pub const home = "\x1b[H"
 pub const end = "\x1b[F"
 
+pub type WideColumns = Int where 80 <= it <= 200
+
 pub data Screen { app: App, session: ui.Session }
 
 // The board starts from lists.csv if that's there, with any notices about its rows.
