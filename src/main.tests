@@ -19,23 +19,24 @@ const old_headings = "bull,bull name,cow,cow name,calf inbreeding %,over limit,l
 const list_headings =
   "bull,bull name,cow,cow name,calf inbreeding %,over limit,limit %,pinned,barred bulls\n"
 
-fn disk_with_herd() -> FakeDisk {
-  var disk = FakeDisk.new()
-  disk.files["herd.csv"] = copy sample.herd_file.bytes
-  disk
-}
-
 with Env = FakeEnv { vars: Map(), arguments: ["herd.csv"] },
-  Fs, Disk, FileInfo, FileControl = disk_with_herd(),
+  Fs, Disk, FileInfo, FileControl = FakeDisk.new(),
   Log = FakeLog.new(),
   Signals = FakeSignals.new(),
   Stdin = FakeStdin { input: [], stays_open: true },
   Stdout, Console = FakeStdout.new(),
   Terminal = FakeTerminal.new()
 
+// Writes the herd, and any lists, under the names that the usual command line opens.
+fn set_up(herd: Str, lists: Str? = none) {
+  Fs.files["herd.csv"] = copy herd.bytes
+  if lists is some(text) { Fs.files["pastures.csv"] = copy text.bytes }
+}
+
 test "q quits, and the terminal is put back" {
   // If the q were lost, the program would rightly keep running.
   run_as_written()
+  set_up(sample.herd_file)
   Stdin.after(2s, "q")
   expect main() == 0 and Terminal.mode is :normal
   expect Stdout.out.contains("Waiting")
@@ -43,31 +44,34 @@ test "q quits, and the terminal is put back" {
 
 test "Ctrl-C isn't a success" {
   run_as_written()
+  set_up(sample.herd_file)
   Stdin.after(1s, "\x03")
   expect main() == 130
 }
 
 test "the terminal is put back after SIGTERM" {
   run_as_written()  // If the signal were lost, the program would rightly keep running.
+  set_up(sample.herd_file)
   Signals.after(1s, :term)
   _ = main()
   expect Terminal.mode is :normal and Signals.exit_signal == :term
 }
 
 test "it says so if there's no terminal" {
+  set_up(sample.herd_file)
   Terminal.attached = false
   expect main() == 1 and Log.lines.any(line => line.contains("can't use the terminal"))
 }
 
 test "a pedigree with a loop is rejected before the screen opens" {
-  Fs.files["herd.csv"] = copy sample.herd_file.replace("8,Dot,,", "8,Dot,,5").bytes
+  set_up(sample.herd_file.replace("8,Dot,,", "8,Dot,,5"))
   expect main() == 1 and Stdout.out.is_empty()
   expect Log.lines.any(line => line.contains("line 7: 8 is recorded as its own ancestor"))
 }
 
 test "a row of zeros can't be an id" {
   run_as_written()
-  Fs.files["herd.csv"] = copy "{small_herd}000,,,,,\n".bytes
+  set_up("{small_herd}000,,,,,\n")
   Stdin.after(1s, "q")
   expect main() == 1 and Log.lines.any(line => line.contains("line 5: 000 means unknown"))
 }
@@ -83,31 +87,33 @@ test "a herd is refused if ditto marks would hide a cow" {
     C3,{clover}
 
     """
-  io.save("herd.csv", file.replace(",", each(",", ";")))
+  set_up(file.replace(",", each(",", ";")))
   Stdin.after(1s, "fsq")
   expect main() == 1 and io.list_names(".") == ["herd.csv"]
   expect Log.lines.any(line => line.contains("line 4: ") and line.contains("stray quote"))
 }
 
 test "it says so if the herd file is missing" {
-  _ = Fs.files.swap_remove("herd.csv")
   expect main() == 1 and Log.lines.any(line => line.contains("can't read the herd"))
 }
 
 test "--limit chooses the limit" {
   run_as_written()
+  set_up(sample.herd_file)
   Env.arguments = ["herd.csv", "--limit", "3.125"]
   Stdin.after(1s, "q")
   expect main() == 0 and Stdout.out.contains("3.125%")
 }
 
 test "--limit has to be from 0 to 100" {
+  set_up(sample.herd_file)
   Env.arguments = ["herd.csv", "--limit", each("101", "-1", "low")]
   expect main() == 2
 }
 
 test "the board carries on from the saved lists, with their limit" {
   run_as_written()
+  set_up(sample.herd_file)
   Stdin.after(1s, "2l10\rsq")
   expect main() == 0
   Stdin.after(1s, "1qy")
@@ -119,7 +125,7 @@ test "the board carries on from the saved lists, with their limit" {
 
 test "--limit overrides the saved limit" {
   run_as_written()
-  Fs.files["pastures.csv"] = copy "bull,cow,limit %\n2,4,20\n".bytes
+  set_up(sample.herd_file, "bull,cow,limit %\n2,4,20\n")
   Env.arguments = ["herd.csv", "--limit", "10"]
   Stdin.after(1s, "sq")
   expect main() == 0 and Fs.files["pastures.csv"].contains("2,Ben,4,Bea,12.5,yes,10,,\n")
@@ -127,17 +133,19 @@ test "--limit overrides the saved limit" {
 
 test "lists that were saved before the pedigree was corrected count as unsaved" {
   run_as_written()
+  set_up(sample.herd_file)
   Stdin.after(1s, "2sq")
   expect main() == 0 and Fs.files["pastures.csv"].contains("2,Ben,3,Ann,0,,6.25,,\n")
 
   // Ann turns out to be Ben's daughter.
-  Fs.files["herd.csv"] = copy sample.herd_file.replace("3,Ann,1", "3,Ann,2").bytes
+  set_up(sample.herd_file.replace("3,Ann,1", "3,Ann,2"))
   Stdin.after(1s, "qy")
   expect main() == 0 and Fs.files["pastures.csv"].contains("2,Ben,3,Ann,25,yes,6.25,,\n")
 }
 
 test "saved lists that are opened again only count as unsaved if --limit changes them" {
   run_as_written()
+  set_up(sample.herd_file)
   Stdin.after(1s, "2sq")
   expect main() == 0
   (limit, is_unsaved) = each(("6.25", false), ("10", true))
@@ -148,14 +156,14 @@ test "saved lists that are opened again only count as unsaved if --limit changes
 
 test "an empty pasture file is fine" {
   run_as_written()
-  Fs.files["pastures.csv"] = []
+  set_up(sample.herd_file, "")
   Stdin.after(1s, "2sq")
   expect main() == 0 and Fs.files["pastures.csv"].contains("2,Ben,3,Ann,0,,6.25,,\n")
 }
 
 test "lists that can't be read aren't taken to be missing" {
   run_as_written()
-  Fs.files["pastures.csv"] = copy "bull,cow,limit %\n2,4,20\n".bytes
+  set_up(sample.herd_file, "bull,cow,limit %\n2,4,20\n")
   Fs.denied = ["pastures.csv"]
   Stdin.after(1s, "q")
   expect main() == 1 and Log.lines.any(line => line.contains("can't read the pasture lists"))
@@ -163,7 +171,7 @@ test "lists that can't be read aren't taken to be missing" {
 
 test "a slip in the folder's name is reported before the board opens" {
   run_as_written()
-  Fs.files["herd.csv"] = copy small_herd.bytes
+  set_up(small_herd)
   Env.arguments = ["herd.csv", "sprng/lists.csv"]
   Stdin.after(1s, "q")
   expect main() == 1 and Stdout.out.is_empty()
@@ -173,7 +181,7 @@ test "a slip in the folder's name is reported before the board opens" {
 
 test "a new file in a folder that exists only appears at the first save" {
   run_as_written()
-  Fs.files["herd.csv"] = copy small_herd.bytes
+  set_up(small_herd)
   io.make_folders("spring")
   Env.arguments = ["herd.csv", "spring/lists.csv"]
   Stdin.after(1s, "q")
@@ -196,6 +204,7 @@ table Step    | written: Str {
 
 test "the board opens just when there's a folder to save in" (steps: [Step?; 3]) {
   run_as_written()
+  set_up(sample.herd_file)
   io.make_folders("spring/spring")
   file_details.make_symlink("spring", "link")
   file_details.make_symlink("gone", "broken")
@@ -216,6 +225,7 @@ test "the board opens just when there's a folder to save in" (steps: [Step?; 3])
 
 test "a missing folder that's named with no file in it is reported too" {
   run_as_written()
+  set_up(sample.herd_file)
   path = each("sprng/", "sprng/.")
   Env.arguments = ["herd.csv", path]
   Stdin.after(1s, "q")
@@ -224,6 +234,7 @@ test "a missing folder that's named with no file in it is reported too" {
 
 test "a folder that can't be written in is only reported at the save" {
   run_as_written()
+  set_up(sample.herd_file)
   io.make_folders("spring")
   file_details.chmod("spring", each(0o555, 0o111))
   Env.arguments = ["herd.csv", "spring/lists.csv"]
@@ -234,7 +245,8 @@ test "a folder that can't be written in is only reported at the save" {
 
 test "a file that doesn't hold pasture lists is left alone, even the herd's own" {
   run_as_written()
-  Fs.files["notes.txt"] = copy "buy hay".bytes
+  set_up(sample.herd_file)
+  io.save("notes.txt", "buy hay")
   Env.arguments = ["herd.csv", each("herd.csv", "notes.txt")]
   Stdin.after(1s, "srq")
   expect main() == 1 and Log.lines.any(line => line.contains("doesn't hold pasture lists"))
@@ -246,10 +258,10 @@ test "a file that has pasture lists and more is left alone, since a save would l
   both = "id,sire,dam,role,capacity,bull,cow,limit %\nB,,,bull,1,,B,\nC,,,cow,,B,C,\n"
   (file, text) = each(
     ("herd.csv", both),
-    ("lists.csv", "bull,cow,limit %,notes\n1,5,,\n2,3,,lame\n"),
-    ("lists.csv", "bull,cow,limit %,,\n2,3,,lame,\n"),
+    ("pastures.csv", "bull,cow,limit %,notes\n1,5,,\n2,3,,lame\n"),
+    ("pastures.csv", "bull,cow,limit %,,\n2,3,,lame,\n"),
   )
-  Fs.files[file] = copy text.bytes
+  if file == "herd.csv" { set_up(text) } else { set_up(sample.herd_file, text) }
   Env.arguments = ["herd.csv", file]
   Stdin.after(1s, "\rsq")
   code = main()
@@ -259,8 +271,7 @@ test "a file that has pasture lists and more is left alone, since a save would l
 
 // Saves the small herd's lists, and adds a tenth column with `note` on this line.
 fn save_with_extra_column(line: Int, note: Str) {
-  run_as_written()
-  io.save("herd.csv", small_herd)
+  set_up(small_herd)
   type_and_quit("fsq")
   var edited = ""
   for at, row in io.read_text("pastures.csv").lines() {
@@ -271,6 +282,7 @@ fn save_with_extra_column(line: Int, note: Str) {
 }
 
 test "lists with a note in an extra column are left alone, even if it's on the first line" {
+  run_as_written()
   line = each(1, 2)
   save_with_extra_column(line, "Vet says keep Amber in until 1 May")
   (lists, sheet) = (io.read("pastures.csv"), io.read("pastures.txt"))
@@ -280,6 +292,7 @@ test "lists with a note in an extra column are left alone, even if it's on the f
 }
 
 test "a wholly blank column in the lists is fine" {
+  run_as_written()
   save_with_extra_column(1, "")
   type_and_quit("sq")
   expect Fs.files["pastures.txt"].contains("B1 Atlas: 2 cows")
@@ -291,8 +304,7 @@ test "lists with a note in place of a figure or a yes are left alone" {
     ("B1,Atlas,C1,Amber,0,lame - check first,6.25\n,,C2,Bella,,,6.25\n", 2, "over limit"),
     ("B1,Atlas,C1,Amber,0,,6.25\n,,C9,Iris,sold 3 May,,6.25\n", 3, "calf inbreeding %"),
   )
-  Fs.files["herd.csv"] = copy small_herd.bytes
-  Fs.files["pastures.csv"] = concat([old_headings, rows])
+  set_up(small_herd, old_headings + rows)
   Stdin.after(1s, "\x1b")  // This closes any notice.
   Stdin.after(2s, "qy")
   code = main()
@@ -304,8 +316,7 @@ test "lists with a note in place of a figure or a yes are left alone" {
 test "figures that are only out of date open as unsaved, and a save corrects them" {
   run_as_written()
   rows = "B1,Atlas,C1,Amber,\"12,5\",YES,6.25\nB1,Atlas,C2,Bella,9.5E-05,no,6.25\n"
-  Fs.files["herd.csv"] = copy small_herd.bytes
-  Fs.files["pastures.csv"] = concat([old_headings, rows])
+  set_up(small_herd, old_headings + rows)
   corrected = "{list_headings}B1,Atlas,C1,Amber,0,,6.25,,\nB1,Atlas,C2,Bella,0,,6.25,,\n"
   Stdin.after(1s, "\x03")
   expect main() == 130 and Stdout.out.contains("unsaved") and Stdout.out.contains(corrected)
@@ -313,19 +324,15 @@ test "figures that are only out of date open as unsaved, and a save corrects the
   expect main() == 0 and Fs.files["pastures.csv"] == "\u{feff}{corrected}"
 }
 
-fn start_with_lists(lists: Str) {
-  run_as_written()
-  Fs.files["herd.csv"] = copy sample.half_siblings_file.bytes
-  Fs.files["pastures.csv"] = copy lists.bytes
-}
-
 test "pinned cows get a bull's places first, and a bar on a bull who's gone is kept" {
-  start_with_lists(
+  run_as_written()
+  set_up(
+    sample.half_siblings_file,
     list_headings + """
-      B1,Atlas,C1,Amber,12.5,yes,6.25,no,
-      B1,Atlas,C2,Bella,0,,6.25,,
-      B1,Atlas,C3,Clover,0,,6.25,YES,B9; b2
-      """
+        B1,Atlas,C1,Amber,12.5,yes,6.25,no,
+        B1,Atlas,C2,Bella,0,,6.25,,
+        B1,Atlas,C3,Clover,0,,6.25,YES,B9; b2
+        """,
   )
   Stdin.after(1s, "\rsq")
   expect main() == 0 and Stdout.out.contains("C2 is waiting, since B1 has no room for her.")
@@ -339,7 +346,8 @@ test "pinned cows get a bull's places first, and a bar on a bull who's gone is k
 }
 
 test "a cow who's listed with a barred bull waits unpinned, and keeps the bar" {
-  start_with_lists("{list_headings}B2,Boris,C1,Amber,0,,6.25,yes,B2\n")
+  run_as_written()
+  set_up(sample.half_siblings_file, "{list_headings}B2,Boris,C1,Amber,0,,6.25,yes,B2\n")
   Stdin.after(1s, "\rsq")
   expect main() == 0
   expect Stdout.out.contains("C1 is waiting and unpinned, since B2 is barred from her.")
@@ -347,17 +355,22 @@ test "a cow who's listed with a barred bull waits unpinned, and keeps the bar" {
 }
 
 test "lists with a note in place of a pin are left alone" {
+  run_as_written()
   lists = "{list_headings}B2,Boris,C1,Amber,0,,6.25,maybe,B2\n"
-  start_with_lists(lists)
+  set_up(sample.half_siblings_file, lists)
   Stdin.after(1s, "\rsq")
   expect main() == 1 and Fs.files["pastures.csv"] == lists
   expect Log.lines.any(line => line.contains("line 2: ") and line.contains("pinned"))
 }
 
 test "lists from before pins and bars open as unsaved, and a save adds the columns" {
+  run_as_written()
   row = each("\"12,5\",,\"12,5\"", "12.5,,12.5")
   waiting = ",,C2,Bella,,,12.5\n,,C3,Clover,,,12.5\n"
-  start_with_lists("\u{feff}{old_headings}B1,Atlas,C1,Amber,{row}\n{each("", waiting)}")
+  set_up(
+    sample.half_siblings_file,
+    "\u{feff}{old_headings}B1,Atlas,C1,Amber,{row}\n{each("", waiting)}",
+  )
   Stdin.after(1s, "sq")
   expect main() == 0 and Stdout.out.contains("unsaved")
   expect Fs.files["pastures.csv"] == "\u{feff}{list_headings}" + """
@@ -368,18 +381,17 @@ test "lists from before pins and bars open as unsaved, and a save adds the colum
     """
 }
 
-fn start_with_half_siblings() {
-  run_as_written()
-  Fs.files["herd.csv"] = copy sample.half_siblings_file.bytes
-}
-
 fn type_and_quit(keys: Str) {
   Stdin.after(1s, keys)
   expect main() == 0
 }
 
 test "lists with their own separator, order and capitals open as unsaved, with no notice" {
-  start_with_lists("Cow;LIMIT %;Barred Bulls;Bull;Pinned\nc2;12,5;;b2;Yes\nC1;;b1;;\n")
+  run_as_written()
+  set_up(
+    sample.half_siblings_file,
+    "Cow;LIMIT %;Barred Bulls;Bull;Pinned\nc2;12,5;;b2;Yes\nC1;;b1;;\n",
+  )
   type_and_quit("sq")
   expect Stdout.out.contains("unsaved") and Stdout.out.contains("12.5%")
   expect not Stdout.out.contains("Please")
@@ -392,12 +404,16 @@ test "lists with their own separator, order and capitals open as unsaved, with n
 }
 
 test "a note in an extra column is pointed out first, then its heading, and then any other note" {
+  run_as_written()
   (heading, note, refusal) = each(
     ("Vet", "lame", `line 3: a save would lose what's in the column "vet"`),
     ("Vet", "", `line 1: a save would lose the heading of column 5, "Vet"`),
     ("", "", `line 2: a save would lose what's in the column "pinned"`),
   )
-  start_with_lists("bull,cow,limit %,pinned,{heading}\nB1,C1,6.25,maybe,\nB2,C2,6.25,,{note}\n")
+  set_up(
+    sample.half_siblings_file,
+    "bull,cow,limit %,pinned,{heading}\nB1,C1,6.25,maybe,\nB2,C2,6.25,,{note}\n",
+  )
   files = Fs.files
   Stdin.after(1s, "sq")
   expect main() == 1 and Fs.files == files
@@ -434,7 +450,8 @@ const cleared_sheet = """
   """
 
 test "a save writes the sheet too, and names both files" {
-  start_with_half_siblings()
+  run_as_written()
+  set_up(sample.half_siblings_file)
   Stdin.after(1s, plan_around_amber)
   Stdin.after(2s, "q")
   expect main() == 0 and Fs.files["pastures.txt"] == planned_sheet
@@ -442,7 +459,8 @@ test "a save writes the sheet too, and names both files" {
 }
 
 test "the sheet shows that a cow is held back, but not a bar" {
-  start_with_half_siblings()
+  run_as_written()
+  set_up(sample.half_siblings_file)
   Stdin.after(1s, "\x1b[Bp\x1b[Bb\x1b[B \x1b")
   Stdin.after(2s, "fsq")
   expect main() == 0
@@ -460,7 +478,8 @@ test "the sheet shows that a cow is held back, but not a bar" {
 }
 
 test "the sheet goes beside the lists, under their name" {
-  start_with_half_siblings()
+  run_as_written()
+  set_up(sample.half_siblings_file)
   io.make_folders("2027")
   (lists, sheet) = each(("2027/spring.CSV", "2027/spring.txt"), ("spring.v2", "spring.v2.txt"))
   Env.arguments = ["herd.csv", lists]
@@ -470,7 +489,8 @@ test "the sheet goes beside the lists, under their name" {
 }
 
 test "quitting only changes the sheet if it saves" {
-  start_with_half_siblings()
+  run_as_written()
+  set_up(sample.half_siblings_file)
   type_and_quit("{plan_around_amber}q")
   (answer, sheet) = each(("y", cleared_sheet), ("n", planned_sheet))
   type_and_quit("cq{answer}")
@@ -478,7 +498,8 @@ test "quitting only changes the sheet if it saves" {
 }
 
 test "a missing sheet doesn't make the board unsaved, and the next save brings it back" {
-  start_with_half_siblings()
+  run_as_written()
+  set_up(sample.half_siblings_file)
   type_and_quit("{plan_around_amber}q")
   io.remove("pastures.txt")
   Stdout.out.clear()
@@ -490,9 +511,8 @@ test "a missing sheet doesn't make the board unsaved, and the next save brings i
 
 test "a sheet for animals with no names has just their ids" {
   run_as_written()
-  io.save(
-    "herd.csv",
-    "id,sire,dam,role,capacity\nB1,S1,,bull,2\nB2,S2,,bull,2\nC1,S1,,cow,\nC2,S2,,cow,\nC3,,,cow,\nS1,,,,\nS2,,,,\n",
+  set_up(
+    "id,sire,dam,role,capacity\nB1,S1,,bull,2\nB2,S2,,bull,2\nC1,S1,,cow,\nC2,S2,,cow,\nC3,,,cow,\nS1,,,,\nS2,,,,\n"
   )
   Env.arguments = ["herd.csv", "--limit", "12.5"]
   type_and_quit("1sq")
@@ -511,7 +531,8 @@ test "a herd file that has the sheet's name is left alone, and the lists are sti
 }
 
 test "if a save on quitting can't write the sheet, it still quits, and says why" {
-  start_with_half_siblings()
+  run_as_written()
+  set_up(sample.half_siblings_file)
   reason = each("access is denied", "it's a folder", "holds something else")
   match reason {
     "access is denied" => Fs.denied = ["pastures.txt"]
@@ -525,7 +546,8 @@ test "if a save on quitting can't write the sheet, it still quits, and says why"
 }
 
 test "nothing is said of the sheet after quitting, if the last save wrote it" {
-  start_with_half_siblings()
+  run_as_written()
+  set_up(sample.half_siblings_file)
   io.save("pastures.txt", "buy hay")
   Stdin.after(1s, "s")
   Stdin.after(3s, "1qy")
@@ -543,11 +565,12 @@ test "nothing is said of the sheet after quitting, if the last save wrote it" {
 
 test "another herd's lists are left alone, though both herds use the usual file" {
   run_as_written()
+  set_up(sample.herd_file)
   Stdin.after(1s, "fsq")
   expect main() == 0
   lists = Fs.files["pastures.csv"]
 
-  Fs.files["heifers.csv"] = copy "id,sire,dam,role,capacity\nB,,,bull,1\nH,,,cow,\n".bytes
+  io.save("heifers.csv", "id,sire,dam,role,capacity\nB,,,bull,1\nH,,,cow,\n")
   Env.arguments = ["heifers.csv"]
   Stdin.after(1s, "\rfsq")
   code = main()
@@ -557,8 +580,7 @@ test "another herd's lists are left alone, though both herds use the usual file"
 
 test "a parent with no row, and a saved row that no longer fits, are pointed out at the start" {
   run_as_written()
-  Fs.files["herd.csv"] = copy sample.herd_file.replace("2,Ben,9", "2,Ben,99").bytes
-  Fs.files["pastures.csv"] = copy "bull,cow,limit %\n7,3,5\n".bytes
+  set_up(sample.herd_file.replace("2,Ben,9", "2,Ben,99"), "bull,cow,limit %\n7,3,5\n")
   Stdin.after(1s, "\rqn")
   expect main() == 0
   expect Stdout.out.contains("99 is named as a parent")
@@ -567,6 +589,7 @@ test "a parent with no row, and a saved row that no longer fits, are pointed out
 
 test "lists that weren't saved are printed after Ctrl-C" {
   run_as_written()
+  set_up(sample.herd_file)
   Stdin.after(1s, "2\x03")
   expect main() == 130 and Stdout.out.contains("2,Ben,3,Ann,0,,6.25,,\n")
   expect not Fs.files.has("pastures.csv")
@@ -574,6 +597,7 @@ test "lists that weren't saved are printed after Ctrl-C" {
 
 test "lists that weren't saved are printed after a signal" {
   run_as_written()
+  set_up(sample.herd_file)
   Stdin.after(1s, "2")
   Signals.after(2s, :term)
   _ = main()
@@ -582,6 +606,7 @@ test "lists that weren't saved are printed after a signal" {
 
 test "lists that were saved, or thrown away on purpose, aren't printed" {
   run_as_written()
+  set_up(sample.herd_file)
   (keys, code) = each(("2s\x03", 130), ("2qn", 0))
   Stdin.after(1s, keys)
   expect main() == code and not Stdout.out.contains("2,Ben,3,Ann")
@@ -589,7 +614,7 @@ test "lists that were saved, or thrown away on purpose, aren't printed" {
 
 test "a name can't send commands to the terminal when the lists are printed" {
   run_as_written()
-  Fs.files["herd.csv"] = copy sample.herd_file.replace("Ann", "Ann\x1b]0;x\x07").bytes
+  set_up(sample.herd_file.replace("Ann", "Ann\x1b]0;x\x07"))
   Stdin.after(1s, "2\x03")
   expect main() == 130 and Stdout.out.contains("Ann\u{fffd}]0;x\u{fffd}")
   expect not Stdout.out.contains("\x1b]0;x")
