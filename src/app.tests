@@ -1,6 +1,7 @@
 // Moving, pinning and placing cows, and undoing that.
 import system { FakeDisk }
 import ./fake_screen { Screen, down, end, escape, half_siblings, left, right, up }
+import ./sample
 
 with Fs, Disk, FileInfo, FileControl = FakeDisk.new()
 
@@ -91,6 +92,16 @@ test "f leaves a cow waiting sooner than take her calf over the limit" {
   expect screen.press(end + "2f")
     .contains("Placed 1 cow. For the other 1, no bull within the limit")
   expect screen.app.plan.board.places == [none, 0, 1]
+}
+
+test "two cows of the example herd only have a place once the limit is raised" {
+  var screen = Screen(sample.example_file.utf8_lossy())
+  filled = screen.press("f")
+  expect filled.contains("Placed 16 of 18") and filled.contains("average inbreeding 2.20%")
+  plan = screen.app.plan
+  expect plan.board.cows_in(none).map(cow => plan.season.cow(cow).label()) == ["Maple", "Rosie"]
+  refilled = screen.press("l12.5\rcf")
+  expect refilled.contains("Placed 18 of 18") and refilled.contains("average inbreeding 2.86%")
 }
 
 test "f, c and the exchanges leave a pinned cow alone, even over the limit" {

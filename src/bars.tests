@@ -71,3 +71,14 @@ test "b lists the bars on bulls who are gone, so that they can be lifted" {
   expect lifted.contains("│ > B9 not here") and screen.app.pasture_lists().contains(",B9\n")
   expect not screen.press(escape + "u").contains("unsaved")
 }
+
+test "once the last absent bull has left the list, Space acts on the bull who has the pointer" {
+  Fs.files["lists.csv"] = copy "bull,cow,limit %,barred bulls\n,C1,6.25,B9\n".bytes
+  var screen = half_siblings()
+  expect screen.press("").contains("B9 isn't one of this season's bulls")
+  lifted = screen.press("\rb{end} ")
+  expect not lifted.contains("not here this season") and lifted.contains("> 2 Boris")
+  expect screen.press(" ").contains("Boris is barred from Amber.")
+  _ = screen.press(escape + "uus")
+  expect Fs.files["lists.csv"].contains("\n,,C1,Amber,,,6.25,,B9\n")
+}

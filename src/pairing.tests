@@ -1,15 +1,14 @@
 // The pair's panel, and the chart that Enter shows.
 import system { FakeDisk }
 import ./fake_screen { Screen, WideColumns, down, end, escape, half_siblings, left, right, up }
+import ./sample
 
 with Fs, Disk, FileInfo, FileControl = FakeDisk.new()
-
-const example_herd: [u8] = embed "../examples/herd.csv"
 
 // Quince is three generations from Old Tom and from Captain. Bramble is two from each, which adds
 // 1/64, and is also three from Old Tom by another line, which adds 1/128.
 fn quince_with_bramble() -> Screen {
-  var screen = Screen(example_herd.utf8_lossy(), size: (80, 50))
+  var screen = Screen(sample.example_file.utf8_lossy(), size: (80, 50))
   _ = screen.press(end + up + " " + right + right)
   screen
 }
@@ -148,6 +147,18 @@ test "Enter charts both pedigrees, with the missing parents as unknown" {
   expect not screen.press(escape).contains("◆") and screen.app.carried == 1
 }
 
+test "Enter charts a waiting cow alone, and sending her to wait again changes nothing" {
+  var screen = half_siblings()
+  chart = screen.press("\r")
+  expect chart.contains("╭ Amber ─") and chart.count("├ sire S1") == 1
+  expect chart.contains("└ dam unknown") and not chart.contains("Atlas (B1)")
+  expect not chart.lower_ascii().contains("share")
+  expect not screen.press("\r").contains("├ sire")
+  sent = screen.press("0")
+  expect sent.contains("Amber is waiting.") and not sent.contains("unsaved")
+  expect screen.press("u").contains("There's nothing to undo.")
+}
+
 test "parents that a database or a spreadsheet wrote as missing are unknown" {
   var screen = Screen("""
     id,name,sire,dam,role,capacity
@@ -266,6 +277,21 @@ test "names with a herd prefix can be told apart in the panel" {
   expect Set.of(labels).size == 6
   expect meanings(labels, screen.app.plan.season.herd.pedigree.animals)
     == ["C1", "B16", "C152", "B1", "B15", "C151"]
+}
+
+test "ear tags that differ only at the start keep that too in the panel" {
+  var screen = Screen("""
+    id,name,sire,dam,role,capacity
+    B1,,UK123456700010,,bull,1
+    C1,,IE123456700010,,cow,
+    UK123456700010,,S1,,,
+    IE123456700010,,S1,,,
+    S1,,,,,
+    """)
+  text = screen.press("1" + right)
+  expect text.contains("calf inbreeding 3.13%")
+    and text.contains("S1 3.13% grandparent grandparent")
+  expect screen.family() == ["C1", "I…3456700010", "unknown", "B1", "U…3456700010", "unknown"]
 }
 
 test "the columns of generations say whose they are, though the names start alike" {

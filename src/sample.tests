@@ -27,6 +27,8 @@ pub const half_siblings_file = """
   S2,,,,,
   """
 
+pub const example_file: [u8] = embed "../examples/herd.csv"
+
 // The limit is 6.25%.
 pub fn empty_plan(file: Str = herd_file) -> Plan {
   season = Season.new(Herd.read(file))

@@ -1,6 +1,6 @@
 // The screen as a whole, with its summary, its footer and its small dialogs.
 import system { FakeDisk }
-import ./fake_screen { Screen, down, escape, right }
+import ./fake_screen { Screen, down, escape, half_siblings, right }
 
 with Fs, Disk, FileInfo, FileControl = FakeDisk.new()
 
@@ -104,6 +104,16 @@ test "a limit that isn't a percentage is refused" {
   var screen = Screen()
   expect screen.press("l{each("", "101", "-1", "q")}\r").contains("from 0 to 100")
   expect screen.press(escape).contains("Limit 6.25%") and screen.app.dialog is none
+}
+
+test "Esc keeps the limit, and forgets what was typed" {
+  var screen = half_siblings()
+  expect screen.press("l12" + escape).contains("Limit 6.25%")
+  refused = screen.press("l\r")
+  expect refused.contains("Inbreeding limit, in percent")
+  expect refused.contains("The limit has to be a percentage from 0 to 100.")
+  changed = screen.press("5\r")
+  expect changed.contains("Limit 5%") and changed.contains("unsaved")
 }
 
 test "the footer names its keys in full, whether or not a cow is carried" {
