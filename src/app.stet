@@ -1,4 +1,4 @@
-// The state of the interface, and what the keys do to it.
+// The state of the interface, and the actions that change it.
 import io
 import ./board { Board, Lane, keeps_pinned_cows }
 import ./chance { Chance }

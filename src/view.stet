@@ -1,4 +1,4 @@
-// The main screen, and what each key does.
+// Draws the main screen, and whichever dialog is open over it.
 import extra/term_ui as ui
 import ./app { App }
 import ./bars
@@ -8,10 +8,8 @@ import ./lanes
 import ./look
 import ./names
 import ./pairing
+import ./shortcuts
 import ./suggestions
-
-// How many cows Page Up and Page Down pass.
-const page_rows = 10
 
 // With fewer rows than this, the lanes need them all. Enter still shows the pair.
 const rows_for_pair_panel = 14
@@ -27,7 +25,7 @@ pub fn show(edit app: App) {
   })
 
   ui.column(padding: (1, 0), () => show_footer(app))
-  handle_keys(edit app)
+  shortcuts.handle(edit app)
   match app.dialog {
     some(:pedigree) => pairing.show_dialog(edit app, screen_columns)
     some(:exchanges) => suggestions.show_dialog(edit app)
@@ -127,42 +125,4 @@ fn show_conflict_dialog(edit app: App) {
     if ui.is_pressed(:char('r')) { _ = app.save(overrides: true) }
     if ui.is_pressed(:escape) { app.dialog = none }
   })
-}
-
-fn handle_keys(edit app: App) {
-  // A message lasts until the next key.
-  ui.intercept_keys(_ => {
-    app.message = none
-    false
-  })
-
-  if ui.is_pressed(:left) { app.move_cursor(-1, 0) }
-  if ui.is_pressed(:right) { app.move_cursor(1, 0) }
-  if ui.is_pressed(:up) { app.move_cursor(0, -1) }
-  if ui.is_pressed(:down) { app.move_cursor(0, 1) }
-  if ui.is_pressed(:page_up) { app.move_cursor(0, -page_rows) }
-  if ui.is_pressed(:page_down) { app.move_cursor(0, page_rows) }
-  if ui.is_pressed(:home) { app.move_cursor(0, -app.row) }
-  if ui.is_pressed(:end) { app.move_cursor(0, app.plan.board.places.size) }
-
-  if ui.is_pressed(:char(' ')) { app.pick_up_or_put_down() }
-  if ui.is_pressed(:escape) { app.put_back() }
-  if ui.is_pressed(:char('x')) { app.swap_with_cursor() }
-  for column, digit in "0123456789".bytes {
-    if ui.is_pressed(:char(Char(digit))) { app.send_to(column) }
-  }
-
-  if ui.is_pressed(:enter) and app.selected_cow() is not none { app.dialog = :pedigree }
-  if ui.is_pressed(:char('p')) { app.pin_or_unpin() }
-  if ui.is_pressed(:char('b')) { app.list_bulls() }
-  if ui.is_pressed(:char('f')) { app.place_waiting_cows() }
-  if ui.is_pressed(:char('c')) { app.clear_lanes() }
-  if ui.is_pressed(:char('e')) { app.list_exchanges() }
-  if ui.is_pressed(:char('l')) { app.ask_for_limit() }
-  if ui.is_pressed(:char('u')) { app.undo() }
-  if ui.is_pressed(:char('?')) { app.dialog = :help }
-  if ui.is_pressed(:char('s')) { _ = app.save() }
-  if ui.is_pressed(:char('q')) {
-    if app.has_unsaved_changes() { app.dialog = :quit } else { ui.quit() }
-  }
 }
