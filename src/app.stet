@@ -15,15 +15,27 @@ import ./yard_sheet
 // What the last key did, or why it did nothing.
 pub type Message = note(Text) | warning(Text)
 
+// Each dialog holds its own state, which goes when it closes. The function that draws a dialog
+// stores that state here as it changes, and calls `close_dialog`.
 pub type Dialog =
   | pedigree
-  | exchanges
-  | bars(cow: Size)
-  | limit
+  | exchanges(ExchangeList)
+  | bars(cow: Size, chosen_row: Size)
+  | limit(typed: Text)
   | help
-  | notices(List<Text>)
+  // These are frozen so that drawing them doesn't copy them.
+  | notices(Frozen<List<Text>>)
   | quit
   | conflict
+
+pub data ExchangeList {
+  // The variety that each of the plan's exchanges would leave. It's too slow to work out each
+  // frame.
+  varieties: List<Chance?>,
+  chosen: Size = 0,
+  // How far the chosen exchange's moves have been scrolled.
+  first_move_row: Size = 0,
+}
 
 pub data App {
   plan: Plan,
@@ -42,12 +54,6 @@ pub data App {
   carried: Size? = none,
   message: Message? = none,
   dialog: Dialog? = none,
-  // These belong to the dialogs, and are set when each is opened.
-  chosen_exchange: Size = 0,
-  first_move_row: Size = 0,
-  exchange_varieties: List<Chance?> = [],
-  chosen_bull: Size = 0,
-  typed_limit: Text = "",
   // The selected cow with the bull of the cursor's lane. It's kept because it's slow to trace.
   pair: Frozen<Pair>? = none,
 }
@@ -64,7 +70,7 @@ pub fn App.new(
       and not bytes.is_empty()
       and bytes.value != pastures.write(result.plan.season, result.plan.board))
 
-  dialog: Dialog? = if notices.is_empty() { none } else { :notices(notices) }
+  dialog: Dialog? = if notices.is_empty() { none } else { :notices(Frozen.of(notices)) }
   name_columns = names.columns_to_tell_apart(plan.season.cows_and_bulls())
   var app = App { saved: plan.board, plan, file, sheet_path, name_columns, dialog }
   if app.file.contents is some(bytes)
@@ -113,6 +119,8 @@ fn App.point_at(edit self, cow: Size) {
   @column = if @plan.board.places[cow] is some(bull) { bull + 1 } else { 0 }
   @row = @plan.board.cows_in(@lane()).find(cow) else panic("a cow is in her own lane")
 }
+
+pub fn App.close_dialog(edit self) { @dialog = none }
 
 pub fn App.pick_up_or_put_down(edit self) {
   if @carried is not none { return @send_to(@column) }
@@ -179,29 +187,26 @@ pub fn App.pin_or_unpin(edit self) {
 pub fn App.list_bulls(edit self) {
   @put_back()
   cow = @cow_at_cursor() else return
-  (@dialog, @chosen_bull) = (:bars(cow), 0)
+  @dialog = :bars(cow, 0)
 }
 
-// Applies to the chosen bull. The cursor follows the cow if that sends her to wait.
-pub fn App.bar_or_lift(edit self, cow: Size) {
+// The cursor follows the cow if that sends her to wait.
+pub fn App.bar_or_lift(edit self, cow: Size, bull: Size) {
   var board = @plan.board
-  if Size.of(@chosen_bull - board.capacities.size) is some(absent) {
-    return @lift_absent_bar(cow, absent)
-  }
-
-  (name, bull) = (@plan.season.cow(cow).label(), @plan.season.bull(@chosen_bull).label())
-  is_set = not board.bars[cow][@chosen_bull]
-  if not board.set_bar(cow, @chosen_bull, is_set) {
-    return @warn("{name} is pinned with {bull}. Unpin her before you bar him.")
+  (name, sire) = (@plan.season.cow(cow).label(), @plan.season.bull(bull).label())
+  is_set = not board.bars[cow][bull]
+  if not board.set_bar(cow, bull, is_set) {
+    return @warn("{name} is pinned with {sire}. Unpin her before you bar him.")
   }
 
   outcome = if board.places[cow] == @plan.board.places[cow] { "" } else { ", so she's waiting" }
   @change_to(board)
   @point_at(cow)
-  @note("{bull} is {if is_set { "barred" } else { "no longer barred" }} from {name}{outcome}.")
+  @note("{sire} is {if is_set { "barred" } else { "no longer barred" }} from {name}{outcome}.")
 }
 
-fn App.lift_absent_bar(edit self, cow: Size, at: Size) {
+// `at` is a position in the cow's `absent_bars`.
+pub fn App.lift_absent_bar(edit self, cow: Size, at: Size) {
   var board = @plan.board, ids = copy @plan.board.absent_bars[cow]
   id = ids.remove(at)
   board.set_absent_bars(cow, ids)
@@ -248,37 +253,39 @@ pub fn App.clear_lanes(edit self) {
 
 pub fn App.list_exchanges(edit self) {
   claim every at, after in @plan.exchanges {
-    at < @exchange_varieties.size and @exchange_varieties[at] == @plan.season.variety(after)
+    @dialog is some(:exchanges(list))
+      and at < list.varieties.size
+      and list.varieties[at] == @plan.season.variety(after)
   }
 
   if @plan.exchanges.is_empty() { return @note("There's no exchange to suggest.") }
   @put_back()
-  @exchange_varieties = @plan.exchanges.map(after => @plan.season.variety(after))
-  (@dialog, @chosen_exchange, @first_move_row) = (:exchanges, 0, 0)
+  varieties = @plan.exchanges.map(after => @plan.season.variety(after))
+  @dialog = :exchanges(ExchangeList { varieties })
 }
 
-pub fn App.make_exchange(edit self) {
+pub fn App.make_exchange(edit self, chosen: Size) {
   claim follows_a_suggestion(old @plan, @plan)
-  claim @plan.board.places == (old @plan).exchanges[old @chosen_exchange].places
+  claim @plan.board.places == (old @plan).exchanges[chosen].places
 
   before = look.percent_or_dash(@plan.board.average())
-  after = @plan.exchanges[@chosen_exchange]
-  proof every_exchange_is_fit_to_suggest(@plan, @chosen_exchange)
+  after = @plan.exchanges[chosen]
+  proof every_exchange_is_fit_to_suggest(@plan, chosen)
   @change_to(after)
   @note("The average went from {before} to {look.percent_or_dash(@plan.board.average())}.")
-  @dialog = none
+  @close_dialog()
 }
 
-pub fn App.ask_for_limit(edit self) { (@dialog, @typed_limit) = (:limit, "") }
+pub fn App.ask_for_limit(edit self) { @dialog = :limit("") }
 
 // The dialog stays open if what was typed isn't a limit.
-pub fn App.set_typed_limit(edit self) {
+pub fn App.set_typed_limit(edit self, typed: Str) {
   var board = @plan.board
-  board.limit = chance.read_percent(@typed_limit)
-    else return @warn("The limit has to be a percentage from 0 to 100.")
+  board.limit =
+    chance.read_percent(typed) else return @warn("The limit has to be a percentage from 0 to 100.")
 
   @change_to(board)
-  @dialog = none
+  @close_dialog()
 }
 
 pub fn App.undo(edit self) {
@@ -312,7 +319,7 @@ pub fn App.save(edit self, overrides: Bool = false) -> Bool {
   claim @saved == if result { some(@plan.board) } else { old @saved }
   claim identical(@plan, old @plan)
 
-  @dialog = none
+  @close_dialog()
   @file.save(@pasture_lists(), overrides) catch e {
     match e {
       ChangedElsewhere(_) => @dialog = :conflict

@@ -1,5 +1,6 @@
 // The page of keys and terms.
 import extra/term_ui as ui
+import ./app { App }
 import ./look
 
 const keys: List<(Text, Text)> = [
@@ -31,9 +32,7 @@ const terms: List<(Text, Text)> = [
   ),
 ]
 
-// Returns true when it's closed.
-pub fn show() -> Bool {
-  var is_closed = false
+pub fn show_dialog(edit app: App) {
   ui.dialog("help", "Help", width: :percent(100), height: :percent(100), () => {
     ui.scroll("help", () => {
       show_entries(keys)
@@ -43,11 +42,9 @@ pub fn show() -> Bool {
 
     ui.label("Esc close", style: look.muted)
     if ui.is_pressed(:escape) or ui.is_pressed(:enter) or ui.is_pressed(:char('?')) {
-      is_closed = true
+      app.close_dialog()
     }
   })
-
-  is_closed
 }
 
 fn show_entries(entries: [(Text, Text)]) {

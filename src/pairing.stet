@@ -173,7 +173,7 @@ pub fn show_dialog(edit app: App, screen_columns: Size) {
     show_details(app)
     ui.label("Unknown parents count as unrelated, so it may really be higher.", style: look.muted)
     ui.label("↑↓ scroll  Esc close", style: look.muted)
-    if ui.is_pressed(:escape) or ui.is_pressed(:enter) { app.dialog = none }
+    if ui.is_pressed(:escape) or ui.is_pressed(:enter) { app.close_dialog() }
   })
 }
 

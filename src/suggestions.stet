@@ -2,7 +2,7 @@
 import unicode
 import extra/term_ui as ui
 import extra/tui { Run, display_width, wrap }
-import ./app { App }
+import ./app { App, ExchangeList }
 import ./board { Board }
 import ./chance
 import ./look
@@ -64,7 +64,7 @@ fn moves_to(plan: Plan, after: Board) -> List<Move> {
   moves
 }
 
-pub fn show_dialog(edit app: App) {
+pub fn show_dialog(edit app: App, take list: ExchangeList) {
   ui.dialog(
     "exchanges",
     "Exchanges that lower the average",
@@ -73,29 +73,26 @@ pub fn show_dialog(edit app: App) {
     () => {
       ui.label("Now: {figures(app.plan.board, app.plan.variety)}")
       ui.separator()
-      ui.with_size((columns, rows) => show_list(edit app, columns, rows))
+      ui.with_size((columns, rows) => show_list(app.plan, edit list, columns, rows))
+      app.dialog = :exchanges(list)
       ui.label("↑↓ choose or scroll  Enter make the exchange  Esc close", style: look.muted)
-      if ui.is_pressed(:enter) { app.make_exchange() }
-      if ui.is_pressed(:escape) { app.dialog = none }
+      if ui.is_pressed(:enter) { app.make_exchange(list.chosen) }
+      if ui.is_pressed(:escape) { app.close_dialog() }
     },
   )
 }
 
 // No exchange takes more rows than the list has, so the chosen one's heading is always in view.
-fn show_list(edit app: App, columns: Size, rows: Size) {
-  scroll_moves(edit app, move_rows(app.plan, app.chosen_exchange, columns).size, rows)
-  chosen = ui.list("exchanges", app.plan.exchanges.size, app.chosen_exchange, at => {
-    is_chosen = at == app.chosen_exchange
-    heading = figures(app.plan.exchanges[at], app.exchange_varieties[at])
+fn show_list(plan: Plan, edit list: ExchangeList, columns: Size, rows: Size) {
+  scroll_moves(edit list, move_rows(plan, list.chosen, columns).size, rows)
+  chosen = ui.list("exchanges", plan.exchanges.size, list.chosen, at => {
+    is_chosen = at == list.chosen
+    heading = figures(plan.exchanges[at], list.varieties[at])
     ui.label(look.pointer(is_chosen) + heading, style: look.strong)
-    show_moves(
-      move_rows(app.plan, at, columns),
-      if is_chosen { app.first_move_row } else { 0 },
-      rows,
-    )
+    show_moves(move_rows(plan, at, columns), if is_chosen { list.first_move_row } else { 0 }, rows)
   })
 
-  if chosen != app.chosen_exchange { (app.chosen_exchange, app.first_move_row) = (chosen, 0) }
+  if chosen != list.chosen { (list.chosen, list.first_move_row) = (chosen, 0) }
 }
 
 fn move_rows(plan: Plan, exchange: Size, columns: Size) -> List<Text> {
@@ -125,7 +122,7 @@ fn show_moves(rows: [Text], scrolled: Size, list_rows: Size) {
 }
 
 // A key scrolls the chosen exchange's moves, and only reaches the list once they can go no further.
-fn scroll_moves(edit app: App, count: Size, list_rows: Size) {
+fn scroll_moves(edit list: ExchangeList, count: Size, list_rows: Size) {
   shown = rows_in_view(count, list_rows)
   ui.intercept_keys(event => {
     step = match event {
@@ -138,9 +135,9 @@ fn scroll_moves(edit app: App, count: Size, list_rows: Size) {
       else => return false
     }
 
-    first = min(app.first_move_row, count - shown)
-    app.first_move_row = (first + step).clamp(0, count - shown)
-    app.first_move_row != first
+    first = min(list.first_move_row, count - shown)
+    list.first_move_row = (first + step).clamp(0, count - shown)
+    list.first_move_row != first
   })
 }
 

@@ -28,11 +28,11 @@ pub fn show(edit app: App) {
   shortcuts.handle(edit app)
   match app.dialog {
     some(:pedigree) => pairing.show_dialog(edit app, screen_columns)
-    some(:exchanges) => suggestions.show_dialog(edit app)
-    some(:bars(cow)) => bars.show_dialog(edit app, cow, screen_columns)
-    some(:limit) => show_limit_dialog(edit app)
-    some(:notices(notices)) => if show_notices(notices) { app.dialog = none }
-    some(:help) => if help.show() { app.dialog = none }
+    some(:exchanges(list)) => suggestions.show_dialog(edit app, list)
+    some(:bars(cow, chosen_row)) => bars.show_dialog(edit app, cow, chosen_row, screen_columns)
+    some(:limit(typed)) => show_limit_dialog(edit app, typed)
+    some(:notices(notices)) => show_notices_dialog(edit app, notices)
+    some(:help) => help.show_dialog(edit app)
     some(:quit) => show_quit_dialog(edit app)
     some(:conflict) => show_conflict_dialog(edit app)
     none => {}
@@ -85,28 +85,26 @@ fn show_footer(app: App) {
   ui.label("p pin  b bar  e exchanges  u undo  s save  ? help  q quit", style: look.muted)
 }
 
-fn show_limit_dialog(edit app: App) {
+fn show_limit_dialog(edit app: App, take typed: Text) {
   ui.dialog("limit", "Inbreeding limit, in percent", width: :fixed(56), () => {
     ui.text(
       "No suggestion will make a calf more inbred than this. First cousins give 6.25, and half siblings 12.5."
     )
     now = chance.exact_percent(app.plan.board.limit)
-    if ui.text_input("limit", edit app.typed_limit, placeholder: now) { app.set_typed_limit() }
+    is_entered = ui.text_input("limit", edit typed, placeholder: now)
+    app.dialog = :limit(typed)
+    if is_entered { app.set_typed_limit(typed) }
     ui.label("Enter set  Esc keep {now}%", style: look.muted)
-    if ui.is_pressed(:escape) { app.dialog = none }
+    if ui.is_pressed(:escape) { app.close_dialog() }
   })
 }
 
-// Returns true when they're dismissed.
-fn show_notices(notices: [Text]) -> Bool {
-  var is_dismissed = false
+fn show_notices_dialog(edit app: App, notices: Frozen<List<Text>>) {
   ui.dialog("notices", "Please check", width: :percent(90), height: :percent(60), () => {
     ui.scroll_list("notices", notices.size, at => ui.text(notices[at]))
     ui.label("↑↓ scroll  Enter go on", style: look.muted)
-    if ui.is_pressed(:enter) or ui.is_pressed(:escape) { is_dismissed = true }
+    if ui.is_pressed(:enter) or ui.is_pressed(:escape) { app.close_dialog() }
   })
-
-  is_dismissed
 }
 
 fn show_quit_dialog(edit app: App) {
@@ -114,7 +112,7 @@ fn show_quit_dialog(edit app: App) {
     ui.label("y save and quit  n quit without saving  Esc stay")
     if ui.is_pressed(:char('y')) and app.save() { ui.quit() }
     if ui.is_pressed(:char('n')) { ui.quit() }
-    if ui.is_pressed(:escape) { app.dialog = none }
+    if ui.is_pressed(:escape) { app.close_dialog() }
   })
 }
 
@@ -123,6 +121,6 @@ fn show_conflict_dialog(edit app: App) {
     ui.text("Someone else has changed {app.file.name()} since you opened or saved it.")
     ui.label("r replace their lists with yours  Esc keep theirs", style: look.muted)
     if ui.is_pressed(:char('r')) { _ = app.save(overrides: true) }
-    if ui.is_pressed(:escape) { app.dialog = none }
+    if ui.is_pressed(:escape) { app.close_dialog() }
   })
 }

@@ -27,8 +27,8 @@ fn expect_nothing_stale(app: App) {
     expect app.pair is none
   }
 
-  if app.dialog is some(:exchanges) {
-    expect app.exchange_varieties == plan.exchanges.map(after => season.variety(after))
+  if app.dialog is some(:exchanges(list)) {
+    expect list.varieties == plan.exchanges.map(after => season.variety(after))
   }
 
   if Fs.files.get("lists.csv") is some(saved) {
