@@ -36,7 +36,7 @@ pub type Reader {
 
 // Reads the first row that isn't blank, which has the headings, in any case and any order. It has
 // to have each of `required` once, and may not repeat one of `optional`. Any other column is extra.
-pub fn Reader.open(bytes: [u8], required: [Str], optional: [Text], quotes: QuoteCheck) -> Reader {
+pub fn Reader.open(bytes: [u8], required: [Text], optional: [Text], quotes: QuoteCheck) -> Reader {
   text = bytes.utf8() else fail BadFile { message: "it isn't UTF-8 text. Save it as CSV UTF-8" }
   separator = separator_of(text, required)
   var records = csv.reader(text, separator)
@@ -94,7 +94,7 @@ pub fn Reader.first_extra_cell(self) -> ExtraCell? {
   none
 }
 
-fn Reader.check_headings(self, required: [Str]) {
+fn Reader.check_headings(self, required: [Text]) {
   for column in required {
     if not @headings.has(column) {
       fail BadFile { message: "the first row has no column called {column}" }
@@ -118,7 +118,7 @@ fn Reader.check_quotes(self) {
 }
 
 // Only the required headings decide, since any other cell may be full of punctuation.
-fn separator_of(text: Str, required: [Str]) -> csv.Separator {
+fn separator_of(text: Str, required: [Text]) -> csv.Separator {
   separators.min_by(separator => {
     var records = csv.reader(text, separator)
     headings = read_headings(edit records, separator) catch _ { [] }

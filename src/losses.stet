@@ -2,6 +2,7 @@
 // they have anything in an extra column, or a note in place of a figure or a yes.
 import unicode
 import ./csv_file { BadFile, Reader, Row, problem_on }
+import ./list_columns { Column }
 
 // Reads the rows of a file that has just been opened, and fails if there's anything in an extra
 // column, even a heading.
@@ -30,18 +31,22 @@ pub fn rows_with_nothing_extra(take file: Reader) -> List<Row> {
 
 // Fails if the row has a note in one of the lists' own columns.
 pub fn check_for_notes(row: Row) {
-  for column in row.filled_columns() {
-    if is_note(column, row.cell(column)) { fail lost_cell(row.line, column) }
+  for heading in row.filled_columns() {
+    if list_columns.with_heading(heading) is some(column) and is_note(column, row.cell(heading)) {
+      fail lost_cell(row.line, heading)
+    }
   }
 }
 
 // Whether a cell that isn't blank holds something of a person's own, which a save would wipe out.
-// A note in a name's column can't be told from a name that has changed.
-fn is_note(column: Str, cell: Str) -> Bool {
+fn is_note(column: Column, cell: Str) -> Bool {
   match column {
-    "over limit" | "pinned" => unicode.name_key(cell)[..] is not "yes" | "no"
-    "calf inbreeding %" => not is_figure(cell)
-    else => false
+    :over_limit | :pinned => unicode.name_key(cell)[..] is not "yes" | "no"
+    :calf_inbreeding => not is_figure(cell)
+    // A note here can't be told from a name that has changed.
+    :bull_name | :cow_name => false
+    // Whatever is here is read, and is refused or pointed out if it doesn't fit.
+    :bull | :cow | :limit | :barred_bulls => false
   }
 }
 

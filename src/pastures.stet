@@ -5,51 +5,42 @@ import ./board { Board }
 import ./chance { Chance }
 import ./csv_file { BadFile, Reader, Row }
 import ./id_list
+import ./list_columns { Column, headings, required_headings }
 import ./losses
 import ./season { Season }
 
-pub const headings: List<Text> = [
-  "bull", "bull name", "cow", "cow name", "calf inbreeding %", "over limit", "limit %", "pinned",
-  "barred bulls",
-]
-
-// Ids and names are marked as text, so that a spreadsheet won't change them.
-const formats: List<csv.ColumnFormat> = [
-  :words,
-  :words,
-  :words,
-  :words,
-  :general,
-  :general,
-  :general,
-  :general,
-  :words,
-]
-
 pub fn write(season: Season, board: Board) -> Text {
-  var writer = csv.Writer.for_people(',', formats, line_ending: :lf)
+  var writer = csv.Writer.for_people(',', Column.all.map(column => column.format), line_ending: :lf)
 
   // Without this mark, Excel garbles any name that isn't ASCII.
   var text = "\u{feff}{line_of(edit writer, headings)}"
-  limit = chance.exact_percent(board.limit)
-  for bull in 0..board.capacities.size {
-    sire = season.bull(bull)
-    for cow in board.cows_in(bull) {
-      dam = season.cow(cow)
-      calf = chance.exact_percent(board.calves[cow][bull])
-      (over, pinned) = (yes_or_blank(board.is_over_limit(cow)), yes_or_blank(board.pins[cow]))
-      cells: List<Text> = [sire.id, sire.name, dam.id, dam.name, calf, over, limit, pinned]
-      text.add(line_with_ids(edit writer, cells, barred_ids(season, board, cow)))
-    }
-  }
-
-  for cow in board.cows_in(none) {
-    dam = season.cow(cow)
-    cells: List<Text> = ["", "", dam.id, dam.name, "", "", limit, yes_or_blank(board.pins[cow])]
+  for cow in cows_by_lane(board) {
+    cells = Column.all.map(column => cell_for(season, board, cow, column))
     text.add(line_with_ids(edit writer, cells, barred_ids(season, board, cow)))
   }
 
   text
+}
+
+fn cows_by_lane(board: Board) -> List<Size> {
+  var cows = List<Size>()
+  for bull in 0..board.capacities.size { cows += board.cows_in(bull) }
+  cows + board.cows_in(none)
+}
+
+// A waiting cow has no bull and no calf, so those cells are blank.
+fn cell_for(season: Season, board: Board, cow: Size, column: Column) -> Text {
+  match column {
+    :bull => season.bull(board.places[cow] else return "").id
+    :bull_name => season.bull(board.places[cow] else return "").name
+    :cow => season.cow(cow).id
+    :cow_name => season.cow(cow).name
+    :calf_inbreeding => chance.exact_percent(board.calf_of(cow) else return "")
+    :over_limit => yes_or_blank(board.is_over_limit(cow))
+    :limit => chance.exact_percent(board.limit)
+    :pinned => yes_or_blank(board.pins[cow])
+    :barred_bulls => id_list.write(barred_ids(season, board, cow))
+  }
 }
 
 fn yes_or_blank(is_so: Bool) -> Text {
@@ -73,13 +64,12 @@ fn line_of(edit writer: csv.Writer, cells: [Text]) -> Text {
 // The writer quotes a whole row that has a semicolon, in case a spreadsheet splits it there. That
 // isn't needed if each id would be safe as a cell of its own, with no quotes and no mark.
 fn line_with_ids(edit writer: csv.Writer, cells: [Text], ids: [Text]) -> Text {
-  row = cells + [id_list.write(ids)]
   if ids.size > 1 {
-    apart = line_of(edit writer, cells + ids)
-    if not apart.contains("\"") and not apart.contains("'") { return "{row.join(",")}\n" }
+    apart = line_of(edit writer, cells[..Int(Column.barred_bulls)] + ids)
+    if not apart.contains("\"") and not apart.contains("'") { return "{cells.join(",")}\n" }
   }
 
-  line_of(edit writer, row)
+  line_of(edit writer, cells)
 }
 
 // `notices` says which rows couldn't be followed.
@@ -103,7 +93,7 @@ pub fn restore(bytes: [u8], season: Season, empty: Board) -> Restored {
 
   // Pinned cows get their bull's places first.
   for row in rows.sorted_by(row => not is_pinned(row)) {
-    (cow_id, bull_id) = (id_in(row, "cow"), id_in(row, "bull"))
+    (cow_id, bull_id) = (id_in(row, :cow), id_in(row, :bull))
     cow = cows.get(unicode.name_key(cow_id)) else {
       notices.push(
         (row.line, "{cow_id} is in the pasture lists, but isn't one of this season's cows.")
@@ -145,12 +135,12 @@ pub fn restore(bytes: [u8], season: Season, empty: Board) -> Restored {
 fn read_rows(bytes: [u8], cows: Map<Text, Size>) -> List<Row> {
   // Saved lists have to open again, whatever text their cells were given. A save writes no stray
   // quote and no extra column, so a file that has one may have the other.
-  file = Reader.open(bytes, ["bull", "cow", "limit %"], headings, :if_it_has_an_extra_column)
+  file = Reader.open(bytes, required_headings, headings, :if_it_has_an_extra_column)
   rows = losses.rows_with_nothing_extra(file)
   var listed = Set<Text>()
   for row in rows {
     losses.check_for_notes(row)
-    cow_id = id_in(row, "cow")
+    cow_id = id_in(row, :cow)
     if cow_id.is_empty() { fail row.problem("the cow is missing") }
     if not listed.add(unicode.name_key(cow_id)) { fail row.problem("{cow_id} is listed twice") }
   }
@@ -164,12 +154,12 @@ fn read_rows(bytes: [u8], cows: Map<Text, Size>) -> List<Row> {
   rows
 }
 
-fn is_pinned(row: Row) -> Bool { unicode.name_key(row.cell("pinned")) == "yes" }
+fn is_pinned(row: Row) -> Bool { unicode.name_key(cell_in(row, :pinned)) == "yes" }
 
 // Gives a waiting cow the bars in her row, and returns the ids that aren't this season's bulls.
 fn restore_bars(edit board: Board, cow: Size, row: Row, bulls: Map<Text, Size>) -> List<Text> {
   var absent = List<Text>(), seen = Set<Text>()
-  for id in id_list.read(id_in(row, "barred bulls")) {
+  for id in id_list.read(id_in(row, :barred_bulls)) {
     // A save writes a lone 007 as '007, and the mark is still there once someone adds an id to it.
     key = unicode.name_key(id)
     if (bulls.get(key) else bulls.get(csv.unescape_formula(key))) is some(bull) {
@@ -198,7 +188,9 @@ fn take_place(edit room: [Size], found: Size?, bars: [Bool]) -> Size {
   bull
 }
 
-fn id_in(row: Row, column: Str) -> Text { csv.unescape_formula(row.cell(column)) }
+fn cell_in(row: Row, column: Column) -> Str { row.cell(column.heading) }
+
+fn id_in(row: Row, column: Column) -> Text { csv.unescape_formula(cell_in(row, column)) }
 
 fn numbers_by_id(season: Season, animals: [Size]) -> Map<Text, Size> {
   var numbers = Map<Text, Size>()
@@ -211,8 +203,9 @@ fn numbers_by_id(season: Season, animals: [Size]) -> Map<Text, Size> {
 fn limit_in(rows: [Row]) -> Chance? {
   var found: Chance? = none
   for row in rows {
-    if row.cell("limit %").is_empty() { continue }
-    limit = chance.read_percent(row.cell("limit %").replace(",", "."))
+    cell = cell_in(row, :limit)
+    if cell.is_empty() { continue }
+    limit = chance.read_percent(cell.replace(",", "."))
       else fail row.problem("the limit has to be a percentage from 0 to 100")
 
     if found is some(earlier) and earlier != limit {

@@ -1,6 +1,7 @@
 import csv
 import ./csv_file { Reader }
 import ./herd { Herd }
+import ./list_columns
 import ./losses
 import ./pastures
 import ./sample
@@ -111,7 +112,7 @@ test "the sheet has each cow once, as the lists have her, under a true head coun
 ) {
   (season, board) = (Season.new(Herd.read(five_cows)), decisions.applied_to(sketch.board()))
   lists = pastures.write(season, board)
-  file = Reader.open(lists, ["bull", "cow"], pastures.headings, :if_it_has_an_extra_column)
+  file = Reader.open(lists, ["bull", "cow"], list_columns.headings, :if_it_has_an_extra_column)
   in_lists = losses.rows_with_nothing_extra(file).map(row => {
     (bull, cow) = (row.cell("bull"), row.cell("cow"))
     held = if bull.is_empty() and row.cell("pinned") == "yes" { " (held back)" } else { "" }
