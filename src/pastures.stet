@@ -88,47 +88,22 @@ pub fn restore(bytes: [u8], season: Season, empty: Board) -> Restored {
   bulls = numbers_by_id(season, season.herd.bulls)
   rows = read_rows(bytes, cows)
 
-  var board = empty, places = empty.places, room = empty.capacities
-  var pinned = List<Size>(), notices = List<(Size, Text)>()
+  var board = empty, notices = List<Notice>()
+  entries = entries_in(rows, cows, edit notices)
 
-  // Pinned cows get their bull's places first.
-  for row in rows.sorted_by(row => not is_pinned(row)) {
-    (cow_id, bull_id) = (id_in(row, :cow), id_in(row, :bull))
-    cow = cows.get(unicode.name_key(cow_id)) else {
-      notices.push(
-        (row.line, "{cow_id} is in the pasture lists, but isn't one of this season's cows.")
-      )
-      continue
-    }
+  // Bars come first since they rule out places, and pins last since they hold a cow where she is.
+  for entry in entries { restore_bars(edit board, entry, bulls, edit notices) }
+  restore_places(edit board, entries, bulls, edit notices)
+  restore_pins(edit board, entries)
+  if limit_in(rows) is some(limit) { board.limit = limit }
+  Restored { board, notices: in_file_order(notices) }
+}
 
-    for id in restore_bars(edit board, cow, row, bulls) {
-      notices.push(
-        (row.line, "{id} isn't one of this season's bulls, but stays barred from {cow_id}.")
-      )
-    }
+data Notice { line: Size, text: Text }
 
-    if not bull_id.is_empty() {
-      places[cow] = take_place(
-        edit room,
-        bulls.get(unicode.name_key(bull_id)),
-        board.bars[cow],
-      ) catch e {
-        state = if is_pinned(row) { "waiting and unpinned" } else { "waiting" }
-        notices.push((row.line, "{cow_id} is {state}, since {bull_id} {e.reason}."))
-        continue
-      }
-    }
-
-    if is_pinned(row) { pinned.push(cow) }
-  }
-
-  var placed = board.arranged(places) else panic("each cow has a free place with an unbarred bull")
-  for cow in pinned { placed.set_pin(cow, true) }
-  if limit_in(rows) is some(limit) { placed.limit = limit }
-  Restored {
-    board: placed,
-    notices: notices.sorted_by(((line, _)) => line).map(((_, text)) => text),
-  }
+fn in_file_order(take notices: List<Notice>) -> List<Text> {
+  notices.sort_by(notice => notice.line)
+  notices.map(notice => copy notice.text)
 }
 
 // Fails unless these are this herd's lists, with nothing in them that a save would lose.
@@ -154,23 +129,69 @@ fn read_rows(bytes: [u8], cows: Map<Text, Size>) -> List<Row> {
   rows
 }
 
-fn is_pinned(row: Row) -> Bool { unicode.name_key(cell_in(row, :pinned)) == "yes" }
+// One of this season's cows, with her row and her id as it's spelled there.
+data Entry { cow: Size, id: Text, row: read Row }
 
-// Gives a waiting cow the bars in her row, and returns the ids that aren't this season's bulls.
-fn restore_bars(edit board: Board, cow: Size, row: Row, bulls: Map<Text, Size>) -> List<Text> {
+// Leaves out the rows of any other cows.
+fn entries_in(rows: [Row], cows: Map<Text, Size>, edit notices: List<Notice>) -> List<Entry> {
+  var entries = List<Entry>()
+  for row in rows {
+    id = id_in(row, :cow)
+    if cows.get(unicode.name_key(id)) is some(cow) {
+      entries.push(Entry { cow, id, row })
+    } else {
+      text = "{id} is in the pasture lists, but isn't one of this season's cows."
+      notices.push(Notice { line: row.line, text })
+    }
+  }
+
+  entries
+}
+
+// Gives a waiting cow the bars in her row, even those on bulls who aren't here this season.
+fn restore_bars(
+  edit board: Board,
+  entry: Entry,
+  bulls: Map<Text, Size>,
+  edit notices: List<Notice>,
+) {
   var absent = List<Text>(), seen = Set<Text>()
-  for id in id_list.read(id_in(row, :barred_bulls)) {
+  for id in id_list.read(id_in(entry.row, :barred_bulls)) {
     // A save writes a lone 007 as '007, and the mark is still there once someone adds an id to it.
     key = unicode.name_key(id)
     if (bulls.get(key) else bulls.get(csv.unescape_formula(key))) is some(bull) {
-      if not board.set_bar(cow, bull, true) { panic("no cow is pinned yet") }
+      if not board.set_bar(entry.cow, bull, true) { panic("no cow is pinned yet") }
     } else if seen.add(key) {
+      text = "{id} isn't one of this season's bulls, but stays barred from {entry.id}."
+      notices.push(Notice { line: entry.row.line, text })
       absent.push(id)
     }
   }
 
-  board.set_absent_bars(cow, absent)
-  absent
+  board.set_absent_bars(entry.cow, absent)
+}
+
+// Pinned cows get their bull's places first. A cow who can't have her bull is left waiting.
+fn restore_places(
+  edit board: Board,
+  entries: [Entry],
+  bulls: Map<Text, Size>,
+  edit notices: List<Notice>,
+) {
+  var places = board.places, room = copy board.capacities
+  for entry in entries.sorted_by(entry => not is_pinned(entry.row)) {
+    bull_id = id_in(entry.row, :bull)
+    if bull_id.is_empty() { continue }
+    bull = bulls.get(unicode.name_key(bull_id))
+    places[entry.cow] = take_place(edit room, bull, board.bars[entry.cow]) catch e {
+      state = if is_pinned(entry.row) { "waiting and unpinned" } else { "waiting" }
+      text = "{entry.id} is {state}, since {bull_id} {e.reason}."
+      notices.push(Notice { line: entry.row.line, text })
+      continue
+    }
+  }
+
+  board = board.arranged(places) else panic("each cow has a free place with an unbarred bull")
 }
 
 table NoPlace | reason: Str {
@@ -187,6 +208,18 @@ fn take_place(edit room: [Size], found: Size?, bars: [Bool]) -> Size {
   room[bull] -= 1
   bull
 }
+
+// A cow is only pinned if she's where her row has her.
+fn restore_pins(edit board: Board, entries: [Entry]) {
+  for entry in entries {
+    if not is_pinned(entry.row) { continue }
+    if board.places[entry.cow] is not none or id_in(entry.row, :bull).is_empty() {
+      board.set_pin(entry.cow, true)
+    }
+  }
+}
+
+fn is_pinned(row: Row) -> Bool { unicode.name_key(cell_in(row, :pinned)) == "yes" }
 
 fn cell_in(row: Row, column: Column) -> Str { row.cell(column.heading) }
 
