@@ -5,7 +5,7 @@ import ./chance { Chance }
 import ./filling
 import ./kept_file { ChangedElsewhere, KeptFile }
 import ./look
-import ./names
+import ./name_width
 import ./pastures
 import ./plan { Plan, every_exchange_is_fit_to_suggest }
 import ./season { Pair, is_board_of, is_fit_to_suggest, keeping_the_limit_is_enough }
@@ -71,7 +71,7 @@ pub fn App.new(
       and bytes.value != pastures.write(result.plan.season, result.plan.board))
 
   dialog: Dialog? = if notices.is_empty() { none } else { :notices(Frozen.of(notices)) }
-  name_columns = names.columns_to_tell_apart(plan.season.cows_and_bulls())
+  name_columns = name_width.columns_to_tell_apart(plan.season.cows_and_bulls())
   var app = App { saved: plan.board, plan, file, sheet_path, name_columns, dialog }
   if app.file.contents is some(bytes)
       and not bytes.is_empty()

@@ -9,8 +9,10 @@ import ./names
 const narrowest_lane = 20
 const border_columns = 2
 
-// A lane's border, and a cow's marks and figure, take this many columns.
-const beside_a_name = 11
+// After a cow's name come a mark or a blank, and then her calf's figure, as wide as `100.00%!`.
+const mark_columns = 1
+const figure_columns = 8
+const beside_a_name = border_columns + mark_columns + figure_columns
 
 pub fn show(app: App) {
   ui.with_size((columns, _) => {
@@ -108,7 +110,12 @@ fn show_cow(app: App, cow: Size, has_cursor: Bool, lane_width: Int) {
 
       // A second mark takes the blank before the figure, sooner than take room from the name.
       is_tight = display_width(animal.label()) + beside_a_name >= lane_width
-      width = if is_pinned and has_unknown_parent and is_tight { 7 } else { 8 }
+      width = if is_pinned and has_unknown_parent and is_tight {
+        figure_columns - mark_columns
+      } else {
+        figure_columns
+      }
+
       ui.label(look.marked_percent(calf, board.limit).pad_start(width), style: style)
     }
   })

@@ -1,3 +1,4 @@
+import ./name_width { columns_to_tell_apart }
 import ./sample { NamePart, joined }
 
 const tagged = Animal { id: "UK123456700010" }
