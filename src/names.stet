@@ -28,8 +28,9 @@ pub fn is_clear(text: Str, animal: Animal, among: [Animal]) -> Bool {
     or not among.any(other => other.id != animal.id and could_mean(text, other))
 }
 
+// A reader can't know that an animal has no name, so an id in brackets could mean even that one.
 fn could_mean(text: Str, animal: Animal) -> Bool {
-  [animal.name, animal.id, "{animal.name} ({animal.id})"].any(
+  [animal.name, animal.id, animal.name + animal.id_suffix()].any(
     whole => likeness.could_be(text, whole)
   )
 }
@@ -37,7 +38,7 @@ fn could_mean(text: Str, animal: Animal) -> Bool {
 // The best come first. A whole id is the surest to be found in the herd file.
 fn other_cuts(animal: Animal, columns: Int, among: [Animal]) -> List<Text> {
   var cuts = List<Text>()
-  if display_width("… ({animal.id})") < columns {
+  if display_width("…" + animal.id_suffix()) < columns {
     cuts.push(unicode.truncate_start(animal.name_and_id(), columns))
   }
 
@@ -65,7 +66,7 @@ pub fn whole_or_with_id(animal: Animal, columns: Int) -> Text {
 
 // The name gives way first.
 pub fn fit_with_id(animal: Animal, columns: Int) -> Text {
-  id = " ({animal.id})"
+  id = animal.id_suffix()
   for_name = columns - display_width(id)
   if not animal.name.is_empty() and for_name > 0 { return truncate(animal.name, for_name) + id }
   unicode.truncate_start(animal.name_and_id(), columns)

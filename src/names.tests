@@ -38,6 +38,7 @@ const marshal = Animal { id: "UK123456700016", name: "Glenmore Marshal" }
 
 expect fit(major, 12, [major, named]) == "Glenmore Ma…"
 expect fit(major, 12, [marshal]) == "…Major (B15)" and fit(marshal, 12, [major]) == "…ore Marshal"
+expect fit(namesake, 4, [Animal { id: "C301" }]) == "C201"
 expect fit(tagged, 7, [Animal { id: "IE123456700010" }]) == "U…00010"
 expect fit(tagged, 7, [Animal { id: "uk123459700010" }]) == "…56…010"
 

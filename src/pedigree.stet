@@ -18,8 +18,10 @@ pub fn Animal.label(self) -> Text {
 pub fn Animal.is_called_by_id(self) -> Bool { @name.is_empty() or @has_namesake }
 
 pub fn Animal.name_and_id(self) -> Text {
-  if @name.is_empty() { @id } else { "{@name} ({@id})" }
+  if @name.is_empty() { @id } else { @name + @id_suffix() }
 }
+
+pub fn Animal.id_suffix(self) -> Text { " ({@id})" }
 
 pub fn Animal.parents(self) -> List<Size> { [@sire, @dam].filter_map(parent => parent) }
 
