@@ -4,6 +4,7 @@ import extra/tui { display_width }
 import ./app { App }
 import ./board { Board }
 import ./look
+import ./name_label
 import ./names
 import ./pedigree { Animal }
 
@@ -25,7 +26,7 @@ fn row_count(board: Board, cow: Size) -> Size {
 pub fn show_dialog(edit app: App, cow: Size, chosen_row: Size, screen_columns: Size) {
   start = "Bar bulls from "
   room = screen_columns * dialog_percent / 100 - look.beside_a_title - display_width(start)
-  title = start + names.fit(app.plan.season.cow(cow), room)
+  title = start + names.fit(app.plan.season.cow(cow), room, :unchecked)
   ui.dialog("bars", title, width: :percent(dialog_percent), height: :percent(60), () => {
     ui.label("Each figure is the inbreeding of her calf by that bull.", style: look.muted)
     chosen = ui.list("bulls", row_count(app.plan.board, cow), chosen_row, row => {
@@ -50,12 +51,12 @@ fn show_row(app: App, cow: Size, listed: ListedBull, pointer: Str) {
   ui.row(gap: 1, () => match listed {
     :present(bull) => {
       calf = board.calves[cow][bull]
-      names.show(app.plan.season.bull(bull), "{pointer}{bull + 1} ")
+      name_label.show(app.plan.season.bull(bull), :unchecked, "{pointer}{bull + 1} ")
       ui.label(look.marked_percent(calf, board.limit), style: look.calf_style(calf, board.limit))
       show_bar(board.bars[cow][bull])
     }
     :absent(at) => {
-      names.show(Animal { id: board.absent_bars[cow][at] }, pointer)
+      name_label.show(Animal { id: board.absent_bars[cow][at] }, :unchecked, pointer)
       ui.label("not here this season ", style: look.muted)
       show_bar(true)
     }

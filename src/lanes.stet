@@ -4,6 +4,7 @@ import extra/tui { Style, display_width }
 import ./app { App, lane_at }
 import ./board { Lane }
 import ./look
+import ./name_label
 import ./names
 
 const narrowest_lane = 20
@@ -70,7 +71,7 @@ fn show_lane(app: App, column: Size, width: Int) {
 fn title(app: App, lane: Lane, columns: Int) -> Text {
   bull = lane else return "0 Waiting"
   number = "{bull + 1} "
-  number + names.fit(app.plan.season.bull(bull), columns - number.size)
+  number + names.fit(app.plan.season.bull(bull), columns - number.size, :unchecked)
 }
 
 fn show_heading(app: App, lane: Lane, cows: Size, columns: Int) {
@@ -101,7 +102,7 @@ fn show_cow(app: App, cow: Size, has_cursor: Bool, lane_width: Int) {
   (is_pinned, has_unknown_parent) = (board.pins[cow], animal.parents().size < 2)
   ui.row(style: Style { reverse: has_cursor }, () => {
     if app.carried == cow { ui.label("» ", style: look.accent) }
-    names.show(animal)
+    name_label.show(animal, :unchecked)
     if is_pinned { ui.label("*", style: look.strong) }
     if has_unknown_parent { ui.label("?", style: look.muted) }
     if not is_pinned and not has_unknown_parent { ui.label(" ") }

@@ -5,13 +5,16 @@ const tagged = Animal { id: "UK123456700010" }
 const named = Animal { id: "UK123456700010", name: "Buttercup" }
 const namesake = Animal { id: "C201", name: "Buttercup", has_namesake: true }
 
-expect fit(tagged, 14) == "UK123456700010" and fit(tagged, 6) == "…00010"
-expect fit(named, 9) == "Buttercup" and fit(named, 6) == "Butte…"
-expect fit(namesake, 16) == "Buttercup (C201)" and fit(namesake, 11) == "But… (C201)"
-expect fit(namesake, 4) == "…01)"
-expect fit_both(tagged, " × ", named, 26) == "UK123456700010 × Buttercup"
-expect fit_both(tagged, " × ", named, 23) == "…3456700010 × Buttercup"
-expect fit_both(tagged, " × ", tagged, 15) == "…00010 × …00010"
+expect fit(tagged, 14, :unchecked) == "UK123456700010" and fit(tagged, 6, :unchecked) == "…00010"
+expect fit(named, 9, :unchecked) == "Buttercup" and fit(named, 6, :unchecked) == "Butte…"
+
+expect fit(namesake, 16, :unchecked) == "Buttercup (C201)"
+  and fit(namesake, 11, :unchecked) == "But… (C201)"
+
+expect fit(namesake, 4, :unchecked) == "…01)"
+expect fit_both(tagged, " × ", named, 26, :unchecked) == "UK123456700010 × Buttercup"
+expect fit_both(tagged, " × ", named, 23, :unchecked) == "…3456700010 × Buttercup"
+expect fit_both(tagged, " × ", tagged, 15, :unchecked) == "…00010 × …00010"
 
 test "in the columns that tell them apart, or more, no two animals look alike" (
   drawn: [([NamePart; 3], [NamePart; 2]); 4],
@@ -29,18 +32,21 @@ test "in the columns that tell them apart, or more, no two animals look alike" (
   }
 
   columns = columns_to_tell_apart(animals) + spare % 8
-  shown = animals.map(animal => fit(animal, columns))
+  shown = animals.map(animal => fit(animal, columns, :unchecked))
   expect Set.of(shown).size == animals.size and shown.all(text => display_width(text) <= columns)
 }
 
 const major = Animal { id: "B15", name: "Glenmore Major" }
 const marshal = Animal { id: "UK123456700016", name: "Glenmore Marshal" }
 
-expect fit(major, 12, [major, named]) == "Glenmore Ma…"
-expect fit(major, 12, [marshal]) == "…Major (B15)" and fit(marshal, 12, [major]) == "…ore Marshal"
-expect fit(namesake, 4, [Animal { id: "C301" }]) == "C201"
-expect fit(tagged, 7, [Animal { id: "IE123456700010" }]) == "U…00010"
-expect fit(tagged, 7, [Animal { id: "uk123459700010" }]) == "…56…010"
+expect fit(major, 12, :apart_from([major, named])) == "Glenmore Ma…"
+
+expect fit(major, 12, :apart_from([marshal])) == "…Major (B15)"
+  and fit(marshal, 12, :apart_from([major])) == "…ore Marshal"
+
+expect fit(namesake, 4, :apart_from([Animal { id: "C301" }])) == "C201"
+expect fit(tagged, 7, :apart_from([Animal { id: "IE123456700010" }])) == "U…00010"
+expect fit(tagged, 7, :apart_from([Animal { id: "uk123459700010" }])) == "…56…010"
 
 // The panel gives the cow and the bull six columns, on a screen of 80.
 test "in six columns, ids of up to six tell any animals apart" (drawn: [([NamePart; 3], u8); 6]) {
@@ -54,6 +60,6 @@ test "in six columns, ids of up to six tell any animals apart" (drawn: [([NamePa
     animals[at].has_namesake = names.count(other => other == name) > 1
   }
 
-  shown = animals.map(animal => fit(animal, 6, animals))
+  shown = animals.map(animal => fit(animal, 6, :apart_from(animals)))
   expect Set.of(shown).size == animals.size and shown.all(text => display_width(text) <= 6)
 }

@@ -5,6 +5,7 @@ import extra/tui { display_width }
 import ./app { App }
 import ./chance
 import ./look
+import ./name_label
 import ./names
 import ./pedigree { Animal }
 import ./season { Link, Season }
@@ -83,25 +84,25 @@ fn title(app: App, width: Int, among: [Animal]) -> Text {
   cow = app.selected_cow() else return ""
   (season, board) = (app.plan.season, app.plan.board)
   columns = width - look.beside_a_title
-  bull = app.lane() else return names.fit(season.cow(cow), columns, among)
+  bull = app.lane() else return names.fit(season.cow(cow), columns, :apart_from(among))
   calf = board.calves[cow][bull]
 
   // The box cuts a title that's too long, which mustn't take the end of the bull's id.
   room = columns - display_width(":…")
-  pair = names.fit_both(season.cow(cow), " × ", season.bull(bull), room, among)
+  pair = names.fit_both(season.cow(cow), " × ", season.bull(bull), room, :apart_from(among))
   "{pair}: calf inbreeding {chance.percent(calf)}"
     + if calf > board.limit { ", over the limit" } else { "" }
 }
 
 fn show_parents(season: Season, animal: Animal, among: [Animal]) {
   ui.row(height: :fixed(2), gap: 1, () => {
-    names.show(animal, style: look.strong, width: :percent(30), among: among)
+    name_label.show(animal, :apart_from(among), style: look.strong, width: :percent(30))
     ui.column(width: :fill, () => {
       for (side, parent) in [("sire", animal.sire), ("dam ", animal.dam)] {
         ui.row(gap: 1, () => {
           ui.label(side, style: look.muted)
           known = parent else return ui.label("unknown")
-          names.show(season.animal(known), among: among)
+          name_label.show(season.animal(known), :apart_from(among))
         })
       }
     })
@@ -116,7 +117,10 @@ fn show_main_links(app: App, among: [Animal]) {
   show_link_heading(app, among)
   shown = main_links(pair.links)
   for link in shown {
-    show_link(link, () => names.show(app.plan.season.animal(link.ancestor), among: among))
+    show_link(
+      link,
+      () => name_label.show(app.plan.season.animal(link.ancestor), :apart_from(among)),
+    )
   }
 
   if shown.size < pair.links.size {
@@ -129,10 +133,11 @@ fn show_link_heading(app: App, among: [Animal]) {
   if pair.links.is_empty() { return ui.label("They share no recorded ancestor.") }
   season = app.plan.season
   room = relation_columns - display_width("to ")
-  (dam, sire) = (season.cow(pair.cow), season.bull(pair.bull))
-  var cow = names.fit(dam, room), bull = names.fit(sire, room)
-  if not names.is_clear(cow, dam, among) or not names.is_clear(bull, sire, among) {
-    (cow, bull) = ("the cow", "the bull")
+  dam = names.usual_cut_if_clear(season.cow(pair.cow), room, among)
+  sire = names.usual_cut_if_clear(season.bull(pair.bull), room, among)
+  (cow, bull): (Str, Str) = match (dam, sire) {
+    (some(her_name), some(his_name)) => (her_name, his_name)
+    else => ("the cow", "the bull")
   }
 
   ui.column(style: look.muted, () => {
@@ -191,9 +196,7 @@ fn show_details(app: App) {
       show_link_heading(app, animals_in_panel(app))
     } else if row <= links.size {
       link = links[row - 1]
-      show_link(link, () => ui.with_size(:fill, :fixed(1), (columns, _) => {
-        ui.label(names.whole_or_with_id(season.animal(link.ancestor), columns))
-      }))
+      show_link(link, () => name_label.show(season.animal(link.ancestor), :with_id_if_cut))
     } else {
       show_chart_line(season, chart[row - 1 - links.size], shared)
     }
@@ -232,8 +235,5 @@ fn add_branches(
 fn show_chart_line(season: Season, line: ChartLine, shared: Set<Size>) {
   animal = line.animal else return ui.label(line.start)
   mark = if shared.has(animal) { "  ◆ shared" } else { "" }
-  ui.with_size(:fill, :fixed(1), (columns, _) => {
-    name = names.fit_with_id(season.animal(animal), columns - display_width(line.start + mark))
-    ui.label("{line.start}{name}{mark}")
-  })
+  name_label.show(season.animal(animal), :with_id, line.start, mark)
 }

@@ -34,7 +34,7 @@ fn summary(moves: [Move], columns: Int) -> Text {
     more = if at + 1 < moves.size { ", …" } else { "" }
     room = columns - display_width(more)
     if at == 0 {
-      line = names.fit_both(move.cow, " → ", move.to, room)
+      line = names.fit_both(move.cow, " → ", move.to, room, :unchecked)
     } else {
       longer = "{line}, {move.cow.label()} → {move.to.label()}"
       if display_width(longer) > room { return "{line}, …" }

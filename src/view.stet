@@ -6,7 +6,7 @@ import ./chance
 import ./help
 import ./lanes
 import ./look
-import ./names
+import ./name_label
 import ./pairing
 import ./shortcuts
 import ./suggestions
@@ -70,7 +70,7 @@ fn show_footer(app: App) {
     some(:note(text)) => ui.text(text)
     some(:warning(text)) => ui.text(text, style: look.alarm)
     none if app.carried is some(cow) => {
-      names.show(app.plan.season.cow(cow), "Carrying ", ".", look.accent)
+      name_label.show(app.plan.season.cow(cow), :unchecked, "Carrying ", ".", look.accent)
     }
     none => ui.label("")
   }
