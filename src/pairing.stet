@@ -18,35 +18,11 @@ const dialog_percent = 90
 // The chart goes back to the great-grandparents of the cow and the bull.
 const chart_generations = 3
 
-pub fn show_panel(app: App, columns: Size) {
-  (reason, among) = (reason_to_wait(app), animals_in_panel(app))
+// The selected pair, with the animals that the panel names. None of those may be cut so that it
+// could be taken for another.
+type Pairing { app: read App, animals: List<Animal> }
 
-  // The shared ancestors may need every row, so a reason beside them gets one more.
-  extra_rows = if reason is not none and app.lane() is not none { 1 } else { 0 }
-  ui.panel(
-    title(app, columns, among),
-    height: :fixed(panel_rows + extra_rows + 2),
-    padding: (1, 0),
-    border_style: look.muted,
-    () => {
-      cow = app.selected_cow() else return ui.label("No cow is in this lane.", style: look.muted)
-      season = app.plan.season
-      ui.row(height: :fill, gap: 2, () => {
-        ui.column(width: :percent(33), () => {
-          show_parents(season, season.cow(cow), among)
-          if app.lane() is some(bull) { show_parents(season, season.bull(bull), among) }
-        })
-
-        ui.column(width: :fill, () => show_main_links(app, among))
-      })
-
-      if reason is some(text) { ui.text(text, style: look.caution) }
-    },
-  )
-}
-
-// None of these may be cut so that it could be taken for another.
-fn animals_in_panel(app: App) -> List<Animal> {
+fn Pairing.new(app: App) -> Pairing {
   season = app.plan.season
   var positions = List<Size>()
   if app.selected_cow() is some(cow) { positions.push(season.herd.cows[cow]) }
@@ -56,7 +32,36 @@ fn animals_in_panel(app: App) -> List<Animal> {
     positions += main_links(pair.links).map(link => link.ancestor)
   }
 
-  positions.map(position => copy season.animal(position))
+  Pairing { app, animals: positions.map(position => copy season.animal(position)) }
+}
+
+fn Pairing.cut(self) -> names.Cut { :apart_from(@animals) }
+
+pub fn show_panel(app: App, columns: Size) {
+  (reason, pairing) = (reason_to_wait(app), Pairing(app))
+
+  // The shared ancestors may need every row, so a reason beside them gets one more.
+  extra_rows = if reason is not none and app.lane() is not none { 1 } else { 0 }
+  ui.panel(
+    pairing.title(columns),
+    height: :fixed(panel_rows + extra_rows + 2),
+    padding: (1, 0),
+    border_style: look.muted,
+    () => {
+      cow = app.selected_cow() else return ui.label("No cow is in this lane.", style: look.muted)
+      season = app.plan.season
+      ui.row(height: :fill, gap: 2, () => {
+        ui.column(width: :percent(33), () => {
+          pairing.show_parents(season.cow(cow))
+          if app.lane() is some(bull) { pairing.show_parents(season.bull(bull)) }
+        })
+
+        ui.column(width: :fill, () => pairing.show_main_links())
+      })
+
+      if reason is some(text) { ui.text(text, style: look.caution) }
+    },
+  )
 }
 
 // The panel has a row for the headings, and needs another if it leaves out any links.
@@ -80,47 +85,44 @@ fn reason_to_wait(app: App) -> Text? {
 }
 
 // The box is `width` columns wide.
-fn title(app: App, width: Int, among: [Animal]) -> Text {
-  cow = app.selected_cow() else return ""
-  (season, board) = (app.plan.season, app.plan.board)
+fn Pairing.title(self, width: Int) -> Text {
+  cow = @app.selected_cow() else return ""
+  (season, board) = (@app.plan.season, @app.plan.board)
   columns = width - look.beside_a_title
-  bull = app.lane() else return names.fit(season.cow(cow), columns, :apart_from(among))
+  bull = @app.lane() else return names.fit(season.cow(cow), columns, @cut())
   calf = board.calves[cow][bull]
 
   // The box cuts a title that's too long, which mustn't take the end of the bull's id.
   room = columns - display_width(":…")
-  pair = names.fit_both(season.cow(cow), " × ", season.bull(bull), room, :apart_from(among))
+  pair = names.fit_both(season.cow(cow), " × ", season.bull(bull), room, @cut())
   "{pair}: calf inbreeding {chance.percent(calf)}"
     + if calf > board.limit { ", over the limit" } else { "" }
 }
 
-fn show_parents(season: Season, animal: Animal, among: [Animal]) {
+fn Pairing.show_parents(self, animal: Animal) {
   ui.row(height: :fixed(2), gap: 1, () => {
-    name_label.show(animal, :apart_from(among), style: look.strong, width: :percent(30))
+    name_label.show(animal, @cut(), style: look.strong, width: :percent(30))
     ui.column(width: :fill, () => {
       for (side, parent) in [("sire", animal.sire), ("dam ", animal.dam)] {
         ui.row(gap: 1, () => {
           ui.label(side, style: look.muted)
           known = parent else return ui.label("unknown")
-          name_label.show(season.animal(known), :apart_from(among))
+          name_label.show(@app.plan.season.animal(known), @cut())
         })
       }
     })
   })
 }
 
-fn show_main_links(app: App, among: [Animal]) {
-  pair = app.pair else return ui.text(
+fn Pairing.show_main_links(self) {
+  pair = @app.pair else return ui.text(
     "▸ is her calf's inbreeding in each lane. Press Space and carry her to one with → to see why.",
     style: look.muted,
   )
-  show_link_heading(app, among)
+  @show_link_heading()
   shown = main_links(pair.links)
   for link in shown {
-    show_link(
-      link,
-      () => name_label.show(app.plan.season.animal(link.ancestor), :apart_from(among)),
-    )
+    show_link(link, () => name_label.show(@app.plan.season.animal(link.ancestor), @cut()))
   }
 
   if shown.size < pair.links.size {
@@ -128,13 +130,13 @@ fn show_main_links(app: App, among: [Animal]) {
   }
 }
 
-fn show_link_heading(app: App, among: [Animal]) {
-  pair = app.pair else return
+fn Pairing.show_link_heading(self) {
+  pair = @app.pair else return
   if pair.links.is_empty() { return ui.label("They share no recorded ancestor.") }
-  season = app.plan.season
+  season = @app.plan.season
   room = relation_columns - display_width("to ")
-  dam = names.usual_cut_if_clear(season.cow(pair.cow), room, among)
-  sire = names.usual_cut_if_clear(season.bull(pair.bull), room, among)
+  dam = names.usual_cut_if_clear(season.cow(pair.cow), room, @animals)
+  sire = names.usual_cut_if_clear(season.bull(pair.bull), room, @animals)
   (cow, bull): (Str, Str) = match (dam, sire) {
     (some(her_name), some(his_name)) => (her_name, his_name)
     else => ("the cow", "the bull")
@@ -173,7 +175,7 @@ fn relation(generations_back: Size, itself: Str) -> Text {
 }
 
 pub fn show_dialog(edit app: App, screen_columns: Size) {
-  heading = title(app, screen_columns * dialog_percent / 100, animals_in_panel(app))
+  heading = Pairing(app).title(screen_columns * dialog_percent / 100)
   ui.dialog("pedigree", heading, width: :percent(dialog_percent), height: :percent(90), () => {
     show_details(app)
     ui.label("Unknown parents count as unrelated, so it may really be higher.", style: look.muted)
@@ -193,7 +195,7 @@ fn show_details(app: App) {
 
   ui.scroll_list("details", 1 + links.size + chart.size, row => {
     if row == 0 {
-      show_link_heading(app, animals_in_panel(app))
+      Pairing(app).show_link_heading()
     } else if row <= links.size {
       link = links[row - 1]
       show_link(link, () => name_label.show(season.animal(link.ancestor), :with_id_if_cut))
