@@ -1,7 +1,7 @@
 // The pasture lists as a CSV file: a row for each cow, grouped by bull, with waiting cows last.
 import csv
 import unicode
-import ./board { Board }
+import ./board { Board, Lane }
 import ./chance { Chance }
 import ./csv_file { BadFile, Reader, Row }
 import ./id_list
@@ -93,10 +93,11 @@ pub fn restore(bytes: [u8], season: Season, empty: Board) -> Restored {
 
   // Bars come first since they rule out places, and pins last since they hold a cow where she is.
   for entry in entries { restore_bars(edit board, entry, bulls, edit notices) }
-  restore_places(edit board, entries, bulls, edit notices)
-  restore_pins(edit board, entries)
-  if limit_in(rows) is some(limit) { board.limit = limit }
-  Restored { board, notices: in_file_order(notices) }
+  places = places_for(board, entries, bulls, edit notices)
+  var placed = board.arranged(places) else panic("each cow has a free place with an unbarred bull")
+  restore_pins(edit placed, entries)
+  if limit_in(rows) is some(limit) { placed.limit = limit }
+  Restored { board: placed, notices: in_file_order(notices) }
 }
 
 data Notice { line: Size, text: Text }
@@ -172,12 +173,12 @@ fn restore_bars(
 }
 
 // Pinned cows get their bull's places first. A cow who can't have her bull is left waiting.
-fn restore_places(
-  edit board: Board,
+fn places_for(
+  board: Board,
   entries: [Entry],
   bulls: Map<Text, Size>,
   edit notices: List<Notice>,
-) {
+) -> List<Lane> {
   var places = board.places, room = copy board.capacities
   for entry in entries.sorted_by(entry => not is_pinned(entry.row)) {
     bull_id = id_in(entry.row, :bull)
@@ -191,7 +192,7 @@ fn restore_places(
     }
   }
 
-  board = board.arranged(places) else panic("each cow has a free place with an unbarred bull")
+  places
 }
 
 table NoPlace | reason: Str {
