@@ -70,7 +70,9 @@ pub fn Board.arranged(self, take places: List<Lane>) -> Board? {
     == (keeps_pinned_cows(self, old places)
       and fits(old places, @capacities)
       and keeps_bars(@bars.value, old places))
-  claim if result is some(board) { board.places == old places and same_terms(self, board) }
+  claim if result is some(board) {
+    board.places == old places and same_but_for_places(self, board)
+  }
 
   if places.size != @places.size { return none }
   if places.any(place => place is some(bull) and bull >= @capacities.size) { return none }
@@ -85,13 +87,13 @@ pub fn Board.arranged(self, take places: List<Lane>) -> Board? {
   Board { ..self, places }
 }
 
-pub spec fn same_season(a: Board, b: Board) -> Bool {
+pub spec fn same_calves_capacities_and_limit(a: Board, b: Board) -> Bool {
   a.calves.value == b.calves.value and a.capacities == b.capacities and a.limit == b.limit
 }
 
 // The boards differ at most in where the cows are.
-pub spec fn same_terms(a: Board, b: Board) -> Bool {
-  same_season(a, b) and a.pins == b.pins and same_bars(a, b)
+pub spec fn same_but_for_places(a: Board, b: Board) -> Bool {
+  same_calves_capacities_and_limit(a, b) and a.pins == b.pins and same_bars(a, b)
 }
 
 pub spec fn same_bars(a: Board, b: Board) -> Bool {
@@ -107,7 +109,9 @@ pub spec fn keeps_pinned_cows(board: Board, places: [Lane]) -> Bool {
 
 pub fn Board.set_pin(edit self, cow: Size, is_pinned: Bool) {
   require cow < @places.size
-  claim same_season(old self, self) and same_bars(old self, self) and @places == old @places
+  claim same_calves_capacities_and_limit(old self, self)
+    and same_bars(old self, self)
+    and @places == old @places
   claim every other in 0..@places.size {
     @pins[other] == if other == cow { is_pinned } else { (old @pins)[other] }
   }
@@ -119,7 +123,7 @@ pub fn Board.set_pin(edit self, cow: Size, is_pinned: Bool) {
 pub fn Board.set_bar(edit self, cow: Size, bull: Size, is_set: Bool) -> Bool {
   require cow < @places.size, bull < @capacities.size
   claim result == not (is_set and (old @places)[cow] == bull and (old @pins)[cow])
-  claim same_season(old self, self) and @pins == old @pins
+  claim same_calves_capacities_and_limit(old self, self) and @pins == old @pins
   claim @absent_bars.value == (old @absent_bars).value
   claim every other in 0..@places.size {
     is_sent = result and is_set and other == cow and (old @places)[cow] == bull
@@ -144,7 +148,9 @@ pub fn Board.set_bar(edit self, cow: Size, bull: Size, is_set: Bool) -> Bool {
 
 pub fn Board.set_absent_bars(edit self, cow: Size, ids: [Text]) {
   require cow < @places.size
-  claim same_season(old self, self) and @places == old @places and @pins == old @pins
+  claim same_calves_capacities_and_limit(old self, self)
+    and @places == old @places
+    and @pins == old @pins
   claim @bars.value == (old @bars).value
 
   @absent_bars.edit_value(absent => absent[cow] = copy ids)
@@ -188,7 +194,7 @@ pub fn Board.with_move(self, cow: Size, to: Lane) -> Board? {
     }
   }
 
-  claim if result is some(board) { same_terms(self, board) }
+  claim if result is some(board) { same_but_for_places(self, board) }
 
   if @obstacle(cow, to) is not none { return none }
   var places = @places
@@ -207,7 +213,7 @@ pub fn Board.with_swap(self, first: Size, second: Size) -> Board? {
       or is_barred(@bars.value, first, @places[second])
       or is_barred(@bars.value, second, @places[first]))
   claim if result is some(board) {
-    same_terms(self, board)
+    same_but_for_places(self, board)
       and board.places[first] == @places[second]
       and board.places[second] == @places[first]
       and every other in 0..@places.size {
@@ -224,7 +230,7 @@ pub fn Board.with_swap(self, first: Size, second: Size) -> Board? {
 
 pub fn Board.cleared(self) -> Board {
   claim never panics
-  claim same_terms(self, result)
+  claim same_but_for_places(self, result)
   claim every cow in 0..@places.size {
     result.places[cow] == if @pins[cow] { @places[cow] } else { none }
   }
@@ -328,7 +334,7 @@ pub fn Board.average(self) -> Chance? {
 
 // Every cow that has moved is now with a bull, and their calf is within the limit.
 pub spec fn keeps_limit(before: Board, after: Board) -> Bool {
-  same_terms(before, after)
+  same_but_for_places(before, after)
     and after.places.size == before.places.size
     and every cow in 0..before.places.size {
       after.places[cow] == before.places[cow]

@@ -45,11 +45,11 @@ pub fn Plan.change_to(edit self, take board: Board) {
 
   // Every change but undo comes through here, so none takes a pinned cow out of her lane.
   proved require keeps_pinned_cows(@board, board.places)
-  claim same_choices(@board, old board)
+  claim same_places_pins_bars_and_limit(@board, old board)
   claim identical(@season, old @season)
 
   // Each real change can be undone, and nothing else is remembered.
-  claim if same_choices(@board, old @board) {
+  claim if same_places_pins_bars_and_limit(@board, old @board) {
     @earlier == old @earlier
   } else {
     is_one_change_after(self, old self)
@@ -57,10 +57,10 @@ pub fn Plan.change_to(edit self, take board: Board) {
 
   if not board.differs_from(@board) { return }
   @earlier.push(Frozen.of(@board))
-  @show(board)
+  @set_board(board)
 }
 
-spec fn same_choices(a: Board, b: Board) -> Bool {
+spec fn same_places_pins_bars_and_limit(a: Board, b: Board) -> Bool {
   a.places == b.places and a.limit == b.limit and a.pins == b.pins and same_bars(a, b)
 }
 
@@ -77,11 +77,11 @@ pub fn Plan.undo(edit self) -> Bool {
   claim identical(@season, old @season)
 
   board = @earlier.pop() else return false
-  @show(board.value)
+  @set_board(board.value)
   true
 }
 
-fn Plan.show(edit self, take board: Board) {
+fn Plan.set_board(edit self, take board: Board) {
   proved require is_board_of(@season.herd, board)
 
   self = Plan { ..Plan.new(@season, board), earlier: replace(edit @earlier, []) }
