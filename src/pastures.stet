@@ -15,8 +15,9 @@ pub fn write(season: Season, board: Board) -> Text {
   // Without this mark, Excel garbles any name that isn't ASCII.
   var text = "\u{feff}{line_of(edit writer, headings)}"
   for cow in cows_by_lane(board) {
-    cells = Column.all.map(column => cell_for(season, board, cow, column))
-    text.add(line_with_ids(edit writer, cells, barred_ids(season, board, cow)))
+    barred = barred_ids(season, board, cow)
+    cells = Column.all.map(column => cell_for(column, season, board, cow, barred))
+    text.add(line_with_ids(edit writer, cells, barred))
   }
 
   text
@@ -29,7 +30,7 @@ fn cows_by_lane(board: Board) -> List<Size> {
 }
 
 // A waiting cow has no bull and no calf, so those cells are blank.
-fn cell_for(season: Season, board: Board, cow: Size, column: Column) -> Text {
+fn cell_for(column: Column, season: Season, board: Board, cow: Size, barred: [Text]) -> Text {
   match column {
     :bull => season.bull(board.places[cow] else return "").id
     :bull_name => season.bull(board.places[cow] else return "").name
@@ -39,7 +40,7 @@ fn cell_for(season: Season, board: Board, cow: Size, column: Column) -> Text {
     :over_limit => yes_or_blank(board.is_over_limit(cow))
     :limit => chance.exact_percent(board.limit)
     :pinned => yes_or_blank(board.pins[cow])
-    :barred_bulls => id_list.write(barred_ids(season, board, cow))
+    :barred_bulls => id_list.write(barred)
   }
 }
 
