@@ -1,5 +1,5 @@
 // Types into the built program, PROGRAM, on a terminal of its own, and checks what it draws and
-// saves. Whole screens are tested in src/view.tests.
+// saves. Whole screens are tested in src/, through fake_screen.tests.
 import exec
 import io
 import net
@@ -66,6 +66,29 @@ fn plan_the_example() {
   }
 
   play([("", "Placed 16 of 18")])
+}
+
+// These are the steps of "Plan a season" in README.md.
+fn follow_the_readme() {
+  io.remove("pastures.csv")
+  play([
+    ("", "Placed 0 of 18"),
+    ("1\x1b[C", "Amber × Atlas: calf inbreeding 15.63%, over the limit"),
+    ("e\r", "The average went from 15.63% to 0.00%."),
+    ("f", "Placed 16 of 18"),
+    ("", "average inbreeding 2.20%"),
+    ("l12.5\rcf", "Placed 18 of 18"),
+    ("", "average inbreeding 2.86%   variety 86.48% (the cows have 89.68%)"),
+    ("s", "Saved"),
+  ])
+  (lists, sheet) = (io.read_text("pastures.csv"), io.read_text("pastures.txt"))
+  if not lists.contains("bulls\nB21,Atlas,C205,Elsie,4.6875,,12.5,,\nB21,Atlas,C207,Ginger,6.25,") {
+    panic("the lists don't begin as README.md shows")
+  }
+
+  if not sheet.contains("sheet\n\nB21 Atlas: 6 cows\n[ ] C205 Elsie\n[ ] C207 Ginger\n") {
+    panic("the sheet doesn't begin as README.md shows")
+  }
 }
 
 // Only the built program has limits, and they have to allow a folder outside the working one.
@@ -152,6 +175,7 @@ fn read_a_long_exchange() {
 
 fn main() {
   plan_the_example()
+  follow_the_readme()
   keep_the_lists_in_a_folder()
   plan_a_large_herd()
   read_a_long_exchange()
