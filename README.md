@@ -58,8 +58,8 @@ The board opens with all 18 cows waiting in lane 0, and with an inbreeding limit
        [ ] C207 Ginger
 
 Next time, the board starts from the saved lists, so delete pastures.csv to try the example again.
-Give each herd's lists a file of their own, by naming it after the herd file. Its folder has to exist
-already. You can choose the limit there too.
+Give each herd's lists a file of their own, as the second argument. Its folder has to exist already.
+You can choose the limit on the command line too.
 
     tmp/main examples/herd.csv spring.csv --limit 12.5
 
@@ -189,9 +189,9 @@ cow out of her lane.
 **Each change does just what it says.** A move changes one cow's lane, a swap exchanges two, and
 clearing leaves every unpinned cow waiting. None of them changes a pin or a bar, and nor does `f` or
 an exchange. A move or a swap is only refused for a pin or a bar, or a move for a full lane. Barring
-one of this season's bulls changes no other bar, and moves no cow but one who's with him. It's only
-refused if she's pinned there. Undo brings back the places, pins, bars and limit, one change at a
-time.
+one of this season's bulls from a cow changes no other bar, and moves no other cow. If she's with
+him, she's sent to wait, or the bar is refused if she's pinned. Undo brings back the places, pins,
+bars and limit, one change at a time.
 
 **The advice fits the present board.** The exchanges on offer and the variety are never left over
 from an earlier board or limit, and the list of exchanges opens with each one's own variety. The
@@ -223,9 +223,9 @@ places, pins and bars. Saving is tested with power cuts, with several saves at o
 files in the way.
 
 **The screen** is tested by pressing keys and reading it back, at many sizes. That covers what each
-key does, that missing parents are shown as unknown, that animals can be told apart, that every move
-of an exchange can be read, and that each change shows as unsaved. The example above is played on the
-built program.
+key does, that missing parents are shown as unknown, that animals can be told apart as far as is
+described above, that every move of an exchange can be read at 80 by 24 or more, and that each change
+shows as unsaved. The example at the top is played on the built program.
 
 ## How fast it is
 A herd of 300 cows with 10,000 animals in its pedigree opens in about a tenth of a second. One of
